@@ -1,0 +1,24 @@
+// The places where a core can be drilled, and the label that names each core.
+
+pub type Percent = Int where 0 <= it <= 100
+
+// How much thinner each year is than the one above it, in parts per thousand.
+pub type Squeeze = Int where 20 <= it <= 95
+
+// The last four columns are the chances of each thing that makes a year hard to count.
+pub table Site | title: Str | squeeze: Squeeze | warm: Percent | bubbly: Percent | faint: Percent
+    | lean: Percent {
+  halcyon   | "Halcyon Dome"    | 95 | 14 | 8  | 8  | 5
+  thaw      | "Thaw Saddle"     | 58 | 30 | 8  | 12 | 8
+  windscour | "Windscour Ridge" | 42 | 6  | 24 | 28 | 20
+  farthest  | "Farthest Deep"   | 26 | 22 | 18 | 24 | 16
+}
+
+pub const last_core_number = 9999
+
+pub type CoreNumber = Int where 1 <= it <= last_core_number
+
+// The same label always gives the same core, so a label is all that a link or a save needs.
+pub data Label { site: Site, number: CoreNumber }
+
+pub fn Label.title(self) -> Text { "{@site.title}, core {@number}" }
