@@ -1,0 +1,19 @@
+test "marks are kept in order, and once each" {
+  expect Marks.at([30, 10, 20, 10]).depths == [10, 20, 30]
+}
+
+test "a mark can be moved past its neighbors, but not onto one" {
+  var marks = Marks.at([10, 20, 30])
+  marks.move(10, 25)
+  expect marks.depths == [20, 25, 30]
+  marks.move(20, 30)
+  marks.move(99, 5)
+  expect marks.depths == [20, 25, 30]
+}
+
+test "only a mark that's close enough is the nearest" {
+  marks = Marks.at([10, 14])
+  expect marks.nearest(12.5, 3.0) == 14
+  expect marks.nearest(17.5, 3.0) is none
+  expect Marks().nearest(0.0, 3.0) is none
+}
