@@ -10,6 +10,9 @@ const thinnest_layer = 12
 const fewest_layers = 9
 const surface_micrometers = 170_000
 
+// The year of whatever lies beneath this many winters.
+pub fn year_at(age: Int) -> Int { drilling_year - age }
+
 // Melt and bubbles each leave a false band, which can pass for a winter.
 pub type Summer = clear | melt | bubbles
 
@@ -73,6 +76,11 @@ pub fn Core.ash_depth(self) -> Int {
   claim every age, layer in @layers { (layer.midwinter() < result) == (age < @ash_age) }
 
   @layers[@ash_age].midsummer()
+}
+
+// The position of the layer at this depth, or of the nearest one if that's outside the core.
+pub fn Core.age_at(self, depth: Int) -> Int {
+  min(@layers.partition_point(layer => layer.bottom <= depth), @layers.size - 1)
 }
 
 // Adds thinner and thinner years, and stops at the first that would be too thin to see.

@@ -1,0 +1,103 @@
+// Dates the ash from someone's marks, and accounts for each year by which they're out.
+import ./alignment { Pairing, align }
+import ./core { Core, Layer, year_at }
+import ./marks { Marks }
+
+pub table Cause | is_extra: Bool | description: Str {
+  melt          | true           | "A summer melt"
+  bubbles       | true           | "A train of bubbles"
+  doubled       | true           | "The same winter twice"
+  clear_ice     | true           | "Clear summer ice"
+  faint         | false          | "A faint winter"
+  crowded       | false          | "Squeezed against its neighbor"
+  overlooked    | false          | "A plain winter"
+}
+
+// An extra mark or a missed winter. `error` is how far out the count is just below it.
+pub data Slip { depth: Int, year: Int, cause: Cause, error: Int }
+
+// An age is a number of winters, and a positive error makes the ash too old.
+pub type Dating {
+  pub readonly counted_age: Int,
+  pub readonly true_age: Int,
+  pub readonly pairings: List<Pairing>,
+  pub readonly slips: List<Slip>,
+}
+
+pub fn Dating.error(self) -> Int { @counted_age - @true_age }
+
+pub fn Dating.found(self) -> Int { @pairings.count(pairing => pairing is :matched(_, _)) }
+
+pub fn Dating.extra(self) -> Int { @pairings.count(pairing => pairing is :extra(_)) }
+
+pub fn Dating.missed(self) -> Int { @pairings.count(pairing => pairing is :missed(_)) }
+
+pub fn date_ash(core: Core, marks: Marks) -> Dating {
+  claim result.counted_age == marks.depths.count(mark => mark < core.ash_depth())
+  claim result.true_age == core.layers.count(layer => layer.midwinter() < core.ash_depth())
+  claim result.error() == result.extra() - result.missed()
+  claim result.found() + result.missed() == result.true_age
+
+  // The chart ends at the error that's announced, and no slip is left off it.
+  claim (result.slips.last()?.error else 0) == result.error()
+  claim result.slips.size == result.extra() + result.missed()
+
+  counted = marks.above(core.ash_depth())
+  pairings = align(counted, core.layers[..core.ash_age])
+  proof pairings_balance(pairings)
+  slips = find_slips(core, pairings)
+  Dating { counted_age: counted.depths.size, true_age: core.ash_age, pairings, slips }
+}
+
+fn find_slips(core: Core, pairings: [Pairing]) -> List<Slip> {
+  spec extra = pairings.count(pairing => pairing is :extra(_))
+  spec missed = pairings.count(pairing => pairing is :missed(_))
+  claim result.size == extra + missed and (result.last()?.error else 0) == extra - missed
+
+  var slips = List<Slip>()
+  var error = 0
+  for pairing in pairings {
+    (depth, cause) = match pairing {
+      :matched(_, _) => continue
+      :extra(mark) => (mark, why_extra(core, mark))
+      :missed(winter) => (winter.midwinter(), why_missed(core, winter))
+    }
+
+    error += if cause.is_extra { 1 } else { -1 }
+    slips.push(Slip { depth, year: year_at(core.age_at(depth)), cause, error })
+  }
+
+  slips
+}
+
+fn why_extra(core: Core, mark: Int) -> Cause {
+  claim result.is_extra
+
+  layer = core.layers[core.age_at(mark)]
+  if layer.is_cold_at(mark) { return :doubled }
+  match layer.summer {
+    :melt => :melt
+    :bubbles => :bubbles
+    :clear => :clear_ice
+  }
+}
+
+// A lean year crowds its own winter and the one above it together.
+fn why_missed(core: Core, winter: Layer) -> Cause {
+  claim not result.is_extra
+
+  if winter.is_faint { return :faint }
+  below = core.layers[core.age_at(winter.bottom)]
+  if winter.is_lean or below.is_lean { :crowded } else { :overlooked }
+}
+
+// A match uses up one mark and one winter, so matches cancel out of the error.
+proof fn pairings_balance(pairings: [Pairing]) {
+  spec matched = pairings.count(pairing => pairing is :matched(_, _))
+  claim pairings.filter_map(pairing => pairing.mark()).size
+    == matched + pairings.count(pairing => pairing is :extra(_))
+  claim pairings.filter_map(pairing => pairing.winter()).size
+    == matched + pairings.count(pairing => pairing is :missed(_))
+
+  if not pairings.is_empty() { pairings_balance(pairings[..pairings.size - 1]) }
+}
