@@ -1,0 +1,37 @@
+import ./core { drill, sample_core }
+import ./sites { Label, Site }
+
+fn mean_at(ice: Ice, depth: F64) -> F64 {
+  [-0.3, -0.1, 0.1, 0.3].sum(across => ice.cloudiness(depth, across)) / 4.0
+}
+
+test "every winter is cloudier than the ice on both sides of it" {
+  ice = Ice(drill(Label { site: each(Site.all), number: each(1..=8) }))
+  for layer in ice.core.layers {
+    middle = mean_at(ice, F64(layer.midwinter()))
+    expect middle > mean_at(ice, F64(layer.cold_top()) + 0.5) + 0.08
+    expect middle > mean_at(ice, F64(layer.bottom)) + 0.08
+  }
+}
+
+test "a mark on any part of a bent band matches its winter" {
+  ice = Ice(drill(Label { site: each(Site.all), number: each(1..=8) }))
+  for layer in ice.core.layers {
+    middle = F64(layer.midwinter())
+    for across in [-1.0, -0.5, 0.5, 1.0] {
+      expect layer.is_cold_at((middle + ice.bend(middle, across)).round().to_int_clamped())
+    }
+  }
+}
+
+test "a melt and a train of bubbles fool the light meter" {
+  readings = Ice(sample_core()).readings()
+  (clear, melted, bubbly) = (readings[20], readings[118], readings[220])
+  expect melted > clear + 0.15 and bubbly > clear + 0.15
+}
+
+test "a melt fades out before one side of the core" {
+  ice = Ice(sample_core())
+  sides = [-0.9, 0.9].map(across => ice.cloudiness(120.0 + ice.bend(120.0, across), across))
+  expect min(sides[0], sides[1]) < 0.18 and max(sides[0], sides[1]) > 0.35
+}
