@@ -30,12 +30,12 @@ pub fn Ice.new(take core: Core) -> Ice {
 fn character_of(layer: Layer, edit rng: Rng) -> Character {
   Character {
     winter_strength: if layer.is_faint {
-      0.2 + 0.06 * rng.float()
+      0.19 + 0.04 * rng.float()
     } else {
-      0.45 + 0.3 * rng.float()
+      0.3 + 0.26 * rng.float()
     },
-    winter_spread: 0.13 + 0.04 * rng.float(),
-    false_strength: 0.45 + 0.2 * rng.float(),
+    winter_spread: 0.15 + 0.04 * rng.float(),
+    false_strength: 0.34 + 0.16 * rng.float(),
     melt_side: if rng.chance(0.5) { 1.0 } else { -1.0 },
   }
 }
@@ -54,12 +54,12 @@ pub fn Ice.cloudiness(self, depth: F64, across: F64) -> F64 {
   mottle = mottling.sample(along * 3.0, across * 2.6)
   false_band = match @core.layers[year].summer {
     :clear => 0.0
-    :melt => melt(phase + 0.035 * wrinkles.sample(F64(year), across * 3.0), across, character)
-    :bubbles => 0.5 * character.false_strength * bell(phase - 0.2, 0.1)
+    :melt => melt(phase + 0.028 * wrinkles.sample(F64(year), across * 3.0), across, character)
+    :bubbles => 0.65 * character.false_strength * bell(phase - 0.2, 0.115)
   }
 
   winter = character.winter_strength * bell(phase - 0.7, character.winter_spread)
-  0.12 + 0.04 * mottle + 0.015 * wrinkle + (winter + false_band) * (1.0 + 0.2 * (wrinkle + mottle))
+  0.16 + 0.05 * mottle + 0.035 * wrinkle + (winter + false_band) * (1.0 + 0.3 * (wrinkle + mottle))
 }
 
 // How much deeper a band lies here than in the middle of the core. It shrinks as the layers do.
@@ -78,9 +78,9 @@ pub fn Ice.readings(self) -> List<F64> {
 
 // Refrozen meltwater is glassy, with a sharp white crust beneath it. It never crosses the core.
 fn melt(phase: F64, across: F64, character: Character) -> F64 {
-  crust = character.false_strength * ease(0.12, 0.15, phase) * bell(phase - 0.15, 0.13)
-  glass = 0.11 * ease(0.0, 0.05, phase) * (1.0 - ease(0.12, 0.15, phase))
-  (crust - glass) * (1.0 - ease(0.25, 0.75, across * character.melt_side))
+  crust = character.false_strength * ease(0.08, 0.13, phase) * bell(phase - 0.17, 0.14)
+  glass = 0.06 * ease(0.02, 0.07, phase) * (1.0 - ease(0.08, 0.13, phase))
+  (crust - glass) * (1.0 - ease(0.4, 0.9, across * character.melt_side))
 }
 
 // A smooth hump, which is 1 in the middle and has died away at twice the spread.

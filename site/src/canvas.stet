@@ -1,0 +1,72 @@
+// A canvas that stays sharp at any size, and the plain shapes that the pictures are made of.
+import browser
+
+// A pen that works in CSS pixels, and the size of its canvas.
+pub data Surface { pen: CanvasRenderingContext2D, width: F64, height: F64 }
+
+// It's painted afresh whenever its size or its `scene` changes.
+pub view Canvas<T: Equal + Copy + Owned>(scene: T, on.paint: Surface, ...canvas) {
+  var mounted: HTMLCanvasElement? = none
+  var size = (0, 0)
+
+  fn watch(canvas: HTMLCanvasElement) {
+    @mounted = canvas
+    ResizeObserver(_ => @size = (canvas.client_width, canvas.client_height)).observe(canvas)
+  }
+
+  task repaint {
+    restart on scene, @size
+
+    canvas = @mounted else return
+    on.paint(wipe(canvas, F64(@size.0), F64(@size.1)) else return)
+  }
+
+  <canvas on.mount={watch(element)} ...></canvas>
+}
+
+fn wipe(canvas: HTMLCanvasElement, width: F64, height: F64) -> Surface? {
+  if width == 0.0 or height == 0.0 { return none }
+  ratio = window.device_pixel_ratio
+  canvas.width = (width * ratio).round()
+  canvas.height = (height * ratio).round()
+  pen = try canvas.get_context("2d")
+  pen.scale(ratio, ratio)
+  pen.font = "600 12px system-ui, sans-serif"
+  pen.text_baseline = :middle
+  pen.line_join = :round
+  Surface { pen, width, height }
+}
+
+pub fn Surface.box(self, left: F64, top: F64, right: F64, bottom: F64, color: Str) {
+  @pen.fill_style = color
+  @pen.fill_rect(left, top, right - left, bottom - top)
+}
+
+pub fn Surface.upright(self, x: F64, top: F64, bottom: F64, color: Str, width: F64 = 1.0) {
+  left = (x - width / 2.0).round()
+  @box(left, top, left + width, bottom, color)
+}
+
+pub fn Surface.line(self, points: [(F64, F64)], color: Str, width: F64 = 1.0) {
+  @trace(points)
+  @pen.stroke_style = color
+  @pen.line_width = width
+  @pen.stroke()
+}
+
+pub fn Surface.shape(self, points: [(F64, F64)], color: Str) {
+  @trace(points)
+  @pen.fill_style = color
+  @pen.fill()
+}
+
+pub fn Surface.text(self, text: Str, x: F64, y: F64, color: Str, align: CanvasTextAlign = :center) {
+  @pen.fill_style = color
+  @pen.text_align = align
+  @pen.fill_text(text, x, y)
+}
+
+fn Surface.trace(self, points: [(F64, F64)]) {
+  @pen.begin_path()
+  for (x, y) in points { @pen.line_to(x, y) }
+}

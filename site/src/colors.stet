@@ -1,0 +1,11 @@
+// The canvases' colors. style.css repeats those that the legend and the figures share.
+
+pub const night = "#07131d"
+pub const rule = "#25404f"
+pub const muted = "#8fabbb"
+pub const bright = "#eaf6fb"
+pub const meter = "#6fc3e0"
+pub const meter_fill = "#6fc3e022"
+pub const mark = "#ffd166"
+pub const ash = "#d9a273"
+pub const ash_grain = "#a8744c"
