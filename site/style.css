@@ -2,12 +2,59 @@
 
 @palette { color: #6fc3e0 }
 
+/* The page is always dark, as a room with a light table is. src/colors.stet has these too. */
 :root {
-  --font-heading: "Iowan Old Style", "Palatino Linotype", Palatino, Georgia, "Liberation Serif", serif;
+  --night: #07131d;
+  --mark: #ffd166;
+  --ice: #6fc3e0;
+
+  --background: #0c1d2a;
+  --card: #122838;
+  --popover: #122838;
+  --border: #25404f;
+  --muted: #183245;
+  --secondary: #183245;
+  --accent: #1b384d;
+  --muted-foreground: #9db7c6;
+  --font-heading: "Iowan Old Style", "Palatino Linotype", Palatino, Georgia, serif;
+  --gutter: 36px;
 }
 
-body { background: #0b1b27 }
+.masthead {
+  display: flex;
+  flex-wrap: wrap;
+  align-items: center;
+  gap: 0 1.25rem;
+  padding: 0.75rem var(--gutter);
+  border-bottom: 1px solid var(--border);
 
-canvas { display: block; width: 100% }
+  h1, p { margin: 0 }
+  h1 { display: flex; align-items: center; gap: 0.5rem; font-size: 1.5rem }
+  h1 svg { color: var(--ice) }
+}
 
-#ice { height: 380px }
+/* The light table */
+
+#bench { background: var(--night); border-block: 1px solid var(--border) }
+
+canvas { display: block; width: 100%; user-select: none; -webkit-tap-highlight-color: transparent }
+
+#ice { height: clamp(300px, 100svh - 410px, 480px); cursor: crosshair; touch-action: pan-y }
+
+#overview { height: 54px; margin-top: 4px; cursor: ew-resize; touch-action: pan-y }
+
+.toolbar {
+  display: flex;
+  flex-wrap: wrap;
+  align-items: center;
+  gap: 0.5rem 1.25rem;
+  padding: 0.625rem var(--gutter) 0.75rem;
+}
+
+.zoom > div { position: static; display: flex; flex-direction: row }
+
+#magnification { min-width: 2.5rem; text-align: start }
+
+@media (width < 720px) {
+  :root { --gutter: 16px }
+}

@@ -1,6 +1,7 @@
 // The canvases' colors. style.css repeats those that the legend and the figures share.
 
 pub const night = "#07131d"
+pub const shade = "#07131d80"
 pub const rule = "#25404f"
 pub const muted = "#8fabbb"
 pub const bright = "#eaf6fb"

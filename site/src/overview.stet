@@ -1,0 +1,49 @@
+// The whole core in a strip, with a frame round the part that's on the light table.
+import ./canvas { Canvas, Surface }
+import ./colors
+import ./desk
+import ./ice_picture { Tray, paint_ice }
+import ./lens { Lens }
+import ./viewer
+
+pub view Overview() {
+  var is_held = false
+
+  <Canvas
+    id="overview"
+    role="img"
+    aria-label="The whole core"
+    scene={(desk.label, viewer.lens)}
+    on.paint={paint(value)}
+    on.pointerdown={
+      @is_held = event.button == 0
+      if @is_held { jump(event) }
+    }
+    on.pointermove={if @is_held { jump(event) }}
+    on.pointerup={@is_held = false}
+    on.pointercancel={@is_held = false}
+  />
+}
+
+fn jump(event: PointerEvent) {
+  depth = Lens.whole(desk.core.length(), event.width).depth_at(event.x)
+  viewer.look_through(viewer.lens.centered_on(depth))
+}
+
+fn paint(surface: Surface) {
+  lens = Lens.whole(desk.core.length(), surface.width)
+  tray = Tray { lens, top: 14.0, bottom: surface.height - 14.0 }
+  paint_ice(surface, tray, desk.ice)
+  surface.upright(tray.x_of(desk.core.ash_depth()), tray.top, tray.bottom, colors.ash, width: 3.0)
+  paint_frame(surface, tray)
+}
+
+fn paint_frame(surface: Surface, tray: Tray) {
+  left = tray.lens.x_of(max(viewer.lens.left, 0.0)) - 2.0
+  right = tray.lens.x_of(min(viewer.lens.right(), tray.lens.length)) + 2.0
+  surface.box(0.0, tray.top, left, tray.bottom, colors.shade)
+  surface.box(right, tray.top, surface.width, tray.bottom, colors.shade)
+  (top, bottom) = (3.0, surface.height - 3.0)
+  corners = [(left, top), (right, top), (right, bottom), (left, bottom), (left, top)]
+  surface.line(corners, colors.muted, width: 2.0)
+}

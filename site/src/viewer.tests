@@ -1,0 +1,54 @@
+import test_tabs { css, open_tab, wait }
+import ./helpers { first_core, table, text_of, x_of }
+
+with test_tabs
+
+test "each winter is drawn where it lies, and moves with the wheel" {
+  tab = open_tab("/")
+  tab.scroll_by(table, 0.0, 100.0)
+  expect tab.name_of(table) == "Ice core, 0.06 m to 1.34 m"
+  for layer in first_core.layers[..8] {
+    winter = tab.color_at(table, x_of(layer.midwinter()) - 100.0, 170.0)
+    autumn = tab.color_at(table, x_of(layer.bottom) - 100.0, 170.0)
+    expect winter.g > autumn.g + 25
+  }
+}
+
+test "the ice follows a drag, and stays where it's let go" {
+  tab = open_tab("/")
+  tab.point_at(table, 600.0, 150.0)
+  tab.pointer_down()
+  tab.point_at(table, 364.0, 150.0)
+  wait(1s)
+  tab.pointer_up()
+  tab.point_at(table, 100.0, 150.0)
+  wait(1s)
+  expect tab.name_of(table) == "Ice core, 0.20 m to 1.48 m"
+}
+
+test "zooming in stops at full magnification" {
+  tab = open_tab("/")
+  expect text_of(tab, "#magnification") == "50%"
+  tab.click("Zoom in")
+  expect text_of(tab, "#magnification") == "100%" and tab.is_disabled("Zoom in")
+  expect tab.name_of(table) == "Ice core, 0.28 m to 0.92 m"
+}
+
+test "a pinch zooms" {
+  tab = open_tab("/")
+  tab.finger_down(table, 400.0, 150.0)
+  tab.finger_down(table, 600.0, 150.0, finger: 2)
+  tab.finger_move(table, 700.0, 150.0, finger: 2)
+  tab.finger_up(finger: 2)
+  tab.finger_up()
+  expect text_of(tab, "#magnification") == "75%"
+}
+
+test "a click on the overview goes to that part of the core" {
+  tab = open_tab("/")
+  tab.click("Zoom in")
+  tab.click(css("#overview"))
+
+  // The core is 1.64 m long, and 0.64 m of it fits.
+  expect tab.name_of(table) == "Ice core, 0.50 m to 1.14 m"
+}
