@@ -6,6 +6,7 @@
 :root {
   --night: #07131d;
   --mark: #ffd166;
+  --ash: #d9a273;
   --ice: #6fc3e0;
 
   --background: #0c1d2a;
@@ -33,6 +34,20 @@
   h1 svg { color: var(--ice) }
 }
 
+.headline {
+  display: grid;
+  grid-template-columns: auto 1fr;
+  align-items: center;
+  gap: 0.25rem 2.5rem;
+  min-height: 5.25rem;
+  padding: 0.75rem var(--gutter);
+
+  h2 { margin: 0; font-size: clamp(1.5rem, 2.6vw, 2.125rem); font-weight: 500 }
+  p { margin: 0; max-width: 46rem; color: var(--muted-foreground); font-size: 0.9375rem }
+}
+
+.ash { color: var(--ash) }
+
 /* The light table */
 
 #bench { background: var(--night); border-block: 1px solid var(--border) }
@@ -54,6 +69,15 @@ canvas { display: block; width: 100%; user-select: none; -webkit-tap-highlight-c
 .zoom > div { position: static; display: flex; flex-direction: row }
 
 #magnification { min-width: 2.5rem; text-align: start }
+
+.editing { --gap: 0 }
+
+#tally {
+  margin-block: 0;
+  color: var(--muted-foreground);
+
+  strong { color: var(--mark); font-size: 1.125rem }
+}
 
 @media (width < 720px) {
   :root { --gutter: 16px }

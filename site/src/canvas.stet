@@ -1,5 +1,6 @@
 // A canvas that stays sharp at any size, and the plain shapes that the pictures are made of.
 import browser
+import ./colors
 
 // A pen that works in CSS pixels, and the size of its canvas.
 pub data Surface { pen: CanvasRenderingContext2D, width: F64, height: F64 }
@@ -64,6 +65,15 @@ pub fn Surface.text(self, text: Str, x: F64, y: F64, color: Str, align: CanvasTe
   @pen.fill_style = color
   @pen.text_align = align
   @pen.fill_text(text, x, y)
+}
+
+// Dark words on a colored label, centered on a point.
+pub fn Surface.tag(self, text: Str, x: F64, y: F64, width: F64, color: Str) {
+  @pen.begin_path()
+  @pen.round_rect(x - width / 2.0, y - 10.0, width, 20.0, 4.0)
+  @pen.fill_style = color
+  @pen.fill()
+  @text(text, x, y + 1.0, colors.night)
 }
 
 fn Surface.trace(self, points: [(F64, F64)]) {

@@ -13,7 +13,7 @@ pub view Overview() {
     id="overview"
     role="img"
     aria-label="The whole core"
-    scene={(desk.label, viewer.lens)}
+    scene={(desk.label, viewer.lens, desk.marks)}
     on.paint={paint(value)}
     on.pointerdown={
       @is_held = event.button == 0
@@ -36,6 +36,9 @@ fn paint(surface: Surface) {
   paint_ice(surface, tray, desk.ice)
   surface.upright(tray.x_of(desk.core.ash_depth()), tray.top, tray.bottom, colors.ash, width: 3.0)
   paint_frame(surface, tray)
+  for depth in desk.marks.depths {
+    surface.upright(tray.x_of(depth), tray.top - 7.0, tray.top, colors.mark, width: 2.0)
+  }
 }
 
 fn paint_frame(surface: Surface, tray: Tray) {

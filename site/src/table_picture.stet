@@ -1,8 +1,12 @@
 // Paints the light table: the stretch of core that's in view, and all that's laid over it.
 import ./canvas { Surface }
+import ./colors
+import ./core { year_at }
 import ./desk
 import ./ice_picture { Tray, paint_ash, paint_bubbles, paint_ice }
 import ./instruments { paint_meter, paint_ruler, ruler_height }
+import ./marks { Marks }
+import ./marks_picture { Flag, paint_ash_tag, paint_flags }
 import ./viewer
 
 // A lane for labels runs along each side of the ice.
@@ -10,7 +14,7 @@ pub const lane_height = 40.0
 
 const meter_height = 44.0
 
-pub fn paint_table(surface: Surface) {
+pub fn paint_table(surface: Surface, marks: Marks) {
   lens = viewer.lens
   meter_bottom = surface.height - ruler_height
   meter = Tray { lens, top: meter_bottom - meter_height, bottom: meter_bottom }
@@ -20,4 +24,15 @@ pub fn paint_table(surface: Surface) {
   paint_ash(surface, tray, desk.ash)
   paint_meter(surface, meter, desk.readings)
   paint_ruler(surface, lens)
+  paint_count(surface, tray, marks)
+}
+
+fn paint_count(surface: Surface, tray: Tray, marks: Marks) {
+  if viewer.hairline is some(depth) {
+    surface.upright(tray.lens.x_of(depth), tray.top, surface.height - ruler_height, colors.bright)
+  }
+
+  guess = if marks.depths.is_empty() { "Ash" } else { "Ash: {year_at(marks.depths.size)}?" }
+  paint_ash_tag(surface, tray, desk.core.ash_depth(), guess)
+  paint_flags(surface, tray, marks.depths.map(depth => Flag { depth, color: colors.mark }))
 }

@@ -1,12 +1,45 @@
 // The controls beneath the light table.
+import icons { Icon }
 import extra/zoomable/buttons
+import ./core { year_at }
+import ./desk
 import ./lens { full_scale }
 import ./viewer
 
 pub view Toolbar() {
   <div class="toolbar">
     <Zoom/>
+    <Editing/>
+    <Tally/>
   </div>
+}
+
+view Editing() {
+  <div class="row editing">
+    <button class="ghost" disabled={not desk.history.can_undo()} on.click={desk.undo_change()}>
+      <Icon name={icons.undo_2}/><span>"Undo"</span>
+    </button>
+    <button class="ghost" disabled={not desk.history.can_redo()} on.click={desk.redo_change()}>
+      <Icon name={icons.redo_2}/><span>"Redo"</span>
+    </button>
+    <button class="ghost" disabled={desk.marks.depths.is_empty()} on.click={desk.clear_marks()}>
+      <Icon name={icons.eraser}/><span>"Clear"</span>
+    </button>
+  </div>
+}
+
+view Tally() {
+  live count = desk.marks.depths.size
+
+  <p id="tally" class="end" role="status">
+    if @count == 0 {
+      "No winters marked yet"
+    } else {
+      <strong>{@count.with_noun("winter", "winters")}</strong>
+      " marked, back to the summer of "
+      <strong>"{year_at(@count)}"</strong>
+    }
+  </p>
 }
 
 view Zoom() {

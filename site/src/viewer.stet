@@ -7,6 +7,9 @@ const glide_milliseconds = 450.0
 var width = 0.0
 var moved: Lens? = none
 
+// The depth of the hairline, which shows where a mark would go.
+pub var hairline: F64? = none
+
 pub live lens = @moved?.resized(@width) else Lens(desk.core.length(), @width)
 
 task start_at_the_surface {
@@ -14,9 +17,12 @@ task start_at_the_surface {
 
   glide_to.stop()
   @moved = none
+  @hairline = none
 }
 
 pub fn set_width(pixels: F64) { @width = pixels }
+
+pub fn set_hairline(depth: F64?) { @hairline = depth }
 
 pub fn look_through(next: Lens) {
   glide_to.stop()
