@@ -7,6 +7,9 @@
   --night: #07131d;
   --mark: #ffd166;
   --ash: #d9a273;
+  --found: #7fe0b4;
+  --extra: #ff8a70;
+  --missed: #c3a6ff;
   --ice: #6fc3e0;
 
   --background: #0c1d2a;
@@ -35,18 +38,35 @@
 }
 
 .headline {
-  display: grid;
-  grid-template-columns: auto 1fr;
+  display: flex;
+  flex-wrap: wrap;
   align-items: center;
   gap: 0.25rem 2.5rem;
   min-height: 5.25rem;
   padding: 0.75rem var(--gutter);
 
-  h2 { margin: 0; font-size: clamp(1.5rem, 2.6vw, 2.125rem); font-weight: 500 }
-  p { margin: 0; max-width: 46rem; color: var(--muted-foreground); font-size: 0.9375rem }
+  h2 { margin: 0; font-family: var(--font-heading); font-size: clamp(1.5rem, 2.6vw, 2.125rem); font-weight: 500 }
+  p { flex: 1 1 20rem; margin: 0; max-width: 46rem; color: var(--muted-foreground); font-size: 0.9375rem }
 }
 
-.ash { color: var(--ash) }
+.lab .ash { color: var(--ash) }
+.lab .found { color: var(--found) }
+.lab .extra { color: var(--extra) }
+.lab .missed { color: var(--missed) }
+
+/* The three figures read as a sum: extra marks − missed winters = dating error. */
+.sum {
+  display: flex;
+  gap: 1.75rem;
+  margin: 0;
+
+  div { position: relative; display: flex; flex-direction: column-reverse; text-align: center }
+  dt { color: var(--muted-foreground); font-size: 0.8125rem; font-weight: 400 }
+  dd { margin: 0; font-size: 2rem; font-weight: 600; line-height: 2.25rem }
+  div::before { position: absolute; inset: 0 auto auto -1.3rem; font-size: 1.5rem; line-height: 2.25rem }
+  div:nth-child(2)::before { content: "−" }
+  div:nth-child(3)::before { content: "=" }
+}
 
 /* The light table */
 

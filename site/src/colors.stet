@@ -1,4 +1,5 @@
 // The canvases' colors. style.css repeats those that the legend and the figures share.
+import ./alignment { Pairing }
 
 pub const night = "#07131d"
 pub const shade = "#07131d80"
@@ -10,3 +11,13 @@ pub const meter_fill = "#6fc3e022"
 pub const mark = "#ffd166"
 pub const ash = "#d9a273"
 pub const ash_grain = "#a8744c"
+pub const found = "#7fe0b4"
+pub const extra = "#ff8a70"
+pub const missed = "#c3a6ff"
+pub const missed_wash = "#b08cff40"
+
+pub table of(pairing: Pairing) -> Str {
+  :matched(_, _) => found
+  :extra(_)      => extra
+  :missed(_)     => missed
+}

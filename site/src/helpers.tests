@@ -32,3 +32,19 @@ pub fn hex_at(tab: BrowserTab, target: Str, x: F64, y: F64) -> Text {
 pub fn drawn_marks(tab: BrowserTab, depths: [Int]) -> List<Int> {
   depths.filter(depth => hex_at(tab, table, x_of(depth), 100.0) == colors.mark)
 }
+
+// Marks the first core from top to bottom, scrolling on the way, and hands the count in.
+pub fn count_first_core(tab: BrowserTab, adding: [Int] = [], skipping: [Int] = []) {
+  winters = first_core.layers[..first_core.ash_age].map(layer => layer.midwinter())
+  depths = winters.filter(depth => not skipping.has(depth)) + adding
+  mark(tab, depths.filter(depth => depth < 1200))
+  tab.scroll_by(table, 0.0, 400.0)
+  for depth in depths.filter(depth => depth >= 1200) { click_at(tab, x_of(depth) - 400.0) }
+  tab.click("Date the ash")
+}
+
+// Doubles the winter at 303, falls for the bubbles at 641 and the melts at 1045 and 1114, and
+// misses a faint winter at 686 and a plain one at 1498.
+pub fn count_carelessly(tab: BrowserTab) {
+  count_first_core(tab, adding: [330, 641, 1045, 1114], skipping: [686, 1498])
+}

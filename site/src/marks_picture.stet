@@ -1,37 +1,96 @@
-// Paints the marks that someone has made, and the flags that say what year each stands for.
+// Paints what's laid over the ice: the marks and their flags, and at the end the true winters.
 import ./canvas { Surface }
 import ./colors
-import ./core { year_at }
+import ./core { Layer, year_at }
+import ./dating { Dating }
 import ./ice_picture { Tray }
 
 pub const flag_width = 42.0
 
+const slip_tag_width = 56.0
+
 pub data Flag { depth: Int, color: Text }
 
-// Where marks are too close for each to have its year, some only get a pointer.
 pub fn paint_flags(surface: Surface, tray: Tray, flags: [Flag]) {
-  var free_from = -F64.infinity()
+  labeled = spaced_out(tray, flags.map(flag => flag.depth), flag_width)
   for age, flag in flags {
     x = tray.x_of(flag.depth).round()
-    has_room = tray.x_of(flag.depth) >= free_from
-    if has_room { free_from = tray.x_of(flag.depth) + flag_width + 2.0 }
-    if not tray.lens.shows(F64(flag.depth)) { continue }
-
-    surface.upright(x, tray.top, tray.bottom, colors.shade, width: 4.0)
-    surface.upright(x, tray.top - 6.0, tray.bottom, flag.color, width: 2.0)
     base = tray.top - 12.0
+    surface.upright(x, tray.top, tray.bottom, colors.shade, width: 4.0)
+    surface.upright(x, base, tray.bottom, flag.color, width: 2.0)
     surface.shape([(x - 6.0, base), (x + 6.0, base), (x, base + 9.0)], flag.color)
-    if has_room {
+    if labeled.has(flag.depth) {
       surface.tag("{year_at(age)}", x, base - 9.0, flag_width, flag.color)
     }
   }
 }
 
 // The ice beneath the ash is dimmed, since it plays no part in the count.
-pub fn paint_ash_tag(surface: Surface, tray: Tray, depth: Int, text: Str) {
+pub fn paint_ash_tag(surface: Surface, tray: Tray, depth: Int, text: Str, stem: F64) {
   x = tray.x_of(depth)
   end = tray.lens.x_of(tray.lens.length)
   surface.box(x + 4.0 * tray.lens.scale, tray.top, end + 1.0, tray.bottom, colors.shade)
-  surface.upright(x, tray.bottom, tray.bottom + 30.0, colors.ash)
-  surface.tag(text, x, tray.bottom + 38.0, 84.0, colors.ash)
+  surface.upright(x, tray.bottom, tray.bottom + stem, colors.ash)
+  surface.tag(text, x - 14.0, tray.bottom + stem + 10.0, 84.0, colors.ash)
+}
+
+// The counted years run above the ice and the true ones below it, so they can be seen to drift.
+pub fn paint_alignment(surface: Surface, tray: Tray, dating: Dating) {
+  var marks = List<Flag>(), winters = List<Flag>()
+  for pairing in dating.pairings {
+    color = colors.of(pairing)
+    if pairing.mark() is some(depth) { marks.push(Flag { depth, color }) }
+    if pairing.winter() is some(winter) { winters.push(Flag { depth: winter.midwinter(), color }) }
+    match pairing {
+      :matched(_, winter) => underline(surface, tray, winter, color)
+      :missed(winter) => {
+        underline(surface, tray, winter, color)
+        wash(surface, tray, winter)
+      }
+      :extra(_) => continue
+    }
+  }
+
+  paint_flags(surface, tray, marks)
+  paint_true_years(surface, tray, winters)
+  extra = dating.slips.filter(slip => slip.cause.is_extra).map(slip => slip.depth)
+  missed = dating.slips.filter(slip => not slip.cause.is_extra).map(slip => slip.depth)
+  for depth in spaced_out(tray, extra, slip_tag_width) {
+    surface.tag("extra", tray.x_of(depth), tray.top + 20.0, slip_tag_width, colors.extra)
+  }
+
+  for depth in spaced_out(tray, missed, slip_tag_width) {
+    surface.tag("missed", tray.x_of(depth), tray.bottom - 20.0, slip_tag_width, colors.missed)
+  }
+}
+
+// The line spans the depths at which a mark would match the winter.
+fn underline(surface: Surface, tray: Tray, winter: Layer, color: Str) {
+  (left, right) = (tray.x_of(winter.cold_top()), tray.x_of(winter.bottom))
+  surface.box(left, tray.bottom, right, tray.bottom + 3.0, color)
+}
+
+fn wash(surface: Surface, tray: Tray, winter: Layer) {
+  (left, right) = (tray.x_of(winter.cold_top()), tray.x_of(winter.bottom))
+  surface.box(left, tray.top, right, tray.bottom, colors.missed_wash)
+}
+
+fn paint_true_years(surface: Surface, tray: Tray, winters: [Flag]) {
+  labeled = spaced_out(tray, winters.map(winter => winter.depth), flag_width)
+  for age, winter in winters {
+    (x, base) = (tray.x_of(winter.depth), tray.bottom + 2.0)
+    surface.shape([(x - 5.0, base), (x + 5.0, base), (x, base + 8.0)], winter.color)
+    if labeled.has(winter.depth) { surface.text("{year_at(age)}", x, base + 19.0, winter.color) }
+  }
+}
+
+// As many of the depths as can each have a label of this width without overlapping.
+fn spaced_out(tray: Tray, depths: [Int], width: F64) -> List<Int> {
+  var chosen = List<Int>()
+  for depth in depths {
+    if chosen.last() is some(last) and F64(depth - last) * tray.lens.scale <= width { continue }
+    chosen.push(depth)
+  }
+
+  chosen
 }

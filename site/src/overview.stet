@@ -6,6 +6,8 @@ import ./ice_picture { Tray, paint_ice }
 import ./lens { Lens }
 import ./viewer
 
+const tick_height = 7.0
+
 pub view Overview() {
   var is_held = false
 
@@ -13,7 +15,7 @@ pub view Overview() {
     id="overview"
     role="img"
     aria-label="The whole core"
-    scene={(desk.label, viewer.lens, desk.marks)}
+    scene={(desk.label, viewer.lens, desk.marks, desk.dating is none)}
     on.paint={paint(value)}
     on.pointerdown={
       @is_held = event.button == 0
@@ -36,9 +38,28 @@ fn paint(surface: Surface) {
   paint_ice(surface, tray, desk.ice)
   surface.upright(tray.x_of(desk.core.ash_depth()), tray.top, tray.bottom, colors.ash, width: 3.0)
   paint_frame(surface, tray)
-  for depth in desk.marks.depths {
-    surface.upright(tray.x_of(depth), tray.top - 7.0, tray.top, colors.mark, width: 2.0)
+  paint_ticks(surface, tray)
+}
+
+// Marks go above the strip, and once the ash is dated, the true winters go below it.
+fn paint_ticks(surface: Surface, tray: Tray) {
+  above = tray.top - tick_height
+  dating = desk.dating else {
+    for depth in desk.marks.depths { tick(surface, tray.x_of(depth), above, colors.mark) }
+    return
   }
+
+  for pairing in dating.pairings {
+    color = colors.of(pairing)
+    if pairing.mark() is some(depth) { tick(surface, tray.x_of(depth), above, color) }
+    if pairing.winter() is some(winter) {
+      tick(surface, tray.x_of(winter.midwinter()), tray.bottom, color)
+    }
+  }
+}
+
+fn tick(surface: Surface, x: F64, top: F64, color: Str) {
+  surface.upright(x, top, top + tick_height, color, width: 2.0)
 }
 
 fn paint_frame(surface: Surface, tray: Tray) {

@@ -29,7 +29,7 @@ pub fn bubbles(ice: Ice) -> List<Speck> {
 pub fn ash(ice: Ice) -> List<Speck> {
   var rng = random.stream(ice.core.label.number, 101)
   layer = ice.core.layers[ice.core.ash_age]
-  List.filled_by(900, _ => speck(ice, in_summer(layer, 0.15, edit rng), layer, edit rng))
+  List.filled_by(1400, _ => speck(ice, in_summer(layer, 0.2, edit rng), layer, edit rng))
 }
 
 // A depth near midsummer. `spread` is the farthest that it may be, as a part of the year.

@@ -6,7 +6,7 @@ import ./desk
 import ./ice_picture { Tray, paint_ash, paint_bubbles, paint_ice }
 import ./instruments { paint_meter, paint_ruler, ruler_height }
 import ./marks { Marks }
-import ./marks_picture { Flag, paint_ash_tag, paint_flags }
+import ./marks_picture { Flag, paint_alignment, paint_ash_tag, paint_flags }
 import ./viewer
 
 // A lane for labels runs along each side of the ice.
@@ -24,7 +24,14 @@ pub fn paint_table(surface: Surface, marks: Marks) {
   paint_ash(surface, tray, desk.ash)
   paint_meter(surface, meter, desk.readings)
   paint_ruler(surface, lens)
-  paint_count(surface, tray, marks)
+  if desk.dating is some(dating) {
+    // The tag hangs lower now, to leave room for the true years.
+    answer = "Ash: {year_at(dating.true_age)}"
+    paint_ash_tag(surface, tray, desk.core.ash_depth(), answer, stem: 32.0)
+    paint_alignment(surface, tray, dating)
+  } else {
+    paint_count(surface, tray, marks)
+  }
 }
 
 fn paint_count(surface: Surface, tray: Tray, marks: Marks) {
@@ -33,6 +40,6 @@ fn paint_count(surface: Surface, tray: Tray, marks: Marks) {
   }
 
   guess = if marks.depths.is_empty() { "Ash" } else { "Ash: {year_at(marks.depths.size)}?" }
-  paint_ash_tag(surface, tray, desk.core.ash_depth(), guess)
+  paint_ash_tag(surface, tray, desk.core.ash_depth(), guess, stem: 10.0)
   paint_flags(surface, tray, marks.depths.map(depth => Flag { depth, color: colors.mark }))
 }

@@ -9,8 +9,15 @@ import ./viewer
 pub view Toolbar() {
   <div class="toolbar">
     <Zoom/>
-    <Editing/>
-    <Tally/>
+    if desk.dating is none {
+      <Editing/>
+      <Tally/>
+      <button class="primary" disabled={desk.marks.depths.is_empty()} on.click={desk.hand_in()}>
+        "Date the ash"
+      </button>
+    } else {
+      <button on.click={desk.count_again()}>"Count it again"</button>
+    }
   </div>
 }
 
