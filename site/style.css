@@ -49,6 +49,8 @@
   p { flex: 1 1 20rem; margin: 0; max-width: 46rem; color: var(--muted-foreground); font-size: 0.9375rem }
 }
 
+#verdict { display: block; color: var(--foreground) }
+
 .lab .ash { color: var(--ash) }
 .lab .found { color: var(--found) }
 .lab .extra { color: var(--extra) }
@@ -84,6 +86,8 @@ canvas { display: block; width: 100%; user-select: none; -webkit-tap-highlight-c
   align-items: center;
   gap: 0.5rem 1.25rem;
   padding: 0.625rem var(--gutter) 0.75rem;
+
+  p { margin-block: 0 }
 }
 
 .zoom > div { position: static; display: flex; flex-direction: row }
@@ -93,10 +97,27 @@ canvas { display: block; width: 100%; user-select: none; -webkit-tap-highlight-c
 .editing { --gap: 0 }
 
 #tally {
-  margin-block: 0;
   color: var(--muted-foreground);
 
   strong { color: var(--mark); font-size: 1.125rem }
+}
+
+/* Beneath the light table */
+
+main { padding-bottom: 1rem }
+
+.part {
+  margin-top: 1rem;
+
+  > :not(canvas) { margin: 0 var(--gutter) }
+  > h2 { margin-bottom: 0.375rem; font-family: var(--font-heading); font-size: 1.25rem }
+}
+
+#chart { height: 198px; cursor: pointer }
+
+#slips {
+  th, td { text-align: start; white-space: normal }
+  td button { white-space: nowrap }
 }
 
 @media (width < 720px) {

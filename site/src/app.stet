@@ -6,6 +6,7 @@ import ./desk
 import ./headline { Headline }
 import ./light_table { LightTable }
 import ./overview { Overview }
+import ./report { Report }
 import ./toolbar { Toolbar }
 
 view Page() {
@@ -21,6 +22,7 @@ view Page() {
         <Overview/>
         <Toolbar/>
       </section>
+      if desk.dating is some(dating) { <Report dating={dating}/> }
     </main>
     <dialog.ConfirmDialog/>
     <toasts.ToastList/>

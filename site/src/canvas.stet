@@ -1,5 +1,6 @@
 // A canvas that stays sharp at any size, and the plain shapes that the pictures are made of.
 import browser
+import math { tau }
 import ./colors
 
 // A pen that works in CSS pixels, and the size of its canvas.
@@ -43,6 +44,12 @@ pub fn Surface.box(self, left: F64, top: F64, right: F64, bottom: F64, color: St
   @pen.fill_rect(left, top, right - left, bottom - top)
 }
 
+pub fn Surface.frame(self, left: F64, top: F64, right: F64, bottom: F64, color: Str) {
+  @pen.stroke_style = color
+  @pen.line_width = 2
+  @pen.stroke_rect(left, top, right - left, bottom - top)
+}
+
 pub fn Surface.upright(self, x: F64, top: F64, bottom: F64, color: Str, width: F64 = 1.0) {
   left = (x - width / 2.0).round()
   @box(left, top, left + width, bottom, color)
@@ -57,6 +64,13 @@ pub fn Surface.line(self, points: [(F64, F64)], color: Str, width: F64 = 1.0) {
 
 pub fn Surface.shape(self, points: [(F64, F64)], color: Str) {
   @trace(points)
+  @pen.fill_style = color
+  @pen.fill()
+}
+
+pub fn Surface.dot(self, x: F64, y: F64, radius: F64, color: Str) {
+  @pen.begin_path()
+  @pen.arc(x, y, radius, 0, tau)
   @pen.fill_style = color
   @pen.fill()
 }

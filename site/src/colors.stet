@@ -13,6 +13,7 @@ pub const ash = "#d9a273"
 pub const ash_grain = "#a8744c"
 pub const found = "#7fe0b4"
 pub const extra = "#ff8a70"
+pub const extra_wash = "#ff8a7038"
 pub const missed = "#c3a6ff"
 pub const missed_wash = "#b08cff40"
 

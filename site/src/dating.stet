@@ -1,20 +1,22 @@
 // Dates the ash from someone's marks, and accounts for each year by which they're out.
+import fields
 import ./alignment { Pairing, align }
 import ./core { Core, Layer, year_at }
 import ./marks { Marks }
 
 pub table Cause | is_extra: Bool | description: Str {
-  melt          | true           | "A summer melt"
-  bubbles       | true           | "A train of bubbles"
-  doubled       | true           | "The same winter twice"
-  clear_ice     | true           | "Clear summer ice"
-  faint         | false          | "A faint winter"
-  crowded       | false          | "Squeezed against its neighbor"
-  overlooked    | false          | "A plain winter"
+  melt          | true           | "a summer melt"
+  bubbles       | true           | "a train of bubbles"
+  doubled       | true           | "a second mark on one winter"
+  clear_ice     | true           | "clear summer ice"
+  faint         | false          | "a faint winter"
+  crowded       | false          | "a winter squeezed against another"
+  overlooked    | false          | "a plain winter"
 }
 
 // An extra mark or a missed winter. `error` is how far out the count is just below it.
 pub data Slip { depth: Int, year: Int, cause: Cause, error: Int }
+pub Slip is fields.Fields
 
 // An age is a number of winters, and a positive error makes the ash too old.
 pub type Dating {

@@ -22,7 +22,7 @@ pub live ash = specks.ash(@ice)
 
 pub var marks = Marks()
 pub var history = undo.History<Marks>.new()
-var is_dated = false
+pub var is_dated = false
 
 // This is none until the count is handed in. After that, the marks can't be changed.
 pub live dating: Dating? = if @is_dated { date_ash(@core, @marks) } else { none }

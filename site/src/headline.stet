@@ -25,7 +25,10 @@ view Briefing() {
 view Verdict(dating: Dating) {
   <div class="headline">
     <h2>"The ash fell in " <span class="ash">"{year_at(dating.true_age)}"</span></h2>
-    <p id="verdict" class.found={dating.slips.is_empty()}>{verdict(dating)}</p>
+    <p>
+      <span id="verdict">{verdict(dating)}</span>
+      <small>"Your years run above the ice, and the true ones below it."</small>
+    </p>
     <dl class="sum">
       <div><dt>"Extra marks"</dt><dd class="extra">"{dating.extra()}"</dd></div>
       <div><dt>"Missed winters"</dt><dd class="missed">"{dating.missed()}"</dd></div>

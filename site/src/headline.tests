@@ -1,7 +1,7 @@
 import test_tabs { css, open_tab, wait }
 import ./colors
 import ./helpers {
-  count_carelessly, count_first_core, drawn_marks, hex_at, mark, table, text_of, x_of,
+  click_at, count_carelessly, count_first_core, drawn_marks, hex_at, mark, table, text_of, whole_x,
 }
 
 with test_tabs
@@ -15,11 +15,11 @@ test "a careless count is given its error, and each slip is drawn on the ice" {
     == "You said 2001, which makes it 2 years too old. You found 21 of the 23 winters."
   expect text_of(tab, ".sum div") == "Extra marks 4 | Missed winters 2 | Dating error +2"
 
-  tab.scroll_by(table, 0.0, -2000.0)
-  expect [303, 330, 641].map(depth => hex_at(tab, table, x_of(depth), 100.0))
+  expect tab.name_of(table) == "Ice core, 0.00 m to 1.64 m"
+  expect [303, 330, 641].map(depth => hex_at(tab, table, whole_x(depth), 100.0))
     == [colors.found, colors.extra, colors.extra]
   under_the_ice = tab.bounding_box(table).height - 113.0
-  expect [576, 641, 686].map(depth => hex_at(tab, table, x_of(depth), under_the_ice))
+  expect [576, 641, 686].map(depth => hex_at(tab, table, whole_x(depth), under_the_ice))
     == [colors.found, "#000000", colors.missed]
 }
 
@@ -39,8 +39,8 @@ test "a dated count can't be changed, but it can be started again" {
   tab = open_tab("/")
   count_first_core(tab)
   wait(1s)
-  tab.scroll_by(table, 0.0, -2000.0)
-  mark(tab, [30, 126])
+  click_at(tab, whole_x(30))
+  click_at(tab, whole_x(126))
   expect text_of(tab, ".sum dd") == "0 | 0 | 0"
   tab.click("Count it again")
   expect drawn_marks(tab, [30, 126]) == [] and tab.is_disabled("Undo")

@@ -10,6 +10,9 @@ pub const first_core = drill(Label { site: :halcyon, number: 1 })
 
 pub fn x_of(depth: Int) -> F64 { 36.0 + F64(depth) }
 
+// A picture of the whole core spreads its 1640 mm over 1208 pixels.
+pub fn whole_x(depth: Int) -> F64 { 36.0 + F64(depth) * 1208.0 / 1640.0 }
+
 pub fn text_of(tab: BrowserTab, selector: Str) -> Text { tab.texts(css(selector)).join(" | ") }
 
 pub fn click_at(tab: BrowserTab, x: F64, y: F64 = 150.0) {

@@ -28,7 +28,9 @@ pub view LightTable() {
     id="ice"
     role="img"
     aria-label="Ice core, {@in_view}"
-    scene={(desk.label, viewer.lens, viewer.hairline, shown_marks(), desk.dating is none)}
+    scene={
+      (desk.label, viewer.lens, viewer.hairline, viewer.chosen_slip, shown_marks(), desk.is_dated)
+    }
     on.paint={
       viewer.set_width(value.width)
       paint_table(value, shown_marks())
@@ -53,7 +55,7 @@ fn press(event: PointerEvent) {
   viewer.glide_to.stop()
   @pointers.press(event)
   @flick = Flick()
-  is_on_a_flag = event.y < lane_height and @pointers.count() == 1 and desk.dating is none
+  is_on_a_flag = event.y < lane_height and @pointers.count() == 1 and not desk.is_dated
   @drag = if is_on_a_flag { mark_under(event).map(from => Drag { from, to: from }) } else { none }
 }
 

@@ -64,6 +64,12 @@ pub fn paint_alignment(surface: Surface, tray: Tray, dating: Dating) {
   }
 }
 
+// Frames the slip that the person asked to see.
+pub fn paint_spotlight(surface: Surface, tray: Tray, depth: Int) {
+  x = tray.x_of(depth)
+  surface.frame(x - 36.0, tray.top + 3.0, x + 36.0, tray.bottom - 3.0, colors.bright)
+}
+
 // The line spans the depths at which a mark would match the winter.
 fn underline(surface: Surface, tray: Tray, winter: Layer, color: Str) {
   (left, right) = (tray.x_of(winter.cold_top()), tray.x_of(winter.bottom))

@@ -15,7 +15,7 @@ pub view Overview() {
     id="overview"
     role="img"
     aria-label="The whole core"
-    scene={(desk.label, viewer.lens, desk.marks, desk.dating is none)}
+    scene={(desk.label, viewer.lens, desk.marks, desk.is_dated)}
     on.paint={paint(value)}
     on.pointerdown={
       @is_held = event.button == 0
@@ -67,7 +67,5 @@ fn paint_frame(surface: Surface, tray: Tray) {
   right = tray.lens.x_of(min(viewer.lens.right(), tray.lens.length)) + 2.0
   surface.box(0.0, tray.top, left, tray.bottom, colors.shade)
   surface.box(right, tray.top, surface.width, tray.bottom, colors.shade)
-  (top, bottom) = (3.0, surface.height - 3.0)
-  corners = [(left, top), (right, top), (right, bottom), (left, bottom), (left, top)]
-  surface.line(corners, colors.muted, width: 2.0)
+  surface.frame(left, 3.0, right, surface.height - 3.0, colors.muted)
 }

@@ -6,7 +6,7 @@ import ./desk
 import ./ice_picture { Tray, paint_ash, paint_bubbles, paint_ice }
 import ./instruments { paint_meter, paint_ruler, ruler_height }
 import ./marks { Marks }
-import ./marks_picture { Flag, paint_alignment, paint_ash_tag, paint_flags }
+import ./marks_picture { Flag, paint_alignment, paint_ash_tag, paint_flags, paint_spotlight }
 import ./viewer
 
 // A lane for labels runs along each side of the ice.
@@ -29,6 +29,7 @@ pub fn paint_table(surface: Surface, marks: Marks) {
     answer = "Ash: {year_at(dating.true_age)}"
     paint_ash_tag(surface, tray, desk.core.ash_depth(), answer, stem: 32.0)
     paint_alignment(surface, tray, dating)
+    if viewer.chosen_slip is some(slip) { paint_spotlight(surface, tray, slip.depth) }
   } else {
     paint_count(surface, tray, marks)
   }

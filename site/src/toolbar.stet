@@ -2,21 +2,26 @@
 import icons { Icon }
 import extra/zoomable/buttons
 import ./core { year_at }
+import ./dating { Slip }
 import ./desk
 import ./lens { full_scale }
+import ./report { SlipText }
 import ./viewer
 
 pub view Toolbar() {
   <div class="toolbar">
     <Zoom/>
-    if desk.dating is none {
+    if desk.dating is some(dating) {
+      <button class="ghost" on.click={desk.count_again()}>
+        <Icon name={icons.rotate_ccw}/>"Count it again"
+      </button>
+      if not dating.slips.is_empty() { <SlipStepper slips={dating.slips}/> }
+    } else {
       <Editing/>
       <Tally/>
       <button class="primary" disabled={desk.marks.depths.is_empty()} on.click={desk.hand_in()}>
         "Date the ash"
       </button>
-    } else {
-      <button on.click={desk.count_again()}>"Count it again"</button>
     }
   </div>
 }
@@ -59,5 +64,29 @@ view Zoom() {
     <span id="magnification" class="muted number">
       "{(100.0 * viewer.lens.scale / full_scale).to_fixed(0)}%"
     </span>
+  </div>
+}
+
+// Goes through the slips in order of depth, and round again from either end.
+view SlipStepper(slips: List<Slip>) {
+  live position = slips.find_where(slip => viewer.chosen_slip == slip)
+  live previous = ((@position else 0) - 1).floor_mod(slips.size)
+  live next = ((@position else -1) + 1).floor_mod(slips.size)
+
+  <p id="slip-caption" class="end" role="status">
+    if @position is some(at) {
+      <span class="muted">"{at + 1} of {slips.size} · "</span>
+      <SlipText slip={slips[at]}/>
+    } else {
+      <span class="muted">"{slips.size.with_noun("slip", "slips")} to look at"</span>
+    }
+  </p>
+  <div class="row">
+    <button class="icon" aria-label="Previous slip" on.click={viewer.show_slip(slips[@previous])}>
+      <Icon name={icons.chevron_left}/>
+    </button>
+    <button class="primary" on.click={viewer.show_slip(slips[@next])}>
+      "Next slip"<Icon name={icons.chevron_right}/>
+    </button>
   </div>
 }

@@ -1,4 +1,5 @@
 // Where the person is looking.
+import ./dating { Slip }
 import ./desk
 import ./lens { Lens }
 
@@ -10,14 +11,21 @@ var moved: Lens? = none
 // The depth of the hairline, which shows where a mark would go.
 pub var hairline: F64? = none
 
-pub live lens = @moved?.resized(@width) else Lens(desk.core.length(), @width)
+pub var chosen_slip: Slip? = none
 
-task start_at_the_surface {
-  restart on desk.label
+pub live lens = @moved?.resized(@width) else opening_lens()
+
+// A count begins at the surface, and a dated core is shown whole, with every slip in view.
+fn opening_lens() -> Lens {
+  at_surface = Lens(desk.core.length(), @width)
+  if desk.is_dated { at_surface.zoomed(0.0, 0.0) } else { at_surface }
+}
+
+task start_afresh {
+  restart on desk.label, desk.is_dated
 
   glide_to.stop()
-  @moved = none
-  @hairline = none
+  (@moved, @hairline, @chosen_slip) = (none, none, none)
 }
 
 pub fn set_width(pixels: F64) { @width = pixels }
@@ -30,6 +38,13 @@ pub fn look_through(next: Lens) {
 }
 
 pub fn zoom(factor: F64) { look_through(@lens.zoomed(factor, @width / 2.0)) }
+
+pub fn show_slip(slip: Slip) {
+  @chosen_slip = slip
+  zoom(F64.infinity())
+  glide_to(F64(slip.depth))
+  Window.scroll_into_view("bench")
+}
 
 pub action glide_to(depth: F64) {
   restart if running

@@ -1,0 +1,68 @@
+import test_tabs { css, open_tab, wait }
+import ./colors
+import ./helpers { count_carelessly, count_first_core, hex_at, mark, table, text_of, whole_x }
+
+with test_tabs
+
+const graph = css("#chart")
+
+test "every slip is listed, with its year, its cause and the error so far" {
+  tab = open_tab("/")
+  count_carelessly(tab)
+  expect tab.texts(css("#slips tbody tr:has(button)")) == [
+    "0.33 m 2025 Extra: a second mark on one winter +1",
+    "0.64 m 2022 Extra: a train of bubbles +2",
+    "0.69 m 2022 Missed: a faint winter +1",
+    "1.04 m 2017 Extra: a summer melt +2",
+    "1.11 m 2016 Extra: a summer melt +3",
+    "1.50 m 2008 Missed: a plain winter +2",
+  ]
+  expect hex_at(tab, css("#overview"), whole_x(641), 10.0) == colors.extra
+  expect hex_at(tab, css("#overview"), whole_x(686), 43.0) == colors.missed
+}
+
+test "the chart's line is at the running error all the way down to the ash" {
+  tab = open_tab("/")
+  count_carelessly(tab)
+
+  // The axis runs from +3 at 24 pixels down to -1 at 144.
+  for (depth, error) in [(200, 0), (500, 1), (663, 2), (900, 1), (1080, 2), (1300, 3), (1580, 2)] {
+    expect hex_at(tab, graph, whole_x(depth), 114.0 - 30.0 * F64(error)) == colors.bright
+  }
+
+  expect hex_at(tab, graph, whole_x(1620), 54.0) != colors.bright
+  expect hex_at(tab, graph, whole_x(641), 54.0) == colors.extra
+  expect hex_at(tab, graph, whole_x(686), 84.0) == colors.missed
+  expect tab.name_of(graph).ends_with("to +2 at the ash")
+}
+
+test "a missed winter takes the chart below zero" {
+  tab = open_tab("/")
+  count_first_core(tab, skipping: [686])
+  expect hex_at(tab, graph, whole_x(600), 84.0) == colors.bright
+  expect hex_at(tab, graph, whole_x(800), 144.0) == colors.bright
+}
+
+test "the list, the chart and the buttons each bring a slip under the lens" {
+  tab = open_tab("/")
+  tab.set_frame_rate(5)
+  count_carelessly(tab)
+  tab.click("0.69 m")
+  wait(1s)
+  expect text_of(tab, "#slip-caption") == "3 of 6 · Missed: a faint winter"
+  expect tab.name_of(table) == "Ice core, 0.37 m to 1.01 m"
+  tab.point_at(graph, whole_x(1450), 100.0)
+  tab.pointer_down()
+  tab.pointer_up()
+  expect text_of(tab, "#slip-caption") == "6 of 6 · Missed: a plain winter"
+  tab.click("Next slip")
+  expect text_of(tab, "#slip-caption").starts_with("1 of 6")
+  tab.click("Previous slip")
+  expect text_of(tab, "#slip-caption").starts_with("6 of 6")
+}
+
+test "a perfect count has nothing to list" {
+  tab = open_tab("/")
+  count_first_core(tab)
+  expect tab.has_text(css(".part"), "There are none.") and not tab.is_visible("Next slip")
+}
