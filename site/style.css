@@ -120,6 +120,25 @@ main { padding-bottom: 1rem }
   td button { white-space: nowrap }
 }
 
+/* Dialogs */
+
+.sites {
+  --gap: 0.5rem;
+
+  button {
+    display: grid;
+    grid-template-columns: 1fr auto;
+    gap: 0.25rem;
+    padding: 0.75rem 1rem;
+    border: 1px solid var(--border);
+    border-radius: var(--radius);
+  }
+
+  button:hover { border-color: var(--ice); background: var(--accent) }
+  strong { font-family: var(--font-heading); font-size: 1.1875rem }
+  small { grid-column: 1 / -1 }
+}
+
 @media (width < 720px) {
   :root { --gutter: 16px }
 }

@@ -1,20 +1,17 @@
 // Count the Winters: date a streak of ash by counting the yearly bands in an ice core.
-import icons { Icon }
 import widgets/dialog
 import widgets/toasts
 import ./desk
 import ./headline { Headline }
 import ./light_table { LightTable }
+import ./masthead { Masthead }
 import ./overview { Overview }
 import ./report { Report }
 import ./toolbar { Toolbar }
 
 view Page() {
   <div class="lab dark">
-    <header class="masthead">
-      <h1><Icon name={icons.snowflake}/>"Count the Winters"</h1>
-      <p id="core-title" class="muted">{desk.label.title()}</p>
-    </header>
+    <Masthead/>
     <main>
       <Headline/>
       <section id="bench" aria-label="Light table">

@@ -1,4 +1,6 @@
 // The core that's being counted, and the marks that have been made on it.
+import router
+import storage
 import extra/undo
 import widgets/dialog
 import widgets/toasts
@@ -6,26 +8,54 @@ import ./core { drill }
 import ./dating { Dating, date_ash }
 import ./ice { Ice }
 import ./marks { Marks }
-import ./sites { Label }
+import ./notebook { Entry, Notebook }
+import ./sites { Label, Site, last_core_number }
 import ./specks
 import ./wording { meters }
+
+// A newcomer's core has one of every trap, well spread out.
+const first_label = Label { site: :halcyon, number: 1 }
 
 // Marks that stop farther than this above the ash suggest a count that isn't finished.
 const unfinished_gap = 100
 
-pub live label = Label { site: :halcyon, number: 1 }
+pub var history = undo.History<Marks>.new()
+
+live saved = storage.slot("notebook", Notebook {}, on.outside_change: @history.clear())
+
+// With no core in its address, the page opens the one that was worked on last.
+var opening_label = @saved.value.entries.first()?.label else first_label
+
+pub live label = Label.parse(router.query("core") else "") else @opening_label
 pub live core = drill(@label)
 pub live ice = Ice(@core)
 pub live readings = @ice.readings()
 pub live bubbles = specks.bubbles(@ice)
 pub live ash = specks.ash(@ice)
 
-pub var marks = Marks()
-pub var history = undo.History<Marks>.new()
-pub var is_dated = false
+live entry = @saved.value.entry(@label)
+pub live marks = Marks.at(@entry.marks.filter(depth => 0 <= depth < @core.ash_depth()))
 
-// This is none until the count is handed in. After that, the marks can't be changed.
+// Once a count is handed in and dated, its marks can't be changed.
+pub live is_dated = @entry.is_dated
 pub live dating: Dating? = if @is_dated { date_ash(@core, @marks) } else { none }
+
+task forget_history {
+  restart on @label, @is_dated
+
+  @history.clear()
+}
+
+task explain_a_bad_link {
+  if router.query("core") is some(code) and Label.parse(code) is none {
+    toasts.show("That link doesn't name a core, so here's another.", kind: :warning)
+  }
+}
+
+pub fn drill_at(site: Site) {
+  fresh = Label { site, number: 1 + Random.below(last_core_number) }
+  router.push("?core={fresh.code()}")
+}
 
 pub fn add_mark(depth: Int) {
   if @is_dated or not (0 <= depth < @core.length()) { return }
@@ -43,17 +73,25 @@ pub fn move_mark(from: Int, to: Int) { change_marks(it => it.move(from, to)) }
 
 pub fn clear_marks() { change_marks(it => it = Marks()) }
 
-pub fn undo_change() { @history.undo(edit @marks) }
+pub fn undo_change() { save_marks(it => @history.undo(edit it)) }
 
-pub fn redo_change() { @history.redo(edit @marks) }
+pub fn redo_change() { save_marks(it => @history.redo(edit it)) }
 
-fn change_marks(change: fn(edit Marks)) {
-  if not @is_dated { @history.change(edit @marks, change) }
+fn change_marks(change: fn(edit Marks)) { save_marks(it => @history.change(edit it, change)) }
+
+fn save_marks(change: fn(edit Marks)) {
+  if @is_dated { return }
+  var changed = copy @marks
+  change(edit changed)
+  save(Entry { label: @label, marks: changed.depths })
 }
+
+fn save(changed: Entry) { @saved.change(it => it.write(changed)) }
 
 pub action hand_in() {
   skip if running
 
+  asked_about = @entry
   gap = @core.ash_depth() - (@marks.depths.last() else return)
   if gap > unfinished_gap {
     is_sure = await dialog.confirm(
@@ -62,14 +100,19 @@ pub action hand_in() {
       accept: "Date it anyway",
       decline: "Keep counting",
     )
-    if not is_sure { return }
+
+    // Back, or another tab, may have changed the count while the question was showing.
+    if not is_sure or @entry != asked_about { return }
   }
 
-  @is_dated = true
-  @history.clear()
+  save(Entry { ..@entry, is_dated: true })
 }
 
-pub fn count_again() {
-  @is_dated = false
-  @marks = Marks()
+pub action count_again() {
+  overlap if running
+
+  dated = @entry
+  save(Entry { label: @label })
+  is_regretted = await toasts.show_with_button("Your marks were wiped.", "Bring them back")
+  if is_regretted { save(dated) }
 }

@@ -1,8 +1,10 @@
 // The window is 1280 pixels wide. There a core opens at one pixel to a millimeter, with its surface
 // 36 pixels from the left edge.
+import json
 import test_tabs { BrowserTab, css }
 import ./colors
 import ./core { drill }
+import ./notebook { Entry, Notebook }
 import ./sites { Label }
 
 pub const table = css("#ice")
@@ -36,13 +38,13 @@ pub fn drawn_marks(tab: BrowserTab, depths: [Int]) -> List<Int> {
   depths.filter(depth => hex_at(tab, table, x_of(depth), 100.0) == colors.mark)
 }
 
-// Marks the first core from top to bottom, scrolling on the way, and hands the count in.
+pub const first_winters = first_core.layers[..first_core.ash_age].map(layer => layer.midwinter())
+
+// Hands in a whole count. Its marks arrive as another tab's would, which is quicker than clicking.
 pub fn count_first_core(tab: BrowserTab, adding: [Int] = [], skipping: [Int] = []) {
-  winters = first_core.layers[..first_core.ash_age].map(layer => layer.midwinter())
-  depths = winters.filter(depth => not skipping.has(depth)) + adding
-  mark(tab, depths.filter(depth => depth < 1200))
-  tab.scroll_by(table, 0.0, 400.0)
-  for depth in depths.filter(depth => depth >= 1200) { click_at(tab, x_of(depth) - 400.0) }
+  marks = first_winters.filter(depth => not skipping.has(depth)) + adding
+  saved = Notebook { entries: [Entry { label: first_core.label, marks }] }
+  tab.store(:local, "notebook", json.encode(saved))
   tab.click("Date the ash")
 }
 

@@ -1,4 +1,5 @@
 // The places where a core can be drilled, and the label that names each core.
+import json { Json }
 
 pub type Percent = Int where 0 <= it <= 100
 
@@ -14,11 +15,26 @@ pub table Site | title: Str | squeeze: Squeeze | warm: Percent | bubbly: Percent
   farthest  | "Farthest Deep"   | 26 | 22 | 18 | 24 | 16
 }
 
+pub Site is Json
+
 pub const last_core_number = 9999
 
 pub type CoreNumber = Int where 1 <= it <= last_core_number
 
 // The same label always gives the same core, so a label is all that a link or a save needs.
 pub data Label { site: Site, number: CoreNumber }
+pub Label is Json
 
 pub fn Label.title(self) -> Text { "{@site.title}, core {@number}" }
+
+// How a label is written in a link, as in "thaw-412".
+pub fn Label.code(self) -> Text { "{@site.name}-{@number}" }
+
+pub fn Label.parse(code: Str) -> Label? {
+  (name, some(digits)) = code.cut('-') else return none
+  Label { site: try Site.from_name(name), number: try CoreNumber.of(try digits.to_int()) }
+}
+
+test "a label's code reads back" (label: Label) { expect Label.parse(label.code()) == label }
+
+expect Label.parse(each("", "thaw", "thaw-", "thaw-0", "thaw-10000", "mars-3")) is none

@@ -1,0 +1,16 @@
+import test_tabs { open_tab }
+import ./helpers { click_at, first_winters, mark, table, text_of, x_of }
+
+with test_tabs
+
+test "clicking every winter down to the ash is a perfect count" {
+  set_time_limit(120s)
+  tab = open_tab("/")
+  mark(tab, first_winters[..11])
+  tab.scroll_by(table, 0.0, 400.0)
+  for depth in first_winters[11..] { click_at(tab, x_of(depth) - 400.0) }
+  expect text_of(tab, "#tally") == "23 winters marked, back to the summer of 2003"
+  tab.click("Date the ash")
+  expect text_of(tab, "#verdict")
+    == "You said 2003. You found all 23 winters and nothing fooled you: a perfect count."
+}

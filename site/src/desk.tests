@@ -1,0 +1,91 @@
+import test_tabs { css, open_blank_tab, open_tab }
+import ./helpers { count_carelessly, drawn_marks, mark, table, text_of }
+
+with test_tabs
+
+test "a reload keeps the marks, and the verdict" {
+  tab = open_tab("/")
+  mark(tab, [30])
+  tab.reload()
+  expect drawn_marks(tab, [30]) == [30]
+  count_carelessly(tab)
+  tab.reload()
+  expect text_of(tab, ".sum dd") == "4 | 2 | +2"
+}
+
+test "a new core starts blank at its surface, and Back returns to the old one's marks" {
+  tab = open_tab("/")
+  mark(tab, [126])
+  tab.scroll_by(table, 0.0, 300.0)
+  tab.click("New core")
+  tab.click(css(".sites button", showing: "Thaw Saddle"))
+  expect text_of(tab, "#core-title").starts_with("Thaw Saddle, core ")
+  expect tab.name_of(table) == "Ice core, 0.00 m to 1.24 m"
+  expect drawn_marks(tab, [126]) == [] and tab.is_disabled("Undo")
+  mark(tab, [200])
+  tab.back()
+  expect drawn_marks(tab, [126, 200]) == [126] and tab.is_disabled("Undo")
+}
+
+test "a copied link shows a friend the same ice" {
+  tab = open_tab("/")
+  tab.click("New core")
+  tab.click(css(".sites button", showing: "Farthest Deep"))
+  tab.click("Copy link")
+  expect (tab.copied() else "").ends_with(tab.address())
+  friend = open_tab(tab.address(), browser: "friend")
+  for x in [150.0, 420.0, 900.0] {
+    expect friend.color_at(table, x, 150.0) == tab.color_at(table, x, 150.0)
+  }
+}
+
+test "the page opens at the core that was worked on last, unless a link names one" {
+  tab = open_tab("/?core=thaw-412")
+  mark(tab, [126])
+  tab.visit("/")
+  expect text_of(tab, "#core-title") == "Thaw Saddle, core 412"
+  tab.visit("/?core=mars-3")
+  expect tab.has_text(css(".toast"), "doesn't name a core")
+}
+
+test "two tabs add to one count, and neither can undo the other's marks" {
+  (first, second) = (open_tab("/"), open_tab("/"))
+  mark(first, [126])
+  mark(second, [303])
+  expect drawn_marks(first, [126, 303]) == [126, 303] and first.is_disabled("Undo")
+}
+
+test "agreeing to date one core doesn't date another" {
+  tab = open_tab("/")
+  mark(tab, [126])
+  tab.click("New core")
+  tab.click(css(".sites button", showing: "Thaw Saddle"))
+  mark(tab, [200])
+  tab.click("Date the ash")
+  tab.back()
+  if tab.is_visible("Date it anyway") { tab.click("Date it anyway") }
+  expect text_of(tab, ".headline h2") == "When did the ash fall?"
+}
+
+test "a count that was wiped by mistake can be brought back" {
+  tab = open_tab("/")
+  count_carelessly(tab)
+  tab.click("Count it again")
+  tab.click("Bring them back")
+  expect text_of(tab, ".sum dd") == "4 | 2 | +2"
+}
+
+test "saved marks that are out of order, repeated or outside the ice are tidied" {
+  tab = open_blank_tab()
+  untidy = `{"label": {"site": "halcyon", "number": 1}, "marks": [303, 126, 126, -4, 1600]}`
+  tab.store(:local, "notebook", "\{\"entries\": [{untidy}]}")
+  tab.visit("/")
+  expect text_of(tab, "#tally") == "2 winters marked, back to the summer of 2024"
+}
+
+test "counting goes on when nothing more can be saved" {
+  tab = open_tab("/")
+  tab.set_storage_full(true)
+  mark(tab, [126, 303])
+  expect drawn_marks(tab, [126, 303]) == [126, 303]
+}

@@ -1,0 +1,31 @@
+// The page's title, and the buttons that lead away from this core.
+import browser
+import icons { Icon }
+import widgets/toasts
+import ./desk
+import ./drill_dialog { DrillDialog }
+
+pub view Masthead() {
+  var is_drilling = false
+
+  <header class="masthead">
+    <h1><Icon name={icons.snowflake}/>"Count the Winters"</h1>
+    <p id="core-title" class="muted">{desk.label.title()}</p>
+    <div class="row end">
+      <button class="ghost" on.click={await copy_link()}>
+        <Icon name={icons.link}/><span>"Copy link"</span>
+      </button>
+      <button on.click={@is_drilling = true}><Icon name={icons.drill}/>"New core"</button>
+    </div>
+  </header>
+  if @is_drilling { <DrillDialog on.close={@is_drilling = false}/> }
+}
+
+fn copy_link() {
+  link = "{window.location.origin}{window.location.pathname}?core={desk.label.code()}"
+  if await Clipboard.write(link) {
+    toasts.show("Link copied. It opens this same core, without your marks.", kind: :success)
+  } else {
+    toasts.show("This browser wouldn't copy the link, which is {link}", duration: 0s)
+  }
+}

@@ -1,0 +1,25 @@
+// What's saved in the browser: the marks on each core that someone has worked on.
+import json { Json }
+import ./sites { Label }
+
+pub data Entry { label: Label, marks: List<Int> = [], is_dated: Bool = false }
+pub Entry is Json
+
+// The entry that was changed last comes first.
+pub data Notebook { entries: List<Entry> = [] }
+pub Notebook is Json
+
+pub fn Notebook.entry(self, label: Label) -> Entry {
+  @entries.first_where(entry => entry.label == label) else Entry { label }
+}
+
+// A blank entry isn't kept.
+pub fn Notebook.write(edit self, entry: Entry) {
+  claim @entry(entry.label) == entry
+
+  // Work on one core never loses the work on another.
+  claim every other in old @entries { other.label == entry.label or @entries.has(other) }
+
+  @entries.retain(other => other.label != entry.label)
+  if entry.is_dated or not entry.marks.is_empty() { @entries.insert(0, entry) }
+}
