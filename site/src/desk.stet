@@ -22,9 +22,10 @@ const unfinished_gap = 100
 pub var history = undo.History<Marks>.new()
 
 live saved = storage.slot("notebook", Notebook {}, on.outside_change: @history.clear())
+pub live entries = @saved.value.entries
 
 // With no core in its address, the page opens the one that was worked on last.
-var opening_label = @saved.value.entries.first()?.label else first_label
+var opening_label = @entries.first()?.label else first_label
 
 pub live label = Label.parse(router.query("core") else "") else @opening_label
 pub live core = drill(@label)
@@ -34,7 +35,7 @@ pub live bubbles = specks.bubbles(@ice)
 pub live ash = specks.ash(@ice)
 
 live entry = @saved.value.entry(@label)
-pub live marks = Marks.at(@entry.marks.filter(depth => 0 <= depth < @core.ash_depth()))
+pub live marks = @entry.marks_on(@core)
 
 // Once a count is handed in and dated, its marks can't be changed.
 pub live is_dated = @entry.is_dated

@@ -1,9 +1,16 @@
 // What's saved in the browser: the marks on each core that someone has worked on.
 import json { Json }
+import ./core { Core }
+import ./marks { Marks }
 import ./sites { Label }
 
 pub data Entry { label: Label, marks: List<Int> = [], is_dated: Bool = false }
 pub Entry is Json
+
+// What's saved may have been edited by hand, so marks that the page couldn't have made are ignored.
+pub fn Entry.marks_on(self, core: Core) -> Marks {
+  Marks.at(@marks.filter(depth => 0 <= depth < core.ash_depth()))
+}
 
 // The entry that was changed last comes first.
 pub data Notebook { entries: List<Entry> = [] }

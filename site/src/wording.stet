@@ -9,7 +9,6 @@ pub fn signed(number: Int) -> Text {
 }
 
 pub fn describe_error(years: Int) -> Text {
-  if years == 0 { return "the right year" }
   direction = if years > 0 { "too old" } else { "too young" }
   "{years.abs().with_noun("year", "years")} {direction}"
 }

@@ -1,0 +1,60 @@
+// Every core that someone has worked on, and how each count went.
+import fields
+import extra/data_table
+import widgets/dialog
+import ./core { drill }
+import ./dating { date_ash }
+import ./desk
+import ./notebook { Entry }
+import ./wording { describe_error }
+
+// A count that hasn't been handed in has no `slips`, since they would give its answer away.
+data Line { code: Text, title: Text, marks: Int, slips: Int?, outcome: Text }
+Line is fields.Fields
+
+fn line_for(entry: Entry) -> Line {
+  core = drill(entry.label)
+  marks = entry.marks_on(core)
+  (code, title) = (entry.label.code(), entry.label.title())
+  line = Line { code, title, marks: marks.depths.size, slips: none, outcome: "Still counting" }
+  if not entry.is_dated { return line }
+
+  dating = date_ash(core, marks)
+  outcome = match (dating.slips.size, dating.error()) {
+    (0, _) => "Perfect"
+    (_, 0) => "Right by luck"
+    (_, error) => describe_error(error)
+  }
+
+  Line { ..line, slips: dating.slips.size, outcome }
+}
+
+pub view Logbook(on.close) {
+  live lines = desk.entries.map(line_for)
+  live columns = [
+    data_table.column("title", "Core"),
+    data_table.column("marks", "Marks"),
+    data_table.column("slips", "Slips"),
+    data_table.column("outcome", "Date of the ash"),
+  ]
+  live table = data_table.table(@lines, line => line.code, @columns)
+
+  <dialog.Dialog id="logbook" aria-label="Logbook" on.close={on.close()}>
+    <h2>"Logbook"</h2>
+    <data_table.Table
+      table={@table}
+      label="Cores"
+      empty="Mark a winter, and its core is kept here."
+    >
+      view cell(line, field) {
+        if field == "title" {
+          <a class="row-link" href="?core={line.code}" on.click={on.close()}>{line.title}</a>
+        } else {
+          "{@table.cell_text(line, field)}"
+        }
+      }
+    </data_table.Table>
+    if @table.page_count > 1 { <data_table.Footer table={@table}/> }
+    <footer><button on.click={on.close()}>"Close"</button></footer>
+  </dialog.Dialog>
+}
