@@ -78,6 +78,8 @@ canvas { display: block; width: 100%; user-select: none; -webkit-tap-highlight-c
 
 #ice { height: clamp(300px, 100svh - 410px, 480px); cursor: crosshair; touch-action: pan-y }
 
+#ice:focus-visible { outline: 1px solid var(--ice); outline-offset: -1px }
+
 #overview { height: 54px; margin-top: 4px; cursor: ew-resize; touch-action: pan-y }
 
 .toolbar {

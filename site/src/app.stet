@@ -3,6 +3,7 @@ import widgets/dialog
 import widgets/toasts
 import ./desk
 import ./headline { Headline }
+import ./keyboard
 import ./light_table { LightTable }
 import ./masthead { Masthead }
 import ./overview { Overview }
@@ -10,7 +11,7 @@ import ./report { Report }
 import ./toolbar { Toolbar }
 
 view Page() {
-  <div class="lab dark">
+  <div class="lab dark" on.keydown={keyboard.press(event)}>
     <Masthead/>
     <main>
       <Headline/>

@@ -58,17 +58,17 @@ pub fn drill_at(site: Site) {
   router.push("?core={fresh.code()}")
 }
 
-pub fn add_mark(depth: Int) {
-  if @is_dated or not (0 <= depth < @core.length()) { return }
-  if depth >= @core.ash_depth() {
+// Removes the nearest mark if it's within reach of the spot, and otherwise makes one there.
+pub fn toggle_mark(spot: F64, reach: F64) {
+  depth = spot.round().to_int_clamped()
+  if @marks.nearest(spot, reach) is some(mark) {
+    change_marks(it => it.remove(mark))
+  } else if 0 <= depth < @core.ash_depth() {
+    change_marks(it => it.add(depth))
+  } else if 0 <= depth < @core.length() and not @is_dated {
     toasts.show("That ice is older than the ash. Only mark the winters above it.")
-    return
   }
-
-  change_marks(it => it.add(depth))
 }
-
-pub fn remove_mark(depth: Int) { change_marks(it => it.remove(depth)) }
 
 pub fn move_mark(from: Int, to: Int) { change_marks(it => it.move(from, to)) }
 

@@ -2,6 +2,7 @@
 import extra/gestures { Flick, Motion, Pointers, Taps }
 import ./canvas { Canvas }
 import ./desk
+import ./keyboard
 import ./marks { Marks }
 import ./marks_picture { flag_width }
 import ./table_picture { lane_height, paint_table }
@@ -26,7 +27,8 @@ live in_view =
 pub view LightTable() {
   <Canvas
     id="ice"
-    role="img"
+    role="application"
+    tabindex="0"
     aria-label="Ice core, {@in_view}"
     scene={
       (desk.label, viewer.lens, viewer.hairline, viewer.chosen_slip, shown_marks(), desk.is_dated)
@@ -40,6 +42,7 @@ pub view LightTable() {
     on.pointerup={lift(event)}
     on.pointercancel={cancel(event)}
     on.pointerleave={viewer.set_hairline(none)}
+    on.keydown={keyboard.press(event, is_on_ice: true)}
     on.wheel={turn_wheel(event)}
   />
 }
@@ -67,7 +70,7 @@ fn move(event: PointerEvent) {
   motion = @pointers.move(event) else return
   viewer.set_hairline(none)
   if edit @drag is some(drag) {
-    drag.to = depth_under(event).clamp(0, desk.core.ash_depth() - 1)
+    drag.to = viewer.lens.depth_at(event.x).round().to_int_clamped(0, desk.core.ash_depth() - 1)
   } else {
     @flick.add(motion, event.time_stamp)
     follow(motion)
@@ -97,14 +100,7 @@ fn tap(event: PointerEvent) {
   is_repeat = @taps.is_double(event) and (event.x - @last_tap_x).abs() <= reach(event)
   @last_tap_x = event.x
   if is_repeat { return }
-  match mark_under(event) {
-    some(mark) => desk.remove_mark(mark)
-    none => desk.add_mark(depth_under(event))
-  }
-}
-
-fn depth_under(event: PointerEvent) -> Int {
-  viewer.lens.depth_at(event.x).round().to_int_clamped()
+  desk.toggle_mark(viewer.lens.depth_at(event.x), reach(event) / viewer.lens.scale)
 }
 
 fn mark_under(event: PointerEvent) -> Int? {

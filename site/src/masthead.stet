@@ -4,27 +4,33 @@ import icons { Icon }
 import widgets/toasts
 import ./desk
 import ./drill_dialog { DrillDialog }
+import ./keyboard { KeysDialog }
 import ./logbook { Logbook }
 
+type Opened = nothing | keys | logbook | drill
+
 pub view Masthead() {
-  var is_drilling = false
-  var is_reading_logbook = false
+  var opened = Opened.nothing
 
   <header class="masthead">
     <h1><Icon name={icons.snowflake}/>"Count the Winters"</h1>
     <p id="core-title" class="muted">{desk.label.title()}</p>
     <div class="row end">
+      <button class="ghost wide-only" on.click={@opened = :keys}>
+        <Icon name={icons.keyboard}/><span>"Keys"</span>
+      </button>
       <button class="ghost" on.click={await copy_link()}>
         <Icon name={icons.link}/><span>"Copy link"</span>
       </button>
-      <button class="ghost" on.click={@is_reading_logbook = true}>
+      <button class="ghost" on.click={@opened = :logbook}>
         <Icon name={icons.notebook_text}/><span>"Logbook"</span>
       </button>
-      <button on.click={@is_drilling = true}><Icon name={icons.drill}/>"New core"</button>
+      <button on.click={@opened = :drill}><Icon name={icons.drill}/>"New core"</button>
     </div>
   </header>
-  if @is_drilling { <DrillDialog on.close={@is_drilling = false}/> }
-  if @is_reading_logbook { <Logbook on.close={@is_reading_logbook = false}/> }
+  if @opened == :keys { <KeysDialog on.close={@opened = :nothing}/> }
+  if @opened == :logbook { <Logbook on.close={@opened = :nothing}/> }
+  if @opened == :drill { <DrillDialog on.close={@opened = :nothing}/> }
 }
 
 fn copy_link() {

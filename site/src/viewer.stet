@@ -37,7 +37,14 @@ pub fn look_through(next: Lens) {
   @moved = next
 }
 
-pub fn zoom(factor: F64) { look_through(@lens.zoomed(factor, @width / 2.0)) }
+pub fn visible_hairline() -> F64? {
+  depth = try @hairline
+  if @lens.left <= depth <= @lens.right() { depth } else { none }
+}
+
+pub fn zoom(factor: F64) {
+  look_through(@lens.zoomed(factor, @lens.x_of(visible_hairline() else @lens.middle())))
+}
 
 pub fn show_slip(slip: Slip) {
   @chosen_slip = slip

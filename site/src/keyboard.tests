@@ -1,0 +1,56 @@
+import test_tabs { css, open_tab }
+import ./helpers { drawn_marks, table, text_of }
+
+with test_tabs
+
+test "the arrows and Space make and remove marks, and Undo takes that back" {
+  tab = open_tab("/")
+  for key in ["shift+right", "shift+right", "shift+right", "right", "space"] { tab.press(key) }
+  expect drawn_marks(tab, [120, 125]) == [125]
+  tab.press("space")
+  expect drawn_marks(tab, [125]) == []
+  tab.press("ctrl+z")
+  expect drawn_marks(tab, [125]) == [125]
+  tab.press("ctrl+shift+z")
+  expect drawn_marks(tab, [125]) == []
+}
+
+test "a held arrow keeps going, but a held Space marks once" {
+  tab = open_tab("/")
+  for key in ["right", "space"] {
+    tab.key_down(key)
+    tab.key_repeat(key)
+    tab.key_up(key)
+  }
+
+  expect drawn_marks(tab, [5, 10]) == [10]
+}
+
+test "the ice scrolls to keep the hairline in view" {
+  tab = open_tab("/")
+  tab.point_at(table, 1148.0, 150.0)
+  tab.press("shift+right")
+  expect tab.name_of(table) == "Ice core, 0.06 m to 1.34 m"
+}
+
+test "Space still presses a button that has the focus" {
+  tab = open_tab("/")
+  tab.press("right")
+  tab.press_in("Keys", "space")
+  expect tab.has_text(css("dialog"), "Move the hairline deeper")
+  tab.click("Close")
+  expect text_of(tab, "#tally") == "No winters marked yet"
+}
+
+test "plus zooms in, with or without Shift" {
+  tab = open_tab("/")
+  if each(false, true) { tab.key_down("shift") }
+  tab.key_down("+")
+  expect text_of(tab, "#magnification") == "100%"
+}
+
+test "minus zooms out, as far as the whole core" {
+  tab = open_tab("/")
+  tab.press("-")
+  expect text_of(tab, "#magnification") == "37%"
+}
