@@ -122,6 +122,20 @@ main { padding-bottom: 1rem }
   td button { white-space: nowrap }
 }
 
+.guide {
+  display: grid;
+  grid-template-columns: repeat(4, 1fr);
+  gap: 1.25rem;
+  padding: 1.125rem var(--gutter) 0;
+
+  .part + & { margin-top: 1rem }
+  article { display: grid; grid-template-columns: 80px 1fr; gap: 0.875rem }
+  canvas { height: 120px; border-radius: 6px }
+  small { font-size: 0.75rem; font-weight: 700; letter-spacing: 0.08em; text-transform: uppercase }
+  h2 { margin: 0 0 0.125rem; font-family: var(--font-heading); font-size: 1.1875rem }
+  p { margin: 0; font-size: 0.8125rem }
+}
+
 /* Dialogs */
 
 .sites {
@@ -141,6 +155,22 @@ main { padding-bottom: 1rem }
   small { grid-column: 1 / -1 }
 }
 
+@media (width < 1100px) {
+  .guide { grid-template-columns: 1fr 1fr }
+}
+
 @media (width < 720px) {
   :root { --gutter: 16px }
+
+  /* These buttons show only their icons, and keep their words for screen readers. */
+  :is(.masthead, .editing) .ghost span { position: absolute; clip-path: inset(50%); width: 1px; overflow: hidden }
+
+  .masthead { column-gap: 0 }
+  .masthead h1 { width: 100% }
+  .masthead .row { --gap: 0 }
+  .toolbar p { order: 1; flex: 1 1 11rem; min-height: 3rem; align-content: center }
+  .toolbar p + * { order: 2 }
+  .guide { grid-template-columns: 1fr }
+  .guide canvas { height: 96px }
+  #ice { height: clamp(300px, 100svh - 440px, 400px) }
 }

@@ -2,6 +2,7 @@
 import widgets/dialog
 import widgets/toasts
 import ./desk
+import ./field_guide { FieldGuide }
 import ./headline { Headline }
 import ./keyboard
 import ./light_table { LightTable }
@@ -21,6 +22,7 @@ view Page() {
         <Toolbar/>
       </section>
       if desk.dating is some(dating) { <Report dating={dating}/> }
+      <FieldGuide/>
     </main>
     <dialog.ConfirmDialog/>
     <toasts.ToastList/>

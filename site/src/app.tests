@@ -1,5 +1,5 @@
 import test_tabs { open_tab }
-import ./helpers { click_at, first_winters, mark, table, text_of, x_of }
+import ./helpers { click_at, count_carelessly, first_winters, mark, table, text_of, x_of }
 
 with test_tabs
 

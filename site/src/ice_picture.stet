@@ -11,10 +11,12 @@ import ./specks { Speck }
 const tile_width = 128
 const tile_height = 180
 
-// A tile has 2 to the power of `level` pixels to a millimeter, and tile 0 begins at the surface.
-data Tile { level: Int, index: Int }
+// That's about 28 MB, and enough for the longest core at every magnification.
+const most_tiles = 300
 
-var tiled_core: Label? = none
+// A tile has 2 to the power of `level` pixels to a millimeter, and tile 0 begins at the surface.
+data Tile { core: Label, level: Int, index: Int }
+
 var tiles = Map<Tile, OffscreenCanvas>()
 
 // Where the core lies on a canvas.
@@ -38,7 +40,8 @@ pub fn paint_ice(surface: Surface, tray: Tray, ice: Ice) {
   for index in first..=last {
     left = on_a_pixel(lens.x_of(F64(index) * span))
     right = on_a_pixel(lens.x_of(F64(index + 1) * span))
-    pen.draw_image(picture_of(Tile { level, index }, ice), left, tray.top, right - left, height)
+    picture = picture_of(Tile { core: ice.core.label, level, index }, ice)
+    pen.draw_image(picture, left, tray.top, right - left, height)
   }
 
   pen.restore()
@@ -78,12 +81,8 @@ fn on_a_pixel(x: F64) -> F64 {
 }
 
 fn picture_of(tile: Tile, ice: Ice) -> OffscreenCanvas {
-  if @tiled_core != ice.core.label {
-    @tiled_core = ice.core.label
-    @tiles = Map()
-  }
-
   if @tiles.get(tile) is some(kept) { return kept }
+  if @tiles.size >= most_tiles { @tiles = Map() }
   picture = OffscreenCanvas(tile_width, tile_height)
   pen = picture.get_context("2d") else panic("a new canvas has a 2D context")
   pen.put_image_data(ImageData(Uint8ClampedArray(shade(tile, ice)), tile_width), 0, 0)

@@ -36,6 +36,8 @@ pub fn paint_table(surface: Surface, marks: Marks) {
 }
 
 fn paint_count(surface: Surface, tray: Tray, marks: Marks) {
+  surface.text("↑ Surface", tray.x_of(0), tray.bottom + 12.0, colors.muted, align: :left)
+  surface.text("Cloudiness", tray.x_of(0), tray.bottom + 34.0, colors.meter, align: :left)
   if viewer.hairline is some(depth) {
     surface.upright(tray.lens.x_of(depth), tray.top, surface.height - ruler_height, colors.bright)
   }
