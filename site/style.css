@@ -117,11 +117,6 @@ main { padding-bottom: 1rem }
 
 #chart { height: 198px; cursor: pointer }
 
-#slips {
-  th, td { text-align: start; white-space: normal }
-  td button { white-space: nowrap }
-}
-
 .guide {
   display: grid;
   grid-template-columns: repeat(4, 1fr);
@@ -138,6 +133,8 @@ main { padding-bottom: 1rem }
 
 /* Dialogs */
 
+#logbook { width: min(42rem, 100vw - 2rem); max-width: none }
+
 .sites {
   --gap: 0.5rem;
 
@@ -145,6 +142,7 @@ main { padding-bottom: 1rem }
     display: grid;
     grid-template-columns: 1fr auto;
     gap: 0.25rem;
+    width: 100%;
     padding: 0.75rem 1rem;
     border: 1px solid var(--border);
     border-radius: var(--radius);
@@ -153,6 +151,21 @@ main { padding-bottom: 1rem }
   button:hover { border-color: var(--ice); background: var(--accent) }
   strong { font-family: var(--font-heading); font-size: 1.1875rem }
   small { grid-column: 1 / -1 }
+}
+
+@media (width >= 1100px) {
+  .sum { margin-inline-start: auto }
+
+  /* The field guide sits beside the list of slips, to explain them. */
+  main:has(#slips) {
+    display: grid;
+    grid-template-columns: minmax(0, 1fr) 26rem;
+    align-items: start;
+
+    > :not(.guide, :has(#slips)) { grid-column: 1 / -1 }
+    .guide { grid-template-columns: 1fr }
+    .guide canvas { height: 88px }
+  }
 }
 
 @media (width < 1100px) {

@@ -1,4 +1,4 @@
-import test_tabs { open_tab }
+import test_tabs { css, open_tab }
 import ./helpers { click_at, count_carelessly, first_winters, mark, table, text_of, x_of }
 
 with test_tabs
@@ -13,4 +13,21 @@ test "clicking every winter down to the ash is a perfect count" {
   tab.click("Date the ash")
   expect text_of(tab, "#verdict")
     == "You said 2003. You found all 23 winters and nothing fooled you: a perfect count."
+}
+
+test "nothing is cut off, on a phone or on a desktop" {
+  tab = open_tab("/")
+  tab.resize(each(360, 1280), 800)
+  expect not tab.overflows_horizontally(css("html"))
+  count_carelessly(tab)
+  tab.click("Logbook")
+  expect not tab.overflows_horizontally(css("html, :has(> table)"))
+}
+
+test "clicking about at random breaks nothing" {
+  set_time_limit(120s)
+  tab = open_tab("/")
+  mark(tab, [126, 303, 641])
+  if each(false, true) { count_carelessly(tab) }
+  tab.run_random_steps(30)
 }

@@ -8,14 +8,14 @@ import ./lens { Lens }
 import ./sites { Label }
 import ./specks
 
-// The pictures are cut from this core, at each band's `depth`.
+// The pictures are cut from this core, and zoomed to leave out the neighboring bands.
 const specimen = Label { site: :farthest, number: 51 }
 
-table Band | title: Str           | is_winter: Bool | depth: Int {
-  winter   | "A winter"           | true            | 304
-  faint    | "A faint winter"     | true            | 764
-  melt     | "A summer melt"      | false           | 824
-  bubbles  | "A train of bubbles" | false           | 393
+table Band | title: Str           | is_winter: Bool | depth: Int | zoom: F64 {
+  winter   | "A winter"           | true            | 121        | 1.0
+  faint    | "A faint winter"     | true            | 764        | 1.7
+  melt     | "A summer melt"      | false           | 824        | 2.0
+  bubbles  | "A train of bubbles" | false           | 393        | 1.6
 }
 
 table advice(band: Band) -> Str {
@@ -48,7 +48,7 @@ pub view FieldGuide() {
 }
 
 fn paint(surface: Surface, band: Band) {
-  lens = Lens(@specimen_ice.core.length(), surface.width)
+  lens = Lens(@specimen_ice.core.length(), surface.width).zoomed(band.zoom, 0.0)
   tray = Tray { lens: lens.centered_on(F64(band.depth)), top: 0.0, bottom: surface.height }
   paint_ice(surface, tray, @specimen_ice)
   paint_bubbles(surface, tray, @specimen_bubbles)

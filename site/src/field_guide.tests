@@ -16,6 +16,6 @@ test "the faint winter is drawn dimmer than the plain one, whichever core is ope
   tab = open_tab("/?core=thaw-9")
   brightness =
     [Band.winter, Band.faint].map(band => tab.color_at(role(:img, band.title), 40.0, 60.0).g)
-  clear_ice = tab.color_at(role(:img, "A faint winter"), 12.0, 60.0).g
+  clear_ice = tab.color_at(role(:img, "A faint winter"), 2.0, 60.0).g
   expect brightness[0] > brightness[1] > clear_ice
 }

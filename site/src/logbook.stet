@@ -54,7 +54,7 @@ pub view Logbook(on.close) {
         }
       }
     </data_table.Table>
-    if @table.page_count > 1 { <data_table.Footer table={@table}/> }
+    if @lines.size > (data_table.Query {}).page_size { <data_table.Footer table={@table}/> }
     <footer><button on.click={on.close()}>"Close"</button></footer>
   </dialog.Dialog>
 }

@@ -29,7 +29,7 @@ view SlipTable(slips: List<Slip>) {
   ]
   live table = data_table.table(slips, slip => "{slip.depth}", @columns)
 
-  <data_table.Table id="slips" table={@table} label="Slips" cards={false}>
+  <data_table.Table id="slips" table={@table} label="Slips">
     view cell(slip, field) {
       match field {
         "depth" => <button class="link" on.click={viewer.show_slip(slip)}>
@@ -41,7 +41,7 @@ view SlipTable(slips: List<Slip>) {
       }
     }
   </data_table.Table>
-  if @table.page_count > 1 { <data_table.Footer table={@table}/> }
+  if slips.size > (data_table.Query {}).page_size { <data_table.Footer table={@table}/> }
 }
 
 pub view SlipText(slip: Slip) {

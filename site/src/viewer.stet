@@ -46,9 +46,11 @@ pub fn zoom(factor: F64) {
   look_through(@lens.zoomed(factor, @lens.x_of(visible_hairline() else @lens.middle())))
 }
 
+// Magnifies as far as it can while the years on each side stay in view.
 pub fn show_slip(slip: Slip) {
   @chosen_slip = slip
-  zoom(F64.infinity())
+  layer = desk.core.layers[desk.core.age_at(slip.depth)]
+  zoom(@width / (3.0 * F64(layer.thickness()) * @lens.scale))
   glide_to(F64(slip.depth))
   Window.scroll_into_view("bench")
 }
