@@ -9,9 +9,11 @@ import ./sites { Label }
 import ./specks { Speck }
 
 const tile_width = 128
-const tile_height = 180
 
-// That's about 28 MB, and enough for the longest core at every magnification.
+// The ice changes slowly across the core, so a few rows are shaded and then stretched.
+const tile_height = 64
+
+// That's about 10 MB, and enough for the longest core at every magnification.
 const most_tiles = 300
 
 // A tile has 2 to the power of `level` pixels to a millimeter, and tile 0 begins at the surface.
@@ -103,7 +105,7 @@ fn shade(tile: Tile, ice: Ice) -> List<u8> {
     for column in 0..tile_width {
       x = tile.index * tile_width + column
       cloud = ice.cloudiness((F64(x) + 0.5) * step, across)
-      glow = cloud * light * (0.94 + 0.12 * grain(x, row)) + gleam
+      glow = cloud * light + gleam
       at = (row * tile_width + column) * 4
       pixels[at] = byte(glow * (110.0 + 150.0 * glow))
       pixels[at + 1] = byte(18.0 + glow * (290.0 - 55.0 * glow))
@@ -112,12 +114,6 @@ fn shade(tile: Tile, ice: Ice) -> List<u8> {
   }
 
   pixels
-}
-
-// A number from 0 to 1 that seems unrelated to its neighbors', like the grain of a photograph.
-fn grain(x: Int, y: Int) -> F64 {
-  scrambled = (F64(x) * 12.9898 + F64(y) * 78.233).sin() * 43_758.5453
-  scrambled - scrambled.floor()
 }
 
 fn byte(level: F64) -> u8 { u8(level.to_int_clamped(0, 255)) }
