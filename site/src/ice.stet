@@ -58,8 +58,12 @@ pub fn Ice.cloudiness(self, depth: F64, across: F64) -> F64 {
     :bubbles => 0.65 * character.false_strength * bell(phase - 0.2, 0.115)
   }
 
-  winter = character.winter_strength * bell(phase - 0.7, character.winter_spread)
-  0.16 + 0.05 * mottle + 0.035 * wrinkle + (winter + false_band) * (1.0 + 0.3 * (wrinkle + mottle))
+  winter = bell(phase - 0.7, character.winter_spread)
+  bands = character.winter_strength * winter + false_band
+
+  // A winter's texture goes with its strength, so that a dark streak can't hide a faint one.
+  murk = (0.05 * mottle + 0.035 * wrinkle) * (1.0 - winter)
+  0.16 + murk + bands * (1.0 + 0.8 * bands * (wrinkle + mottle))
 }
 
 // How much deeper a band lies here than in the middle of the core. It shrinks as the layers do.

@@ -6,7 +6,16 @@ fn mean_at(ice: Ice, depth: F64) -> F64 {
 }
 
 test "every winter is cloudier than the ice on both sides of it" {
-  ice = Ice(drill(Label { site: each(Site.all), number: each(1..=8) }))
+  expect_winters_stand_out(Label { site: each(Site.all), number: each(1..=8) })
+}
+
+test "a faint winter stands out even where a dark streak runs through it" {
+  expect_winters_stand_out(Label { site: :windscour, number: 6926 })
+  expect_winters_stand_out(Label { site: :farthest, number: 9201 })
+}
+
+fn expect_winters_stand_out(label: Label) {
+  ice = Ice(drill(label))
   for layer in ice.core.layers {
     middle = mean_at(ice, F64(layer.midwinter()))
     expect middle > mean_at(ice, F64(layer.cold_top()) + 0.5) + 0.08
