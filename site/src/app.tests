@@ -7,8 +7,8 @@ test "clicking every winter down to the ash is a perfect count" {
   set_time_limit(120s)
   tab = open_tab("/")
   mark(tab, first_winters[..11])
-  tab.scroll_by(table, 0.0, 400.0)
-  for depth in first_winters[11..] { click_at(tab, x_of(depth) - 400.0) }
+  tab.scroll_by(table, 0.0, 396.0)
+  for depth in first_winters[11..] { click_at(tab, x_of(depth) - 396.0) }
   expect text_of(tab, "#tally") == "23 winters marked, back to the summer of 2003"
   tab.click("Date the ash")
   expect text_of(tab, "#verdict")

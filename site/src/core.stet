@@ -6,7 +6,9 @@ import ./sites { Label, Percent, Site }
 // Every core is drilled in the autumn of this year.
 pub const drilling_year = 2026
 
+// The claim on Core holds this to what the lens can show.
 const thinnest_layer = 12
+
 const fewest_layers = 9
 const surface_micrometers = 170_000
 

@@ -35,6 +35,7 @@ pub fn Dating.extra(self) -> Int { @pairings.count(pairing => pairing is :extra(
 pub fn Dating.missed(self) -> Int { @pairings.count(pairing => pairing is :missed(_)) }
 
 pub fn date_ash(core: Core, marks: Marks) -> Dating {
+  claim result.pairings == align(marks.above(core.ash_depth()), core.layers[..core.ash_age])
   claim result.counted_age == marks.depths.count(mark => mark < core.ash_depth())
   claim result.true_age == core.layers.count(layer => layer.midwinter() < core.ash_depth())
   claim result.error() == result.extra() - result.missed()

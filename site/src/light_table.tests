@@ -33,8 +33,8 @@ test "a drag, a right click and a click above the surface leave no mark" {
 
 test "a mark below the ash is refused, with the reason" {
   tab = open_tab("/")
-  tab.scroll_by(table, 0.0, 400.0)
-  click_at(tab, x_of(1595) - 400.0)
+  tab.scroll_by(table, 0.0, 396.0)
+  click_at(tab, x_of(1595) - 396.0)
   expect tab.has_text(css(".toast"), "older than the ash")
   expect text_of(tab, "#tally") == "No winters marked yet"
 }

@@ -1,6 +1,6 @@
 import test_tabs { css, open_tab, wait }
 import ./colors
-import ./helpers { count_carelessly, count_first_core, hex_at, mark, table, text_of, whole_x }
+import ./helpers { count_carelessly, count_first_core, hex_at, table, text_of, whole_x }
 
 with test_tabs
 

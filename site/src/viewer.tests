@@ -1,5 +1,6 @@
 import test_tabs { css, open_tab, wait }
-import ./helpers { first_core, table, text_of, x_of }
+import ./colors
+import ./helpers { first_core, hex_at, table, text_of, whole_x, x_of }
 
 with test_tabs
 
@@ -51,4 +52,34 @@ test "a click on the overview goes to that part of the core" {
 
   // The core is 1.64 m long, and 0.64 m of it fits.
   expect tab.name_of(table) == "Ice core, 0.50 m to 1.14 m"
+}
+
+test "the light meter peaks under a winter, and not under clear ice" {
+  tab = open_tab("/")
+  halfway_up = tab.bounding_box(table).height - 52.0
+  expect [126, 216, 303].map(depth => tab.color_at(table, x_of(depth), halfway_up).a > 0)
+    == [true, false, true]
+}
+
+test "the ash is drawn at the depth that the briefing gives" {
+  tab = open_tab("/")
+  tab.scroll_by(table, 0.0, 396.0)
+  streak = tab.color_at(table, x_of(1595) - 396.0, 158.0)
+  expect streak.r > streak.b
+  expect hex_at(tab, css("#overview"), whole_x(1595), 27.0) == colors.ash
+}
+
+test "a flick coasts on after it's let go" {
+  tab = open_tab("/")
+  tab.point_at(table, 600.0, 150.0)
+  tab.pointer_down()
+  for x in [570.0, 540.0, 510.0] {
+    wait(20ms)
+    tab.point_at(table, x, 150.0)
+  }
+
+  tab.pointer_up()
+  let_go_at = tab.name_of(table)
+  wait(500ms)
+  expect tab.name_of(table) > let_go_at
 }
