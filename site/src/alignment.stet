@@ -1,6 +1,6 @@
 // Lines up someone's marks with the true winters.
 import ./core { Layer, are_stacked }
-import ./marks { Marks, are_rising }
+import ./marks { Marks }
 
 // A mark is known by its depth, and a winter by its layer.
 pub type Pairing = matched(mark: Int, winter: Layer) | extra(mark: Int) | missed(winter: Layer)
@@ -75,8 +75,6 @@ pub proof fn nothing_is_matched_twice(marks: Marks, winters: [Layer], mark: Int,
   claim align(marks, winters).count(pairing => pairing.winter() == winter) <= 1
 
   counts_agree(align(marks, winters), mark, winter)
-  mark_occurs_once(marks.depths, mark)
-  winter_occurs_once(winters, winter)
 }
 
 proof fn counts_agree(pairings: [Pairing], mark: Int, winter: Layer) {
@@ -86,18 +84,4 @@ proof fn counts_agree(pairings: [Pairing], mark: Int, winter: Layer) {
     == pairings.filter_map(pairing => pairing.winter()).count(other => other == winter)
 
   if not pairings.is_empty() { counts_agree(pairings[..pairings.size - 1], mark, winter) }
-}
-
-proof fn mark_occurs_once(marks: [Int], mark: Int) {
-  require are_rising(marks)
-  claim marks.count(other => other == mark) <= 1
-
-  if not marks.is_empty() { mark_occurs_once(marks[..marks.size - 1], mark) }
-}
-
-proof fn winter_occurs_once(winters: [Layer], winter: Layer) {
-  require are_stacked(winters)
-  claim winters.count(other => other == winter) <= 1
-
-  if not winters.is_empty() { winter_occurs_once(winters[..winters.size - 1], winter) }
 }

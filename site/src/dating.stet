@@ -45,6 +45,10 @@ pub fn date_ash(core: Core, marks: Marks) -> Dating {
   claim (result.slips.last()?.error else 0) == result.error()
   claim result.slips.size == result.extra() + result.missed()
 
+  prove core.layers[..core.ash_age].count(layer => layer.midwinter() < core.ash_depth())
+    == core.ash_age
+  prove core.layers[core.ash_age..].count(layer => layer.midwinter() < core.ash_depth()) == 0
+
   counted = marks.above(core.ash_depth())
   pairings = align(counted, core.layers[..core.ash_age])
   proof pairings_balance(pairings)
