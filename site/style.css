@@ -11,7 +11,12 @@
   --extra: #ff8a70;
   --missed: #c3a6ff;
   --ice: #6fc3e0;
+  --font-heading: "Iowan Old Style", "Palatino Linotype", Palatino, Georgia, serif;
+  --gutter: 36px;
+}
 
+/* The look's dark grays become blues. */
+:root:has(.dark) {
   --background: #0c1d2a;
   --card: #122838;
   --popover: #122838;
@@ -20,8 +25,6 @@
   --secondary: #183245;
   --accent: #1b384d;
   --muted-foreground: #9db7c6;
-  --font-heading: "Iowan Old Style", "Palatino Linotype", Palatino, Georgia, serif;
-  --gutter: 36px;
 }
 
 .masthead {
