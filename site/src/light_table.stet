@@ -19,6 +19,7 @@ var pointers = Pointers()
 var taps = Taps()
 var last_tap_x = 0.0
 var flick = Flick()
+var was_coasting = false
 var drag: Drag? = none
 
 live in_view =
@@ -55,6 +56,7 @@ fn shown_marks() -> Marks {
 
 fn press(event: PointerEvent) {
   if event.button != 0 { return }
+  @was_coasting = viewer.glide_to.running
   viewer.glide_to.stop()
   @pointers.press(event)
   @flick = Flick()
@@ -96,6 +98,9 @@ fn cancel(event: PointerEvent) {
 }
 
 fn tap(event: PointerEvent) {
+  // A tap on ice that's still moving is only meant to stop it.
+  if @was_coasting { return }
+
   // The second half of a double click would undo the first. A quick tap on the next band is meant.
   is_repeat = @taps.is_double(event) and (event.x - @last_tap_x).abs() <= reach(event)
   @last_tap_x = event.x

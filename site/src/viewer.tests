@@ -1,6 +1,6 @@
 import test_tabs { css, open_tab, wait }
 import ./colors
-import ./helpers { first_core, hex_at, table, text_of, whole_x, x_of }
+import ./helpers { click_at, first_core, hex_at, table, text_of, whole_x, x_of }
 
 with test_tabs
 
@@ -69,7 +69,7 @@ test "the ash is drawn at the depth that the briefing gives" {
   expect hex_at(tab, css("#overview"), whole_x(1595), 27.0) == colors.ash
 }
 
-test "a flick coasts on after it's let go" {
+test "a flick coasts on until a click stops it, which leaves no mark" {
   tab = open_tab("/")
   tab.point_at(table, 600.0, 150.0)
   tab.pointer_down()
@@ -80,6 +80,10 @@ test "a flick coasts on after it's let go" {
 
   tab.pointer_up()
   let_go_at = tab.name_of(table)
+  wait(150ms)
+  click_at(tab, 510.0)
+  stopped_at = tab.name_of(table)
   wait(500ms)
-  expect tab.name_of(table) > let_go_at
+  expect stopped_at > let_go_at and tab.name_of(table) == stopped_at
+  expect text_of(tab, "#tally") == "No winters marked yet"
 }
