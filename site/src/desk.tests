@@ -67,6 +67,15 @@ test "agreeing to date one core doesn't date another" {
   expect text_of(tab, ".headline h2") == "When did the ash fall?"
 }
 
+test "a count that another tab changes during the question isn't handed in" {
+  (first, second) = (open_tab("/"), open_tab("/"))
+  mark(first, [126])
+  first.click("Date the ash")
+  mark(second, [303])
+  first.click("Date it anyway")
+  expect text_of(first, "#tally") == "2 winters marked, back to the summer of 2024"
+}
+
 test "a count that was wiped by mistake can be brought back" {
   tab = open_tab("/")
   count_carelessly(tab)

@@ -60,6 +60,7 @@ test "a flag goes back if its drag is interrupted" {
   tab.finger_move(table, x_of(300), 20.0)
   expect drawn_marks(tab, [100, 300]) == [300]
   tab.cancel_touch()
+  expect drawn_marks(tab, [100, 300]) == [100]
   tab.finger_down(table, x_of(500), 150.0)
   tab.finger_up()
   expect drawn_marks(tab, [100, 300, 500]) == [100, 500]

@@ -52,6 +52,10 @@ test "a click on the overview goes to that part of the core" {
 
   // The core is 1.64 m long, and 0.64 m of it fits.
   expect tab.name_of(table) == "Ice core, 0.50 m to 1.14 m"
+  framed = [480, 520, 1120, 1160].filter(
+    depth => hex_at(tab, css("#overview"), whole_x(depth), 3.0) == colors.muted
+  )
+  expect framed == [520, 1120]
 }
 
 test "the light meter peaks under a winter, and not under clear ice" {
