@@ -1,5 +1,10 @@
 import test_tabs { css, open_tab }
-import ./helpers { click_at, count_carelessly, first_winters, mark, table, text_of, x_of }
+import ./core { drill }
+import ./helpers {
+  click_at, count_carelessly, first_winters, mark, open_phone, table, tap_at, text_of, x_of,
+}
+import ./lens { Lens }
+import ./sites { Label }
 
 with test_tabs
 
@@ -13,6 +18,30 @@ test "clicking every winter down to the ash is a perfect count" {
   tab.click("Date the ash")
   expect text_of(tab, "#verdict")
     == "You said 2003. You found all 23 winters and nothing fooled you: a perfect count."
+}
+
+test "tapping every winter on a phone is a perfect count" {
+  set_time_limit(240s)
+  (label, year, winters) = each(
+    (Label { site: :halcyon, number: 1 }, 2003, 23),
+    (Label { site: :thaw, number: 412 }, 1979, 47),
+  )
+  core = drill(label)
+  tab = open_phone("/?core={label.code()}")
+  var lens = Lens(core.length(), 390.0)
+  for layer in core.layers[..core.ash_age] {
+    depth = F64(layer.midwinter())
+    if depth >= lens.right() {
+      tab.scroll_by(table, 0.0, 300.0)
+      lens = lens.panned(300.0)
+    }
+
+    tap_at(tab, lens.x_of(depth))
+  }
+
+  tab.click("Date the ash")
+  expect text_of(tab, "#verdict")
+    == "You said {year}. You found all {winters} winters and nothing fooled you: a perfect count."
 }
 
 test "nothing is cut off, on a phone or on a desktop" {

@@ -1,7 +1,7 @@
 // The window is 1280 pixels wide. There a core opens at one pixel to a millimeter, with its surface
 // 36 pixels from the left edge.
 import json
-import test_tabs { BrowserTab, css }
+import test_tabs { BrowserTab, css, open_blank_tab }
 import ./colors
 import ./core { drill }
 import ./notebook { Entry, Notebook }
@@ -52,4 +52,24 @@ pub fn count_first_core(tab: BrowserTab, adding: [Int] = [], skipping: [Int] = [
 // misses a faint winter at 686 and a plain one at 1498.
 pub fn count_carelessly(tab: BrowserTab) {
   count_first_core(tab, adding: [330, 641, 1045, 1114], skipping: [686, 1498])
+}
+
+// A touch screen, on which a core opens at half a pixel to a millimeter.
+pub fn open_phone(address: Str = "/") -> BrowserTab {
+  tab = open_blank_tab()
+  tab.add_touch_screen()
+  tab.resize(390, 800)
+  tab.visit(address)
+  tab
+}
+
+pub fn tap_at(tab: BrowserTab, x: F64, y: F64 = 150.0) {
+  tab.finger_down(table, x, y)
+  tab.finger_up()
+}
+
+// The marks on the core that was worked on last, even if they're too close to tell apart by pixels.
+pub fn saved_marks(tab: BrowserTab) -> List<Int> {
+  saved = json.decode<Notebook>(tab.stored(:local, "notebook") else return [])
+  saved.entries.first()?.marks else []
 }

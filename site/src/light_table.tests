@@ -1,5 +1,7 @@
-import test_tabs { css, open_tab, wait }
-import ./helpers { click_at, drawn_marks, mark, table, text_of, x_of }
+import test_tabs { BrowserTab, css, open_tab, wait }
+import ./helpers {
+  click_at, drawn_marks, mark, open_phone, saved_marks, table, tap_at, text_of, x_of,
+}
 
 with test_tabs
 
@@ -76,4 +78,63 @@ test "clearing the marks can be undone and redone" {
   expect drawn_marks(tab, [126, 303]) == [126, 303]
   tab.click("Redo")
   expect drawn_marks(tab, [126, 303]) == []
+}
+
+// Shows the deepest ice of the first core, where the winters at 1569 and 1587 are 9 pixels apart.
+fn open_phone_at_the_ash() -> BrowserTab {
+  tab = open_phone()
+  tab.scroll_by(table, 0.0, 502.0)
+  tab
+}
+
+fn deep_x(depth: Int) -> F64 { 36.0 + F64(depth) / 2.0 - 502.0 }
+
+test "a tap on the next winter marks it, however soon, and a later one removes just that mark" {
+  tab = open_phone_at_the_ash()
+  tap_at(tab, deep_x(1569))
+  wait(each(1s, 150ms))
+  tap_at(tab, deep_x(1587))
+  expect saved_marks(tab) == [1569, 1587]
+  expect text_of(tab, "#tally") == "2 winters marked, back to the summer of 2024"
+  wait(1s)
+  tap_at(tab, deep_x(1587))
+  expect saved_marks(tab) == [1569]
+}
+
+test "a double tap on a thin winter leaves one mark" {
+  tab = open_phone_at_the_ash()
+  tap_at(tab, deep_x(1587))
+  wait(150ms)
+  tap_at(tab, deep_x(1587) + each(0.0, -2.0))
+  expect saved_marks(tab) == [1587]
+}
+
+test "a double tap leaves its mark even straight after a tap on the winter above" {
+  tab = open_phone_at_the_ash()
+  for depth in [1546, 1569, 1569] { tap_at(tab, deep_x(depth)) }
+
+  expect saved_marks(tab) == [1546, 1569]
+}
+
+test "on a wide band, a tap 8 pixels from a mark removes it" {
+  tab = open_phone()
+  tap_at(tab, 99.0)
+  expect saved_marks(tab) == [126]
+  wait(1s)
+  tap_at(tab, 107.0)
+  expect saved_marks(tab) == []
+}
+
+test "with a long core shown whole, a click or Space marks the next winter" {
+  tab = open_tab("/?core=farthest-77")
+  tab.click("Show all")
+  uses_space = each(false, true)
+  for depth in [5359.0, 5371.0] {
+    x = 36.0 + depth * 1208.0 / 5442.0
+    tab.point_at(table, x, 150.0)
+    if uses_space { tab.press_in(table, "space") } else { click_at(tab, x) }
+    wait(1s)
+  }
+
+  expect saved_marks(tab) == [5359, 5371]
 }
