@@ -4,6 +4,7 @@ import storage
 import extra/undo
 import widgets/dialog
 import widgets/toasts
+import ./aim
 import ./core { drill }
 import ./dating { Dating, date_ash }
 import ./ice { Ice }
@@ -60,8 +61,8 @@ pub fn drill_at(site: Site) {
 
 // Removes the nearest mark if it's within reach of the spot, and otherwise makes one there.
 pub fn toggle_mark(spot: F64, reach: F64) {
-  depth = spot.round().to_int_clamped()
-  if @marks.nearest(spot, reach) is some(mark) {
+  depth = aim.depth_of(spot)
+  if aim.mark_at(@core, @marks, spot, reach) is some(mark) {
     change_marks(it => it.remove(mark))
   } else if 0 <= depth < @core.ash_depth() {
     change_marks(it => it.add(depth))

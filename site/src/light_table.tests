@@ -1,7 +1,11 @@
+import random
 import test_tabs { BrowserTab, css, open_tab, wait }
+import ./core { drill }
 import ./helpers {
   click_at, drawn_marks, mark, open_phone, saved_marks, table, tap_at, text_of, x_of,
 }
+import ./lens { Lens }
+import ./sites { Label }
 
 with test_tabs
 
@@ -137,4 +141,55 @@ test "with a long core shown whole, a click or Space marks the next winter" {
   }
 
   expect saved_marks(tab) == [5359, 5371]
+}
+
+type Tool = finger | mouse | space
+type Doublings = Int where 0 <= it <= 6
+type Pause = Int where 0 <= it <= 500
+
+fn toggle_at(tab: BrowserTab, tool: Tool, x: F64) {
+  match tool {
+    :finger => tap_at(tab, x)
+    :mouse => click_at(tab, x)
+    :space => {
+      tab.point_at(table, x, 150.0)
+      tab.press_in(table, "space")
+    }
+  }
+}
+
+test "the thinnest winters are marked and unmarked one by one, at any size, order and pace" (
+  label: Label,
+  doublings: Doublings,
+  pause: Pause,
+  seed: u16,
+) {
+  set_time_limit(240s)
+  core = drill(label)
+  var winters = core.layers[core.ash_age - 4..core.ash_age].map(layer => layer.midwinter())
+  var rng = random.new(seed)
+  tab = open_phone("/?core={label.code()}")
+  tab.click("Show all")
+  for _ in 0..doublings { tab.press("=") }
+
+  zoomed = Lens.whole(core.length(), 390.0).zoomed(F64(1 << doublings), 195.0)
+  distance = (zoomed.x_of(F64(winters[3])) - 340.0).round()
+  tab.scroll_by(table, distance, 0.0)
+  lens = zoomed.panned(distance)
+  for tool in Tool.all {
+    rng.shuffle(edit winters)
+    for depth in winters {
+      toggle_at(tab, tool, lens.x_of(F64(depth)))
+      wait(Duration.from_ms(pause))
+    }
+
+    expect saved_marks(tab) == winters.sorted()
+    wait(1s)
+    for done, depth in winters {
+      toggle_at(tab, tool, lens.x_of(F64(depth)))
+      expect saved_marks(tab) == winters[done + 1..].sorted()
+    }
+
+    wait(1s)
+  }
 }
