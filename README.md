@@ -28,6 +28,12 @@ The brief leaves a few things open, which are settled like this:
 
 - A mark can match a winter if it's in the cold part of that year, the lower six tenths of its
   layer. If several are, the nearest to the band's middle matches, and the upper one wins a tie.
+- On the ice, you're on the nearest mark if you're within 10 pixels of it by finger, 5 by mouse or 3
+  by Space, but **a mark never reaches more than half as far as its next band.** That's the second
+  nearest band to the mark, since the nearest is its own. False bands count just as winters do, so
+  this gives nothing away. A flag can be tapped or dragged anywhere on its width.
+- A quick second click or tap is ignored if it's on the first, by that same rule. So a double tap
+  makes one mark, or removes one.
 - Only what's above the ash counts, and a mark below it is refused.
 - The error is the counted age less the true one, so a positive error makes the ash too old.
 - A year is too thin to see if it would be under 24 pixels wide at full magnification, which is 2
@@ -43,11 +49,14 @@ The brief leaves a few things open, which are settled like this:
 | There are as many slips as extra marks and missed winters together, and their running error ends at the dating error. | dating.stet |
 | Every layer is thick enough to span 24 pixels at 2 pixels to a millimeter, and at least five winters lie above the ash. | core.stet |
 | Marks stay in order and distinct. Adding or removing one leaves the rest alone, and moving one never changes their number. | marks.stet |
+| Aiming at the middle of one band, true or false, never picks the mark at the middle of another, and aiming exactly at a mark picks that one. Both hold at any magnification. | aim.stet |
 | Writing one core's entry in the notebook keeps every other core's. | notebook.stet |
 
 **Only tested:**
 
 - That the nearest mark is the one that's matched, which is compared with a plain search.
+- How far a mark reaches, turning a pointer's place into a depth, and telling a double tap from two
+  taps. So it's only tested that tapping every winter, at any pace, gives a perfect count.
 - Each slip's depth, year and cause, and the running error before the last slip.
 - That the lens reaches full magnification on every layer, and that each winter is cloudier than the
   ice beside it. Both are tried on samples of the cores.
@@ -60,7 +69,7 @@ The lettering on the canvases, such as the years on the flags, has only been che
 
 | In site/src | Files |
 |-|-|
-| The rules, with no vars or views | sites, core, magnification, marks, alignment, dating, notebook, lens, wording |
+| The rules, with no vars or views | sites, core, magnification, marks, aim, alignment, dating, notebook, lens, wording |
 | What the ice looks like | ice, specks |
 | The page's state | desk, viewer |
 | Painting | canvas, colors, instruments, and the three that end in _picture |

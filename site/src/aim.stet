@@ -3,7 +3,13 @@ import ./core { Core }
 import ./marks { Marks }
 
 // Marks are made at whole millimeters.
-pub fn depth_of(spot: F64) -> Int { spot.round().to_int_clamped() }
+pub fn depth_of(spot: F64) -> Int {
+  claim every depth in 0..1_000_000 {
+    if spot == F64(depth) { result == depth }
+  }
+
+  spot.round().to_int_clamped()
+}
 
 // `reach` is how far, in millimeters, the finger, the mouse or the hairline may miss by.
 pub fn mark_at(core: Core, marks: Marks, spot: F64, reach: F64) -> Int? {
@@ -12,12 +18,27 @@ pub fn mark_at(core: Core, marks: Marks, spot: F64, reach: F64) -> Int? {
     mark == depth_of(spot)
   }
 
-  // Aiming right at a mark takes that one. The limit, a kilometer, keeps its depth exact as a float.
+  // Aiming right at a mark takes that one. Up to a kilometer, its depth is exact as a float.
   claim every mark in marks.depths {
     if 0 <= mark < 1_000_000 and spot == F64(mark) and reach >= 0.0 { result == mark }
   }
 
-  marks.nearest(spot, reach)
+  mark = try marks.nearest(spot, reach)
+  bands = core.bands()
+  prove every depth: Int {
+    if is_band(core, depth) { bands.has(depth) }
+  }
+
+  if is_beside(bands, mark, depth_of(spot)) { mark } else { none }
+}
+
+// Whether a depth is no farther from a mark than half of the way to the next band. The band that's
+// nearest to the mark is its own, so that one doesn't count. This is given only the bands' depths,
+// and so it can't give away which of them are winters.
+pub fn is_beside(bands: [Int], mark: Int, depth: Int) -> Bool {
+  claim if bands.has(mark) and bands.has(depth) { result == (mark == depth) }
+
+  bands.count(band => (band - mark).abs() < 2 * (depth - mark).abs()) <= 1
 }
 
 // Whether this is the middle of a winter, or of a false band.

@@ -43,6 +43,10 @@ pub fn Layer.midwinter(self) -> Int {
 
 pub fn Layer.is_cold_at(self, depth: Int) -> Bool { @cold_top() <= depth < @bottom }
 
+fn Layer.bands(self) -> List<Int> {
+  if @summer == :clear { [@midwinter()] } else { [@midsummer(), @midwinter()] }
+}
+
 pub spec fn are_stacked(layers: [Layer]) -> Bool {
   every lower in 0..layers.size {
     every upper in 0..lower { layers[upper].bottom <= layers[lower].top }
@@ -79,6 +83,9 @@ pub fn Core.ash_depth(self) -> Int {
 
   @layers[@ash_age].midsummer()
 }
+
+// The middle of every band that can be seen, whether it's a winter or a false one.
+pub fn Core.bands(self) -> List<Int> { @layers.flat_map(layer => layer.bands()) }
 
 // The position of the layer at this depth, or of the nearest one if that's outside the core.
 pub fn Core.age_at(self, depth: Int) -> Int {

@@ -59,17 +59,19 @@ pub fn drill_at(site: Site) {
   router.push("?core={fresh.code()}")
 }
 
-// Removes the nearest mark if it's within reach of the spot, and otherwise makes one there.
+// Removes the mark that a spot on the ice is on, and otherwise makes one there.
 pub fn toggle_mark(spot: F64, reach: F64) {
   depth = aim.depth_of(spot)
   if aim.mark_at(@core, @marks, spot, reach) is some(mark) {
-    change_marks(it => it.remove(mark))
+    remove_mark(mark)
   } else if 0 <= depth < @core.ash_depth() {
     change_marks(it => it.add(depth))
   } else if 0 <= depth < @core.length() and not @is_dated {
     toasts.show("That ice is older than the ash. Only mark the winters above it.")
   }
 }
+
+pub fn remove_mark(mark: Int) { change_marks(it => it.remove(mark)) }
 
 pub fn move_mark(from: Int, to: Int) { change_marks(it => it.move(from, to)) }
 

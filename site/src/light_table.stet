@@ -1,5 +1,6 @@
 // The large view of the core, and what a mouse or a finger does there.
 import extra/gestures { Flick, Motion, Pointers, Taps }
+import ./aim { depth_of }
 import ./canvas { Canvas }
 import ./desk
 import ./keyboard
@@ -17,7 +18,7 @@ data Drag { from: Int, to: Int }
 
 var pointers = Pointers()
 var taps = Taps()
-var last_tap_x = 0.0
+var last_tap_spot = 0.0
 var flick = Flick()
 var was_coasting = false
 var drag: Drag? = none
@@ -60,8 +61,8 @@ fn press(event: PointerEvent) {
   viewer.glide_to.stop()
   @pointers.press(event)
   @flick = Flick()
-  is_on_a_flag = event.y < lane_height and @pointers.count() == 1 and not desk.is_dated
-  @drag = if is_on_a_flag { mark_under(event).map(from => Drag { from, to: from }) } else { none }
+  can_drag = @pointers.count() == 1 and not desk.is_dated
+  @drag = if can_drag { flag_under(event).map(from => Drag { from, to: from }) } else { none }
 }
 
 fn move(event: PointerEvent) {
@@ -102,19 +103,39 @@ fn tap(event: PointerEvent) {
   if @was_coasting { return }
 
   // The second half of a double click would undo the first. A quick tap on the next band is meant.
-  is_repeat = @taps.is_double(event) and (event.x - @last_tap_x).abs() <= reach(event)
-  @last_tap_x = event.x
+  spot = viewer.lens.depth_at(event.x)
+  is_repeat = @taps.is_double(event) and is_on_last_tap(event)
+  @last_tap_spot = spot
   if is_repeat { return }
-  desk.toggle_mark(viewer.lens.depth_at(event.x), reach(event) / viewer.lens.scale)
+
+  // Taps may have paired this one with the last, but it can still be the first half of a double.
+  @taps = Taps()
+  _ = @taps.is_double(event)
+  if flag_under(event) is some(mark) {
+    desk.remove_mark(mark)
+  } else {
+    desk.toggle_mark(spot, reach(event))
+  }
 }
 
-fn mark_under(event: PointerEvent) -> Int? {
-  desk.marks.nearest(viewer.lens.depth_at(event.x), reach(event) / viewer.lens.scale)
+fn is_on_last_tap(event: PointerEvent) -> Bool {
+  spot = viewer.lens.depth_at(event.x)
+  if (spot - @last_tap_spot).abs() > reach(event) { return false }
+  is_in_flag_lane(event)
+    or aim.is_beside(desk.core.bands(), depth_of(@last_tap_spot), depth_of(spot))
 }
 
-// How many pixels from a mark still count as on it. Over the ice, that's under half of a thin year.
+fn flag_under(event: PointerEvent) -> Int? {
+  if not is_in_flag_lane(event) { return none }
+  desk.marks.nearest(viewer.lens.depth_at(event.x), reach(event))
+}
+
+fn is_in_flag_lane(event: PointerEvent) -> Bool { event.y < lane_height }
+
+// How many millimeters the pointer may miss by, at this magnification.
 fn reach(event: PointerEvent) -> F64 {
-  if event.y < lane_height { flag_width / 2.0 } else if event.touch { 10.0 } else { 5.0 }
+  pixels = if is_in_flag_lane(event) { flag_width / 2.0 } else if event.touch { 10.0 } else { 5.0 }
+  pixels / viewer.lens.scale
 }
 
 // Either way of turning the wheel goes along the core. At its ends, the page scrolls instead.

@@ -5,7 +5,7 @@ import ./helpers {
   click_at, drawn_marks, mark, open_phone, saved_marks, table, tap_at, text_of, x_of,
 }
 import ./lens { Lens }
-import ./sites { Label }
+import ./sites { Label, Site, last_core_number }
 
 with test_tabs
 
@@ -144,8 +144,6 @@ test "with a long core shown whole, a click or Space marks the next winter" {
 }
 
 type Tool = finger | mouse | space
-type Doublings = Int where 0 <= it <= 6
-type Pause = Int where 0 <= it <= 500
 
 fn toggle_at(tab: BrowserTab, tool: Tool, x: F64) {
   match tool {
@@ -158,17 +156,16 @@ fn toggle_at(tab: BrowserTab, tool: Tool, x: F64) {
   }
 }
 
-test "the thinnest winters are marked and unmarked one by one, at any size, order and pace" (
-  label: Label,
-  doublings: Doublings,
-  pause: Pause,
-  seed: u16,
-) {
+// Each run draws its own core, order and pauses. The first ones show the whole core, and the last
+// are fully magnified.
+test "the thinnest winters are marked and unmarked one by one, at any size, order and pace" {
   set_time_limit(240s)
-  core = drill(label)
+  (doublings, tool) = (each(0..=6), Tool.all[each(0..Tool.all.size)])
+  var rng = random.stream(doublings, Int(tool))
+  site = Site.all[rng.below(Site.all.size)]
+  core = drill(Label { site, number: rng.between(1, last_core_number) })
   var winters = core.layers[core.ash_age - 4..core.ash_age].map(layer => layer.midwinter())
-  var rng = random.new(seed)
-  tab = open_phone("/?core={label.code()}")
+  tab = open_phone("/?core={core.label.code()}")
   tab.click("Show all")
   for _ in 0..doublings { tab.press("=") }
 
@@ -176,20 +173,33 @@ test "the thinnest winters are marked and unmarked one by one, at any size, orde
   distance = (zoomed.x_of(F64(winters[3])) - 340.0).round()
   tab.scroll_by(table, distance, 0.0)
   lens = zoomed.panned(distance)
-  for tool in Tool.all {
-    rng.shuffle(edit winters)
-    for depth in winters {
-      toggle_at(tab, tool, lens.x_of(F64(depth)))
-      wait(Duration.from_ms(pause))
-    }
-
-    expect saved_marks(tab) == winters.sorted()
-    wait(1s)
-    for done, depth in winters {
-      toggle_at(tab, tool, lens.x_of(F64(depth)))
-      expect saved_marks(tab) == winters[done + 1..].sorted()
-    }
-
-    wait(1s)
+  rng.shuffle(edit winters)
+  for depth in winters {
+    toggle_at(tab, tool, lens.x_of(F64(depth)))
+    wait(Duration.from_ms(rng.below(500)))
   }
+
+  expect saved_marks(tab) == winters.sorted()
+  wait(1s)
+  for done, depth in winters {
+    toggle_at(tab, tool, lens.x_of(F64(depth)))
+    expect saved_marks(tab) == winters[done + 1..].sorted()
+  }
+}
+
+test "a tap anywhere on a flag removes its mark, even above the next winter" {
+  tab = open_phone_at_the_ash()
+  for depth in [1498, 1569] { tap_at(tab, deep_x(depth)) }
+
+  wait(1s)
+  tap_at(tab, deep_x(1587), y: 20.0)
+  expect saved_marks(tab) == [1498]
+}
+
+test "a quick click at the same point marks the winter that has scrolled under it" {
+  tab = open_tab("/")
+  mark(tab, [126])
+  tab.scroll_by(table, 0.0, 177.0)
+  click_at(tab, x_of(126))
+  expect saved_marks(tab) == [126, 303]
 }

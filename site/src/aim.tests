@@ -1,0 +1,43 @@
+import ./core { drill, sample_core }
+import ./sites { Label }
+
+// The shallowest and the deepest spots that count as on a lone mark in the sample core.
+fn span_of(mark: Int, reach: F64) -> (Int?, Int?) {
+  (core, marks) = (sample_core(), Marks.at([mark]))
+  spots = List
+    .filled_by(core.length(), depth => depth)
+    .filter(depth => mark_at(core, marks, F64(depth), reach) == mark)
+  (spots.first(), spots.last())
+}
+
+test "the bands are the winters, the melts and the trains of bubbles" {
+  expect sample_core().bands() == [70, 120, 170, 220, 270, 370, 428, 510, 610]
+}
+
+test "where bands are far apart, a mark has the whole reach, even between two of them" {
+  expect span_of(510, 20.0) == (490, 530)
+  expect span_of(320, 20.0) == (300, 340)
+}
+
+test "a mark reaches half of the way to the next band, whether either is true or false" {
+  expect span_of(370, 500.0) == (341, 399)
+  expect span_of(70, 500.0) == (45, 95)
+  expect span_of(120, 500.0) == (95, 145)
+  expect span_of(220, 500.0) == (195, 245)
+}
+
+test "of two marks on one band, the nearer is taken" {
+  marks = Marks.at([370, 371])
+  expect mark_at(sample_core(), marks, 370.4, 20.0) == 370
+  expect mark_at(sample_core(), marks, 370.6, 20.0) == 371
+}
+
+test "a winter can be marked when every other band has been" (label: Label, reach: u8) {
+  core = drill(label)
+  var marks = Marks.at(core.bands())
+  for layer in core.layers {
+    marks.remove(layer.midwinter())
+    expect mark_at(core, marks, F64(layer.midwinter()), F64(reach)) is none
+    marks.add(layer.midwinter())
+  }
+}
