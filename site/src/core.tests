@@ -1,7 +1,61 @@
+import crc
+
 test "a label always gives the same core, and the next label another" (site: Site) {
   first = drill(Label { site, number: 7 })
   expect first == drill(Label { site, number: 7 })
   expect first.layers != drill(Label { site, number: 8 }).layers
+}
+
+// Everything about a core that a count depends on, in a form that no renaming or new field changes.
+fn checksum_with(earlier: u32, core: Core) -> u32 {
+  var bytes: List<u8> = [u8(core.layers.size), u8(core.ash_age)]
+  for layer in core.layers {
+    for depth in [layer.top, layer.midsummer(), layer.cold_top(), layer.midwinter(), layer.bottom] {
+      bytes.put_be16(u16(depth))
+    }
+
+    for has_trap in [
+      layer.summer == :melt,
+      layer.summer == :bubbles,
+      layer.is_faint,
+      layer.is_lean,
+    ] {
+      bytes.push(if has_trap { 1 } else { 0 })
+    }
+  }
+
+  bytes.put_be16(u16(core.ash_depth()))
+  crc.crc32(earlier, bytes)
+}
+
+// A link or a saved count holds only a label. If one of the next two tests fails, the ice has moved
+// under people's marks, so mend the code and leave these numbers alone.
+test "one core from each site is as it always was" {
+  (site, years, ash_age, ash_depth, length, first_bands) = each(
+    (Site.halcyon, 27, 24, 1688, 1727, [154, 339, 422, 503, 579, 647]),
+    (Site.thaw, 45, 41, 2843, 2908, [93, 225, 367, 445, 528, 613]),
+    (Site.windscour, 65, 62, 3812, 3852, [112, 291, 379, 459, 615, 738]),
+    (Site.farthest, 101, 98, 5873, 5914, [95, 193, 309, 372, 434, 605]),
+  )
+  core = drill(Label { site, number: 2027 })
+  expect (core.layers.size, core.ash_age) == (years, ash_age)
+  expect (core.ash_depth(), core.length()) == (ash_depth, length)
+  expect core.bands()[..6] == first_bands
+}
+
+test "every layer of all 39,996 cores is as it always was" {
+  (site, expected) = each(
+    (Site.halcyon, "2a4a7785"),
+    (Site.thaw, "d0cb6eef"),
+    (Site.windscour, "225da7a4"),
+    (Site.farthest, "9eb6dbda"),
+  )
+  var checksum: u32 = 0
+  for number in 1..=9999 {
+    checksum = checksum_with(checksum, drill(Label { site, number }))
+  }
+
+  expect checksum.hex(8) == expected
 }
 
 test "the layers fill the core from the surface down, with no gaps" (label: Label) {

@@ -1,4 +1,5 @@
 import test_tabs { css, open_blank_tab, open_tab }
+import ./core { drill }
 import ./helpers { count_carelessly, drawn_marks, mark, table, text_of }
 
 with test_tabs
@@ -36,6 +37,23 @@ test "a copied link shows a friend the same ice" {
   friend = open_tab(tab.address(), browser: "friend")
   for x in [150.0, 420.0, 900.0] {
     expect friend.color_at(table, x, 150.0) == tab.color_at(table, x, 150.0)
+  }
+}
+
+// The page drills in JavaScript, and this test natively, as the tests that pin every core do. Marks
+// on the very edges of the winters show if the two differ by a millimeter.
+test "an old link and an old save still find every winter, at each site" {
+  set_time_limit(120s)
+  (site, year) = each(("halcyon", 2002), ("thaw", 1985), ("windscour", 1964), ("farthest", 1928))
+  drilled = drill(Label.parse("{site}-2027") else panic("an old link still names a core"))
+  winters = drilled.layers[..drilled.ash_age]
+  tab = open_tab("/?core={site}-2027")
+  for edges in [winters.map(layer => layer.cold_top()), winters.map(layer => layer.bottom - 1)] {
+    depths = edges.map(depth => "{depth}").join(", ")
+    notebook = `{"entries": [{"label": {"site": "SITE", "number": 2027}, "marks": [MARKS], "is_dated": true}]}`
+    tab.store(:local, "notebook", notebook.replace("SITE", site).replace("MARKS", depths))
+    expect text_of(tab, ".headline h2") == "The ash fell in {year}"
+    expect text_of(tab, ".sum dd") == "0 | 0 | 0"
   }
 }
 

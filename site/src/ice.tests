@@ -44,3 +44,13 @@ test "a melt fades out before one side of the core" {
   sides = [-0.9, 0.9].map(across => ice.cloudiness(120.0 + ice.bend(120.0, across), across))
   expect min(sides[0], sides[1]) < 0.22 and max(sides[0], sides[1]) > 0.35
 }
+
+test "a link shows ice as cloudy as it always was, at each site" {
+  (site, total) = each(
+    (Site.halcyon, "533.3295"),
+    (Site.thaw, "885.8043"),
+    (Site.windscour, "1100.1121"),
+    (Site.farthest, "1665.8177"),
+  )
+  expect Ice(drill(Label { site, number: 2027 })).readings().sum().to_fixed(4) == total
+}
