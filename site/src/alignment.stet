@@ -27,6 +27,9 @@ pub fn align(marks: Marks, winters: [Layer]) -> List<Pairing> {
   claim result.filter_map(pairing => pairing.mark()) == marks.depths
   claim result.filter_map(pairing => pairing.winter()) == winters
   claim every pairing in result { is_fair(pairing, marks.depths) }
+  claim every pairing in result {
+    if pairing is :matched(mark, winter) { is_nearest(mark, winter, marks.depths) }
+  }
 
   depths = marks.depths
   var pairings = List<Pairing>()
@@ -56,6 +59,14 @@ spec fn is_fair(pairing: Pairing, marks: [Int]) -> Bool {
     :matched(mark, winter) => winter.is_cold_at(mark)
     :missed(winter) => every mark in marks { not winter.is_cold_at(mark) }
     :extra(_) => true
+  }
+}
+
+// No other mark on the winter is nearer to its middle, and any that's as near is deeper.
+spec fn is_nearest(mark: Int, winter: Layer, marks: [Int]) -> Bool {
+  every other in marks {
+    (gap, other_gap) = ((mark - winter.midwinter()).abs(), (other - winter.midwinter()).abs())
+    if winter.is_cold_at(other) { gap < other_gap or (gap == other_gap and mark <= other) }
   }
 }
 

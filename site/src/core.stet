@@ -41,7 +41,12 @@ pub fn Layer.midwinter(self) -> Int {
   @top + @thickness() * 7 / 10
 }
 
-pub fn Layer.is_cold_at(self, depth: Int) -> Bool { @cold_top() <= depth < @bottom }
+pub fn Layer.is_cold_at(self, depth: Int) -> Bool {
+  // It's true of just those millimeters that reach into the lower six tenths of the layer.
+  claim result == (depth < @bottom and 10 * (@bottom - (depth + 1)) < 6 * (@bottom - @top))
+
+  @cold_top() <= depth < @bottom
+}
 
 fn Layer.bands(self) -> List<Int> {
   if @summer == :clear { [@midwinter()] } else { [@midsummer(), @midwinter()] }
