@@ -19,6 +19,20 @@ pub fn Pairing.winter(self) -> Layer? {
   }
 }
 
+// Where its mark is, or for a missed winter, where the mark should have been.
+pub fn Pairing.depth(self) -> Int {
+  match self {
+    :matched(mark, _) | :extra(mark) => mark
+    :missed(winter) => winter.midwinter()
+  }
+}
+
+pub spec fn are_in_order(pairings: [Pairing]) -> Bool {
+  every lower in 0..pairings.size {
+    every upper in 0..lower { pairings[upper].depth() < pairings[lower].depth() }
+  }
+}
+
 // Each winter takes the mark nearest to its middle, out of those in the cold part of its year.
 pub fn align(marks: Marks, winters: [Layer]) -> List<Pairing> {
   proved require are_stacked(winters)
@@ -26,6 +40,7 @@ pub fn align(marks: Marks, winters: [Layer]) -> List<Pairing> {
   // The pairings hold just the marks and the winters that were given, each of them once.
   claim result.filter_map(pairing => pairing.mark()) == marks.depths
   claim result.filter_map(pairing => pairing.winter()) == winters
+  claim are_in_order(result)
   claim every pairing in result { is_fair(pairing, marks.depths) }
   claim every pairing in result {
     if pairing is :matched(mark, winter) { is_nearest(mark, winter, marks.depths) }

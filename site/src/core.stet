@@ -58,6 +58,13 @@ pub spec fn are_stacked(layers: [Layer]) -> Bool {
   }
 }
 
+// The first layer begins at the surface, and each other one where the one above it ends.
+spec fn have_no_gaps(layers: [Layer]) -> Bool {
+  every age, layer in layers {
+    layer.top == if age == 0 { 0 } else { layers[age - 1].bottom }
+  }
+}
+
 // The ash fell in the summer of the layer at `ash_age`, so that many winters lie above it.
 pub type Core {
   pub readonly label: Label,
@@ -65,7 +72,7 @@ pub type Core {
   pub readonly ash_age: Int,
 }
   claim 5 <= @ash_age < @layers.size
-  claim are_stacked(@layers)
+  claim are_stacked(@layers) and have_no_gaps(@layers)
   // The core ends before its layers become too thin to see at full magnification.
   claim every layer in @layers {
     layer.thickness() * full_pixels_per_millimeter >= least_visible_pixels
@@ -94,12 +101,15 @@ pub fn Core.bands(self) -> List<Int> { @layers.flat_map(layer => layer.bands()) 
 
 // The position of the layer at this depth, or of the nearest one if that's outside the core.
 pub fn Core.age_at(self, depth: Int) -> Int {
+  claim 0 <= result < @layers.size
+  claim if 0 <= depth < @length() { @layers[result].top <= depth < @layers[result].bottom }
+
   min(@layers.partition_point(layer => layer.bottom <= depth), @layers.size - 1)
 }
 
 // Adds thinner and thinner years, and stops at the first that would be too thin to see.
 fn lay_down(site: Site, edit rng: Rng) -> List<Layer> {
-  claim result.size >= fewest_layers and are_stacked(result)
+  claim result.size >= fewest_layers and are_stacked(result) and have_no_gaps(result)
   claim every layer in result { layer.thickness() >= thinnest_layer }
 
   // The squeeze varies, so that knowing the site doesn't give away the age of the ash.

@@ -1,7 +1,7 @@
 // Dates the ash from someone's marks, and accounts for each year by which they're out.
 import fields
-import ./alignment { Pairing, align }
-import ./core { Core, Layer, year_at }
+import ./alignment { Pairing, align, are_in_order }
+import ./core { Core, Layer, drilling_year, year_at }
 import ./marks { Marks }
 
 pub table Cause | is_extra: Bool | description: Str {
@@ -45,6 +45,12 @@ pub fn date_ash(core: Core, marks: Marks) -> Dating {
   claim (result.slips.last()?.error else 0) == result.error()
   claim result.slips.size == result.extra() + result.missed()
 
+  // The slips go down toward the ash, and no two share a depth.
+  claim are_by_depth(result.slips)
+  claim every slip in result.slips { slip.depth < core.ash_depth() }
+  claim every slip in result.slips { is_true_to(slip, result.pairings) }
+  claim every slip in result.slips { slip.year == drilling_year - core.age_at(slip.depth) }
+
   prove core.layers[..core.ash_age].count(layer => layer.midwinter() < core.ash_depth())
     == core.ash_age
   prove core.layers[core.ash_age..].count(layer => layer.midwinter() < core.ash_depth()) == 0
@@ -56,14 +62,44 @@ pub fn date_ash(core: Core, marks: Marks) -> Dating {
   Dating { counted_age: counted.depths.size, true_age: core.ash_age, pairings, slips }
 }
 
+spec fn are_by_depth(slips: [Slip]) -> Bool {
+  every lower in 0..slips.size {
+    every upper in 0..lower { slips[upper].depth < slips[lower].depth }
+  }
+}
+
+// The extra marks less the missed winters, from the surface down to this depth.
+spec fn error_down_to(depth: Int, pairings: [Pairing]) -> Int {
+  pairings.count(pairing => pairing is :extra(_) and pairing.depth() <= depth)
+    - pairings.count(pairing => pairing is :missed(_) and pairing.depth() <= depth)
+}
+
+// A slip is at an extra mark or a missed winter, says which, and has the error so far.
+spec fn is_true_to(slip: Slip, pairings: [Pairing]) -> Bool {
+  slip.error == error_down_to(slip.depth, pairings) and any pairing in pairings {
+    pairing.depth() == slip.depth
+      and if slip.cause.is_extra { pairing is :extra(_) } else { pairing is :missed(_) }
+  }
+}
+
 fn find_slips(core: Core, pairings: [Pairing]) -> List<Slip> {
+  proved require are_in_order(pairings)
   spec extra = pairings.count(pairing => pairing is :extra(_))
   spec missed = pairings.count(pairing => pairing is :missed(_))
   claim result.size == extra + missed and (result.last()?.error else 0) == extra - missed
+  claim are_by_depth(result)
+  claim every slip in result { is_true_to(slip, pairings) }
+  claim every slip in result { slip.year == drilling_year - core.age_at(slip.depth) }
 
   var slips = List<Slip>()
   var error = 0
-  for pairing in pairings {
+  for at, pairing in pairings {
+    invariant are_by_depth(slips)
+    invariant every slip in slips { is_true_to(slip, pairings) }
+    invariant every slip in slips { at == pairings.size or slip.depth < pairings[at].depth() }
+
+    proof error_is_of_those_so_far(pairings, at)
+
     (depth, cause) = match pairing {
       :matched(_, _) => continue
       :extra(mark) => (mark, why_extra(core, mark))
@@ -107,4 +143,18 @@ proof fn pairings_balance(pairings: [Pairing]) {
     == matched + pairings.count(pairing => pairing is :missed(_))
 
   if not pairings.is_empty() { pairings_balance(pairings[..pairings.size - 1]) }
+}
+
+// Since the pairings are in order, those down to one's depth are just those that come up to it.
+proof fn error_is_of_those_so_far(pairings: [Pairing], at: Int) {
+  require are_in_order(pairings) and 0 <= at < pairings.size
+
+  spec depth = pairings[at].depth()
+  spec so_far = pairings[..at + 1]
+  claim error_down_to(depth, pairings)
+    == so_far.count(pairing => pairing is :extra(_))
+      - so_far.count(pairing => pairing is :missed(_))
+
+  prove error_down_to(depth, pairings[at + 1..]) == 0
+  prove error_down_to(depth, pairings) == error_down_to(depth, so_far)
 }

@@ -27,3 +27,23 @@ test "marks and winters below the ash don't count" {
   dating = dated([559, 560, 610])
   expect (dating.counted_age, dating.extra(), dating.missed(), dating.error()) == (1, 1, 6, -5)
 }
+
+// This is what the chart means to a reader, and it's worked out without any matching.
+test "after each year, the running error is the marks so far less the winters so far" (
+  label: Label,
+  spots: List<u16>,
+) {
+  core = drill(label)
+
+  // The marks are crowded into the first years, so that the error rises as well as falls.
+  marks = Marks.at(spots.map(spot => Int(spot) % core.layers[4].bottom))
+  slips = date_ash(core, marks).slips
+  for age, layer in core.layers[..core.ash_age] {
+    charted = slips.last_where(slip => slip.depth < layer.bottom)?.error else 0
+    expect charted == marks.depths.count(mark => mark < layer.bottom) - (age + 1)
+  }
+}
+
+test "a missed winter is crowded if its own year is lean, and not if the one above is" {
+  expect dated([70, 170, 270, 370]).slips.map(slip => slip.cause) == [:crowded, :overlooked]
+}
