@@ -1,6 +1,6 @@
 // A made-up ice core. Every depth is in millimeters below the surface.
 import random { Rng }
-import ./magnification { full_pixels_per_millimeter, least_visible_pixels }
+import ./magnification { full_pixels_per_millimeter, least_visible_pixels, longest_core }
 import ./sites { Label, Percent, Site }
 
 // Every core is drilled in the autumn of this year.
@@ -73,6 +73,7 @@ pub type Core {
 }
   claim 5 <= @ash_age < @layers.size
   claim are_stacked(@layers) and have_no_gaps(@layers)
+  claim every layer in @layers { layer.bottom <= longest_core }
   // The core ends before its layers become too thin to see at full magnification.
   claim every layer in @layers {
     layer.thickness() * full_pixels_per_millimeter >= least_visible_pixels
@@ -111,6 +112,7 @@ pub fn Core.age_at(self, depth: Int) -> Int {
 fn lay_down(site: Site, edit rng: Rng) -> List<Layer> {
   claim result.size >= fewest_layers and are_stacked(result) and have_no_gaps(result)
   claim every layer in result { layer.thickness() >= thinnest_layer }
+  claim every layer in result { layer.bottom <= longest_core }
 
   // The squeeze varies, so that knowing the site doesn't give away the age of the ash.
   squeeze = site.squeeze + rng.between(-3, 3)
@@ -119,6 +121,9 @@ fn lay_down(site: Site, edit rng: Rng) -> List<Layer> {
   var top = 0
   var summer = Summer.clear
   loop {
+    // Each millimeter that's laid down thins the usual year by at least 12 micrometers.
+    invariant 12 * top + usual_micrometers <= surface_micrometers and usual_micrometers >= 0
+
     // Near the bottom there are no lean years, since one would end the core early.
     is_lean = happens(site.lean, edit rng) and usual_micrometers >= 30_000
     snowfall = if is_lean { rng.between(40, 52) } else { rng.between(75, 130) }

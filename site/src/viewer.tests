@@ -1,6 +1,8 @@
 import test_tabs { css, open_tab, wait }
 import ./colors
-import ./helpers { click_at, first_core, hex_at, table, text_of, whole_x, x_of }
+import ./core { drill }
+import ./helpers { click_at, first_core, hex_at, saved_marks, table, text_of, whole_x, x_of }
+import ./sites { Label, Site }
 
 with test_tabs
 
@@ -35,6 +37,31 @@ test "zooming in stops at full magnification" {
   expect tab.name_of(table) == "Ice core, 0.28 m to 0.92 m"
 }
 
+test "on a sharp phone, Zoom in spreads a thin year over 2 CSS pixels to a millimeter" {
+  set_time_limit(120s)
+  core = drill(Label { site: each(Site.all), number: 2027 })
+  tab = open_tab("/?core={core.label.code()}")
+  tab.resize(390, 800, pixel_ratio: 3.0)
+  tab.click("Show all")
+  for _ in 0..9 {
+    if tab.is_enabled("Zoom in") { tab.click("Zoom in") }
+  }
+
+  expect text_of(tab, "#magnification") == "100%" and tab.is_disabled("Zoom in")
+
+  // The core's end stops 36 pixels from the right edge.
+  tab.scroll_by(table, 20_000.0, 0.0)
+  thinnest = core.layers[core.ash_age - 3..core.ash_age].min_by(layer => layer.thickness())
+    else panic("three layers have a thinnest")
+  for depth in [thinnest.top, thinnest.bottom] {
+    x = 354.0 - 2.0 * F64(core.length() - depth)
+    click_at(tab, x)
+    expect hex_at(tab, table, x, 100.0) == colors.mark
+  }
+
+  expect saved_marks(tab) == [thinnest.top, thinnest.bottom]
+}
+
 test "a pinch zooms" {
   tab = open_tab("/")
   tab.finger_down(table, 400.0, 150.0)
@@ -43,6 +70,16 @@ test "a pinch zooms" {
   tab.finger_up(finger: 2)
   tab.finger_up()
   expect text_of(tab, "#magnification") == "75%"
+}
+
+test "a pinch that begins and ends with both fingers on one point leaves the lens working" {
+  tab = open_tab("/")
+  for finger in [1, 2] { tab.finger_down(table, 400.0, 150.0, finger: finger) }
+  for x in [400.0, 500.0, 400.0] { tab.finger_move(table, x, 150.0, finger: 2) }
+  for finger in [1, 2] { tab.finger_up(finger: finger) }
+  expect tab.name_of(table) == "Ice core, 0.00 m to 1.64 m"
+  tab.click("Zoom in")
+  expect text_of(tab, "#magnification") == "74%"
 }
 
 test "a click on the overview goes to that part of the core" {
