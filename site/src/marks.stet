@@ -13,6 +13,8 @@ pub type Marks { pub readonly depths: List<Int> }
 pub fn Marks.new() -> Marks { Marks { depths: [] } }
 
 pub fn Marks.at(depths: [Int]) -> Marks {
+  claim every depth: Int { result.depths.has(depth) == depths.has(depth) }
+
   var marks = Marks()
   for depth in depths { marks.add(depth) }
   marks
@@ -39,7 +41,15 @@ pub fn Marks.remove(edit self, depth: Int) {
 
 // A mark that's moved onto another stays where it was, so that neither is lost.
 pub fn Marks.move(edit self, from: Int, to: Int) {
-  claim @depths.size == old @depths.size
+  spec before = old @depths
+  claim @depths.size == before.size
+  claim if before.has(from) and not before.has(to) {
+    every other: Int {
+      @depths.has(other) == (other == to or (other != from and before.has(other)))
+    }
+  } else {
+    @depths == before
+  }
 
   if @depths.has(to) or not @depths.has(from) { return }
   @remove(from)
@@ -55,4 +65,13 @@ pub fn Marks.above(self, limit: Int) -> Marks {
   claim result.depths == @depths.filter(depth => depth < limit)
 
   Marks { depths: @depths.filter(depth => depth < limit) }
+}
+
+// There's only one way to put some depths in order.
+pub proof fn same_depths_are_equal(first: [Int], second: [Int]) {
+  require are_rising(first) and are_rising(second)
+  require every depth: Int { first.has(depth) == second.has(depth) }
+  claim first == second
+
+  same_members_sorted(first, second, (upper, lower) => upper < lower)
 }

@@ -1,7 +1,7 @@
 // What's saved in the browser: the marks on each core that someone has worked on.
 import json { Json }
 import ./core { Core }
-import ./marks { Marks }
+import ./marks { Marks, same_depths_are_equal }
 import ./sites { Label }
 
 pub data Entry { label: Label, marks: List<Int> = [], is_dated: Bool = false }
@@ -9,6 +9,10 @@ pub Entry is Json
 
 // What's saved may have been edited by hand, so marks that the page couldn't have made are ignored.
 pub fn Entry.marks_on(self, core: Core) -> Marks {
+  claim every depth: Int {
+    result.depths.has(depth) == (@marks.has(depth) and 0 <= depth < core.ash_depth())
+  }
+
   Marks.at(@marks.filter(depth => 0 <= depth < core.ash_depth()))
 }
 
@@ -26,7 +30,19 @@ pub fn Notebook.write(edit self, entry: Entry) {
 
   // Work on one core never loses the work on another.
   claim every other in old @entries { other.label == entry.label or @entries.has(other) }
+  claim every label: Label {
+    label == entry.label or @entry(label) == (old self).entry(label)
+  }
 
   @entries.retain(other => other.label != entry.label)
   if entry.is_dated or not entry.marks.is_empty() { @entries.insert(0, entry) }
+}
+
+// Every change goes through the notebook, so its tidying mustn't touch marks that the page made.
+pub proof fn marks_read_back(core: Core, marks: Marks, entry: Entry) {
+  require entry.marks == marks.depths
+  require every depth in marks.depths { 0 <= depth < core.ash_depth() }
+  claim entry.marks_on(core).depths == marks.depths
+
+  same_depths_are_equal(entry.marks_on(core).depths, marks.depths)
 }

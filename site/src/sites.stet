@@ -35,6 +35,9 @@ pub fn Label.parse(code: Str) -> Label? {
   Label { site: try Site.from_name(name), number: try CoreNumber.of(try digits.to_int()) }
 }
 
+// A link opens the core that it was copied from.
+pub proof fn a_code_reads_back(label: Label) { claim Label.parse(label.code()) == label }
+
 test "a label's code reads back" (label: Label) { expect Label.parse(label.code()) == label }
 
 expect Label.parse(each("", "thaw", "thaw-", "thaw-0", "thaw-10000", "mars-3")) is none
