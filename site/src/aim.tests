@@ -41,3 +41,8 @@ test "a winter can be marked when every other band has been" (label: Label, reac
     marks.add(layer.midwinter())
   }
 }
+
+test "marks can be made from the surface to the last millimeter above the ash" {
+  made = [-0.6, -0.4, 559.4, 559.6].map(spot => toggled(sample_core(), Marks(), spot, 5.0).depths)
+  expect made == [[], [0], [559], []]
+}

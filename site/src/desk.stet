@@ -61,12 +61,10 @@ pub fn drill_at(site: Site) {
 
 // Removes the mark that a spot on the ice is on, and otherwise makes one there.
 pub fn toggle_mark(spot: F64, reach: F64) {
-  depth = aim.depth_of(spot)
-  if aim.mark_at(@core, @marks, spot, reach) is some(mark) {
-    remove_mark(mark)
-  } else if 0 <= depth < @core.ash_depth() {
-    change_marks(it => it.add(depth))
-  } else if 0 <= depth < @core.length() and not @is_dated {
+  toggled = aim.toggled(@core, @marks, spot, reach)
+  if toggled != @marks {
+    change_marks(it => it = toggled)
+  } else if @core.ash_depth() <= aim.depth_of(spot) < @core.length() and not @is_dated {
     toasts.show("That ice is older than the ash. Only mark the winters above it.")
   }
 }
