@@ -1,6 +1,7 @@
 // What a click, a tap or Space on the ice is aimed at, and what it does to the marks.
 import ./core { Core }
-import ./marks { Marks }
+import ./dating { date_ash, one_mark_on_each_winter_is_perfect }
+import ./marks { Marks, are_rising, same_depths_are_equal }
 
 // Marks are made at whole millimeters.
 pub fn depth_of(spot: F64) -> Int {
@@ -38,7 +39,7 @@ pub fn toggled(core: Core, marks: Marks, spot: F64, reach: F64) -> Marks {
     result.depths.has(mark) or mark_at(core, marks, spot, reach) == mark
   }
 
-  var changed = marks
+  var changed = copy marks
   if mark_at(core, marks, spot, reach) is some(mark) {
     changed.remove(mark)
   } else if 0 <= depth_of(spot) < core.ash_depth() {
@@ -80,8 +81,49 @@ pub fn is_beside(bands: [Int], mark: Int, depth: Int) -> Bool {
 }
 
 // Whether this is the middle of a winter, or of a false band.
-pub spec fn is_band(core: Core, depth: Int) -> Bool {
+spec fn is_band(core: Core, depth: Int) -> Bool {
   any layer in core.layers {
     depth == layer.midwinter() or (depth == layer.midsummer() and layer.summer != :clear)
   }
+}
+
+// Each tap has its own reach, since the tool and the magnification may change during a count.
+pub data Tap { spot: F64, reach: F64 }
+
+// Tapping the middle of each winter above the ash once, in any order, gives a perfect count. The
+// page doesn't call this, which is here to be proved.
+pub fn tapping_each_winter_is_perfect(core: Core, taps: [Tap]) -> Bool {
+  require every tap in taps { middles_of(core).has(depth_of(tap.spot)) }
+  require every middle in middles_of(core) {
+    any tap in taps { depth_of(tap.spot) == middle }
+  }
+
+  require every later in 0..taps.size {
+    every earlier in 0..later { depth_of(taps[earlier].spot) != depth_of(taps[later].spot) }
+  }
+
+  claim result
+
+  spec middles = middles_of(core)
+  prove every middle in middles { is_band(core, middle) and 0 <= middle < core.ash_depth() }
+  var marks = Marks()
+  for done, tap in taps {
+    invariant every mark in marks.depths {
+      any at in 0..done { depth_of(taps[at].spot) == mark }
+    }
+
+    invariant every at in 0..done { marks.depths.has(depth_of(taps[at].spot)) }
+
+    marks = toggled(core, marks, tap.spot, tap.reach)
+  }
+
+  prove are_rising(middles)
+  proof same_depths_are_equal(marks.depths, middles)
+  proof one_mark_on_each_winter_is_perfect(core, marks)
+  dating = date_ash(core, marks)
+  dating.slips.is_empty() and dating.error() == 0
+}
+
+fn middles_of(core: Core) -> List<Int> {
+  core.layers[..core.ash_age].map(layer => layer.midwinter())
 }

@@ -1,3 +1,4 @@
+import random
 import ./core { drill, sample_core }
 import ./sites { Label }
 
@@ -45,4 +46,17 @@ test "a winter can be marked when every other band has been" (label: Label, reac
 test "marks can be made from the surface to the last millimeter above the ash" {
   made = [-0.6, -0.4, 559.4, 559.6].map(spot => toggled(sample_core(), Marks(), spot, 5.0).depths)
   expect made == [[], [0], [559], []]
+}
+
+test "real taps meet the conditions of the proof of a perfect count" (label: Label, seed: u8) {
+  core = drill(label)
+  var rng = random.new(seed)
+  var taps = List<Tap>()
+  for layer in core.layers[..core.ash_age] {
+    spot = F64(layer.midwinter()) + 0.8 * rng.float() - 0.4
+    taps.push(Tap { spot, reach: 300.0 * rng.float() })
+  }
+
+  rng.shuffle(edit taps)
+  expect tapping_each_winter_is_perfect(core, taps)
 }

@@ -62,6 +62,25 @@ pub fn date_ash(core: Core, marks: Marks) -> Dating {
   Dating { counted_age: counted.depths.size, true_age: core.ash_age, pairings, slips }
 }
 
+// One mark anywhere on each winter above the ash, and no others, is a perfect count.
+pub proof fn one_mark_on_each_winter_is_perfect(core: Core, marks: Marks) {
+  require marks.depths.size == core.ash_age
+  require every age, mark in marks.depths { core.layers[age].is_cold_at(mark) }
+  claim date_ash(core, marks).slips.is_empty() and date_ash(core, marks).error() == 0
+
+  spec dating = date_ash(core, marks)
+  prove every mark in marks.depths { mark < core.ash_depth() }
+  prove marks.above(core.ash_depth()).depths == marks.depths
+  prove dating.true_age == core.ash_age
+  prove dating.error() == 0
+  prove every pairing in dating.pairings {
+    if pairing is :missed(winter) { core.layers[..core.ash_age].has(winter) }
+  }
+
+  prove every pairing in dating.pairings { pairing is not :missed(_) }
+  prove dating.missed() == 0
+}
+
 spec fn are_by_depth(slips: [Slip]) -> Bool {
   every lower in 0..slips.size {
     every upper in 0..lower { slips[upper].depth < slips[lower].depth }
