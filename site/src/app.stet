@@ -1,6 +1,7 @@
 // Count the Winters: date a streak of ash by counting the yearly bands in an ice core.
 import widgets/dialog
 import widgets/toasts
+import ./canvas { Lettering, PenLettering }
 import ./desk
 import ./field_guide { FieldGuide }
 import ./headline { Headline }
@@ -10,6 +11,8 @@ import ./masthead { Masthead }
 import ./overview { Overview }
 import ./report { Report }
 import ./toolbar { Toolbar }
+
+with Lettering = PenLettering {}
 
 view Page() {
   <div class="lab dark" on.keydown={keyboard.press(event)}>

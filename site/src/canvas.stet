@@ -3,8 +3,28 @@ import browser
 import math { tau }
 import ./colors
 
-// A pen that works in CSS pixels, and the size of its canvas.
-pub data Surface { pen: CanvasRenderingContext2D, width: F64, height: F64 }
+// A pen that works in CSS pixels, and the id and size of its canvas.
+pub data Surface { pen: CanvasRenderingContext2D, id: Text, width: F64, height: F64 }
+
+// Words can't be read back from pixels, so they go through a port, where a test can listen.
+pub port Lettering {
+  // Gets ready to write on a canvas that has just been wiped.
+  start(pen: CanvasRenderingContext2D, canvas_id: Str)
+  write(pen: CanvasRenderingContext2D, canvas_id: Str, text: Str, x: F64, y: F64)
+}
+
+pub data PenLettering {}
+
+pub PenLettering is Lettering {
+  fn start(self, pen: CanvasRenderingContext2D, _canvas_id: Str) {
+    pen.font = "600 12px system-ui, sans-serif"
+    pen.text_baseline = :middle
+  }
+
+  fn write(self, pen: CanvasRenderingContext2D, _canvas_id: Str, text: Str, x: F64, y: F64) {
+    pen.fill_text(text, x, y)
+  }
+}
 
 // It's painted afresh whenever its size or its `scene` changes.
 pub view Canvas<T: Equal + Copy + Owned>(scene: T, on.paint: Surface, ...canvas) {
@@ -33,10 +53,9 @@ fn wipe(canvas: HTMLCanvasElement, width: F64, height: F64) -> Surface? {
   canvas.height = (height * ratio).round()
   pen = try canvas.get_context("2d")
   pen.scale(ratio, ratio)
-  pen.font = "600 12px system-ui, sans-serif"
-  pen.text_baseline = :middle
   pen.line_join = :round
-  Surface { pen, width, height }
+  Lettering.start(pen, canvas.id)
+  Surface { pen, id: canvas.id, width, height }
 }
 
 pub fn Surface.box(self, left: F64, top: F64, right: F64, bottom: F64, color: Str) {
@@ -78,7 +97,7 @@ pub fn Surface.dot(self, x: F64, y: F64, radius: F64, color: Str) {
 pub fn Surface.text(self, text: Str, x: F64, y: F64, color: Str, align: CanvasTextAlign = :center) {
   @pen.fill_style = color
   @pen.text_align = align
-  @pen.fill_text(text, x, y)
+  Lettering.write(@pen, @id, text, x, y)
 }
 
 // Dark words on a colored label, centered on a point.

@@ -1,0 +1,76 @@
+// The light table is 390 pixels high, and each kind of label has a row of its own.
+import test_tabs { open_tab, wait }
+import ./canvas { FakeLettering, Lettering }
+import ./helpers { count_carelessly, mark, table, x_of }
+
+with test_tabs, Lettering = FakeLettering {}
+
+const flag_row = 20.0
+const extra_row = 61.0
+const missed_row = 257.0
+const lower_row = 297.0
+const answer_row = 319.0
+const ruler_row = 378.0
+
+test "the flags count back from 2026 in order of depth, however the marks were made" {
+  tab = open_tab("/")
+  expect Lettering.row("ice", flag_row) == []
+  mark(tab, [431, 126, 303])
+  expect Lettering.row("ice", flag_row) == ["2026 at 162", "2025 at 339", "2024 at 467"]
+  wait(1s)
+  mark(tab, [126])
+  expect Lettering.row("ice", flag_row) == ["2026 at 339", "2025 at 467"]
+}
+
+test "a flag that's dragged past another swaps years with it on the way" {
+  tab = open_tab("/")
+  mark(tab, [126, 303])
+  tab.point_at(table, x_of(126), 20.0)
+  tab.pointer_down()
+  tab.point_at(table, x_of(431), 20.0)
+  expect Lettering.row("ice", flag_row) == ["2026 at 339", "2025 at 467"]
+}
+
+test "a mark that's crowded or out of view still uses up its year" {
+  tab = open_tab("/")
+  mark(tab, [100, 142, 500, 543])
+  expect Lettering.row("ice", flag_row) == ["2026 at 136", "2024 at 536", "2023 at 579"]
+  tab.scroll_by(table, 0.0, 300.0)
+  expect Lettering.row("ice", flag_row).ends_with(["2024 at 236", "2023 at 279"])
+}
+
+test "the ash's tag has only the person's own year until the count is handed in" {
+  tab = open_tab("/")
+  tab.scroll_by(table, 0.0, 396.0)
+  expect Lettering.row("ice", lower_row) == ["Ash at 1221"]
+  mark(tab, [126, 303])
+  expect Lettering.row("ice", lower_row) == ["Ash: 2024? at 1221"]
+  expect not Lettering.writings.any(writing => writing.text.contains("2003"))
+  count_carelessly(tab)
+  expect Lettering.row("ice", answer_row) == ["Ash: 2003 at 1197"]
+}
+
+test "a dated core has the counted years above the ice, and the true ones below it" {
+  count_carelessly(open_tab("/"))
+  (counted, actual) = (Lettering.row("ice", flag_row), Lettering.row("ice", lower_row))
+
+  // The doubled mark has no room for its 2024, and puts the count a year out from there on.
+  expect counted[..6]
+    == ["2026 at 129", "2025 at 259", "2023 at 353", "2022 at 460", "2021 at 508", "2020 at 614"]
+  expect actual[..6]
+    == ["2026 at 129", "2025 at 259", "2024 at 353", "2023 at 460", "2022 at 541", "2021 at 614"]
+  expect counted.last() == "2002 at 1205" and actual.last() == "2005 at 1192"
+
+  // The second melt is too near the first for a tag of its own.
+  expect Lettering.row("ice", extra_row) == ["extra at 279", "extra at 508", "extra at 806"]
+  expect Lettering.row("ice", missed_row) == ["missed at 541", "missed at 1139"]
+}
+
+test "the ruler's figures follow the lens" {
+  tab = open_tab("/")
+  expect Lettering.row("ice", ruler_row)[..3] == ["0.00 m at 36", "0.10 m at 136", "0.20 m at 236"]
+
+  // That leaves 284 mm at the left edge.
+  tab.click("Zoom in")
+  expect Lettering.row("ice", ruler_row)[..3] == ["0.30 m at 32", "0.35 m at 132", "0.40 m at 232"]
+}
