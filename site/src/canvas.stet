@@ -10,7 +10,7 @@ pub data Surface { pen: CanvasRenderingContext2D, id: Text, width: F64, height: 
 pub port Lettering {
   // Gets ready to write on a canvas that has just been wiped.
   start(pen: CanvasRenderingContext2D, canvas_id: Str)
-  write(pen: CanvasRenderingContext2D, canvas_id: Str, text: Str, x: F64, y: F64)
+  write(pen: CanvasRenderingContext2D, canvas_id: Str, text: Str, x: F64, y: F64, room: F64?)
 }
 
 pub data PenLettering {}
@@ -21,8 +21,20 @@ pub PenLettering is Lettering {
     pen.text_baseline = :middle
   }
 
-  fn write(self, pen: CanvasRenderingContext2D, _canvas_id: Str, text: Str, x: F64, y: F64) {
-    pen.fill_text(text, x, y)
+  fn write(
+    self,
+    pen: CanvasRenderingContext2D,
+    _canvas_id: Str,
+    text: Str,
+    x: F64,
+    y: F64,
+    room: F64?,
+  ) {
+    if room is some(width) {
+      pen.fill_text(text, x, y, max_width: width)
+    } else {
+      pen.fill_text(text, x, y)
+    }
   }
 }
 
@@ -94,10 +106,19 @@ pub fn Surface.dot(self, x: F64, y: F64, radius: F64, color: Str) {
   @pen.fill()
 }
 
-pub fn Surface.text(self, text: Str, x: F64, y: F64, color: Str, align: CanvasTextAlign = :center) {
+// Words that are wider than their `room` are squeezed into it.
+pub fn Surface.text(
+  self,
+  text: Str,
+  x: F64,
+  y: F64,
+  color: Str,
+  align: CanvasTextAlign = :center,
+  room: F64? = none,
+) {
   @pen.fill_style = color
   @pen.text_align = align
-  Lettering.write(@pen, @id, text, x, y)
+  Lettering.write(@pen, @id, text, x, y, room)
 }
 
 // Dark words on a colored label, centered on a point.

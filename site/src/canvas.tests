@@ -11,7 +11,15 @@ pub FakeLettering is Lettering {
     @writings.retain(writing => writing.canvas_id != canvas_id)
   }
 
-  fn write(edit self, _pen: CanvasRenderingContext2D, canvas_id: Str, text: Str, x: F64, y: F64) {
+  fn write(
+    edit self,
+    _pen: CanvasRenderingContext2D,
+    canvas_id: Str,
+    text: Str,
+    x: F64,
+    y: F64,
+    _room: F64?,
+  ) {
     @writings.push(Writing { canvas_id, text, x, y })
   }
 }
@@ -25,7 +33,7 @@ pub fn FakeLettering.row(self, canvas_id: Str, y: F64) -> List<Text> {
 
 // Which pixels are dark, along a line through the words on the flag at x.
 fn ink_on_flag(tab: BrowserTab, x: F64) -> List<Bool> {
-  List.filled_by(36, step => tab.color_at(table, x - 18.0 + F64(step), 21.0).r < 128)
+  List.filled_by(36, step => tab.color_at(table, x - 17.5 + F64(step), 21.5).r < 128)
 }
 
 test "the real pen writes on each flag, and a year looks the same wherever it is" with test_tabs {
@@ -50,4 +58,18 @@ test "the real pen writes a chart's figure to the left of its line, and level wi
   })
 
   expect inked_rows == [111.0, 116.0]
+}
+
+test "the chart's −100 isn't cut off by the edge of the canvas" with test_tabs {
+  set_time_limit(120s)
+  tab = open_tab("/?core=farthest-153")
+  entry = `{"label": {"site": "farthest", "number": 153}, "marks": [100], "is_dated": true}`
+  tab.store(:local, "notebook", "\{\"entries\": [{entry}]}")
+
+  // The axis runs from +1 down to -110, which puts that figure 133 pixels down.
+  inked_columns = [0.5, 6.5].filter(x => {
+    List.filled_by(9, step => 129.5 + F64(step)).any(y => tab.color_at(css("#chart"), x, y).a > 0)
+  })
+
+  expect inked_columns == [6.5]
 }

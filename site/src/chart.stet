@@ -56,13 +56,12 @@ fn paint(surface: Surface, dating: Dating) {
 
 fn paint_grid(surface: Surface, axes: Axes) {
   (left, right) = (axes.x_of(0), axes.x_of(desk.core.length()))
-  spacing =
-    [1, 2, 5, 10, 20, 50, 100].first_where(step => axes.highest - axes.lowest <= step * 7) else 1000
+  spacing = years_between_figures(axes.highest - axes.lowest)
   for error in axes.lowest..=axes.highest {
     if error % spacing != 0 { continue }
     y = axes.y_of(error)
     surface.box(left, y, right, y + 1.0, if error == 0 { colors.muted } else { colors.rule })
-    surface.text(signed(error), left - 6.0, y, colors.muted, align: :right)
+    surface.text(signed(error), left - 6.0, y, colors.muted, align: :right, room: left - 8.0)
   }
 
   surface.text("↑ years too old", left, padding / 2.0, colors.extra, align: :left)
@@ -70,6 +69,13 @@ fn paint_grid(surface: Surface, axes: Axes) {
   ash = axes.x_of(desk.core.ash_depth())
   surface.upright(ash, padding, axes.bottom + padding, colors.ash)
   surface.text("Ash", ash, padding / 2.0, colors.ash)
+}
+
+fn years_between_figures(span: Int) -> Int {
+  // An axis has room for at least two figures, and for no more than eight.
+  claim if 2 <= span <= 35_000 { 2 * result <= span <= 7 * result }
+
+  [1, 2, 5, 10, 20, 50, 100, 200, 500, 1000, 2000].first_where(step => span <= step * 7) else 5000
 }
 
 // The error holds steady between slips, so the line is a staircase.

@@ -1,0 +1,62 @@
+import json
+import test_tabs { BrowserTab, css, open_tab }
+import ./canvas { FakeLettering, Lettering }
+import ./helpers { count_carelessly, count_first_core, hex_at }
+import ./notebook { Entry, Notebook }
+import ./sites { Label }
+
+with test_tabs, Lettering = FakeLettering {}
+
+// The figures beside the axis and how far down they are, from the lowest up, as in "+3 at 24".
+fn figures() -> List<Text> {
+  Lettering.writings
+    .filter(writing => writing.canvas_id == "chart" and writing.x < 36.0)
+    .map(writing => "{writing.text} at {writing.y.to_fixed(0)}")
+}
+
+// The core is 5914 mm long, and 98 winters lie above its ash.
+fn open_long_count(marks: List<Int>) -> BrowserTab {
+  tab = open_tab("/?core=farthest-2027")
+  entry = Entry { label: Label { site: :farthest, number: 2027 }, marks, is_dated: true }
+  tab.store(:local, "notebook", json.encode(Notebook { entries: [entry] }))
+  tab
+}
+
+test "each error on the axis is level with its line, and too old is at the top" {
+  tab = open_tab("/")
+  count_carelessly(tab)
+  expect figures() == ["−1 at 144", "0 at 114", "+1 at 84", "+2 at 54", "+3 at 24"]
+
+  // The lines are one pixel thick, and a reading on a pixel's very edge may round to its neighbor.
+  expect [144.5, 114.5, 84.5, 54.5, 24.5].map(y => hex_at(tab, css("#chart"), 1230.0, y))
+    == [colors.rule, colors.muted, colors.rule, colors.rule, colors.rule]
+  expect Lettering.row("chart", 12.0) == ["↑ years too old at 36", "Ash at 1211"]
+  expect Lettering.row("chart", 156.0) == ["↓ years too young at 36"]
+}
+
+test "a perfect count's axis has a year each way" {
+  count_first_core(open_tab("/"))
+  expect figures() == ["−1 at 144", "0 at 84", "+1 at 24"]
+}
+
+test "a large error has round figures" {
+  // The axis runs from +1 down to -97.
+  _ = open_long_count([95])
+  expect figures() == ["−80 at 123", "−60 at 99", "−40 at 74", "−20 at 50", "0 at 25"]
+}
+
+test "an error of several centuries still has a scale" {
+  set_time_limit(120s)
+  _ = open_long_count(List.filled_by(900, depth => depth))
+
+  // Seven of the marks match winters, so the axis runs from +893 down to -1.
+  expect figures() == ["0 at 144", "+200 at 117", "+400 at 90", "+600 at 63", "+800 at 36"]
+}
+
+test "the depths run under the chart, and thin out on a phone" {
+  tab = open_long_count([95])
+  expect Lettering.row("chart", 186.0)[..3] == ["0.00 m at 36", "0.50 m at 138", "1.00 m at 240"]
+  expect Lettering.row("chart", 186.0).last() == "5.50 m at 1159"
+  tab.resize(390, 800)
+  expect Lettering.row("chart", 186.0) == ["0.00 m at 36", "2.00 m at 144", "4.00 m at 251"]
+}
