@@ -80,6 +80,12 @@ pub fn is_beside(bands: [Int], mark: Int, depth: Int) -> Bool {
   bands.count(band => (band - mark).abs() < 2 * (depth - mark).abs()) <= 1
 }
 
+// Two cores whose bands lie alike are aimed at alike, whichever of those bands are winters.
+pub proof fn aiming_gives_nothing_away(core: Core, other: Core, marks: Marks, spot: F64, reach: F64) {
+  require core.bands() == other.bands()
+  claim mark_at(core, marks, spot, reach) == mark_at(other, marks, spot, reach)
+}
+
 // Whether this is the middle of a winter, or of a false band.
 spec fn is_band(core: Core, depth: Int) -> Bool {
   any layer in core.layers {

@@ -26,6 +26,14 @@ test "a double click leaves one mark, and quick clicks on close bands leave one 
   expect drawn_marks(tab, [126, 500, 512]) == [126, 500, 512]
 }
 
+test "a double click on a mark removes it, and doesn't put it back" {
+  tab = open_tab("/")
+  mark(tab, [126, 303])
+  wait(1s)
+  mark(tab, [126, 126])
+  expect saved_marks(tab) == [303]
+}
+
 test "a drag, a right click and a click above the surface leave no mark" {
   tab = open_tab("/")
   click_at(tab, 20.0)
@@ -57,6 +65,18 @@ test "a mark is dragged by its flag, in one step that can be undone" {
   expect drawn_marks(tab, [100, 200, 303]) == [303]
   tab.click("Undo")
   expect drawn_marks(tab, [100, 200, 303]) == [100]
+}
+
+test "a flag that's dragged past the ash or the surface stops there, and keeps its mark" {
+  (scroll, x, depth) = each((0.0, 5.0, 0), (396.0, 1270.0, 1594))
+  tab = open_tab("/")
+  mark(tab, [800])
+  tab.scroll_by(table, 0.0, scroll)
+  tab.point_at(table, x_of(800) - scroll, 20.0)
+  tab.pointer_down()
+  tab.point_at(table, x, 20.0)
+  tab.pointer_up()
+  expect saved_marks(tab) == [depth]
 }
 
 test "a flag goes back if its drag is interrupted" {
@@ -156,6 +176,23 @@ fn toggle_at(tab: BrowserTab, tool: Tool, x: F64) {
   }
 }
 
+test "a mark is reached from 10 pixels by finger, 5 by mouse and 3 by Space, and no farther" {
+  set_time_limit(120s)
+  (tool, pixels) = each((Tool.finger, 10), (Tool.mouse, 5), (Tool.space, 3))
+  tab = open_tab("/")
+
+  // At full magnification, so that pixels can't pass for millimeters. 434 mm is then at 300 pixels.
+  tab.click("Zoom in")
+  for (miss, marks_left) in [(pixels, 0), (-pixels, 0), (pixels + 1, 2)] {
+    toggle_at(tab, tool, 300.0)
+    expect saved_marks(tab) == [434]
+    wait(1s)
+    toggle_at(tab, tool, 300.0 + F64(miss))
+    expect saved_marks(tab).size == marks_left
+    wait(1s)
+  }
+}
+
 // Each run draws its own core, order and pauses. The first ones show the whole core, and the last
 // are fully magnified.
 test "the thinnest winters are marked and unmarked one by one, at any size, order and pace" {
@@ -194,6 +231,14 @@ test "a tap anywhere on a flag removes its mark, even above the next winter" {
   wait(1s)
   tap_at(tab, deep_x(1587), y: 20.0)
   expect saved_marks(tab) == [1498]
+}
+
+test "a flag can be clicked as far as its edge, and no farther" {
+  tab = open_tab("/")
+  mark(tab, [126, 303])
+  click_at(tab, x_of(126 - 21), y: 20.0)
+  click_at(tab, x_of(303 + 22), y: 20.0)
+  expect saved_marks(tab) == [303, 325]
 }
 
 test "a quick click at the same point marks the winter that has scrolled under it" {
