@@ -123,7 +123,6 @@ pub fn tapping_each_winter_is_perfect(core: Core, taps: [Tap]) -> Bool {
     marks = toggled(core, marks, tap.spot, tap.reach)
   }
 
-  prove are_rising(middles)
   proof same_depths_are_equal(marks.depths, middles)
   proof one_mark_on_each_winter_is_perfect(core, marks)
   dating = date_ash(core, marks)

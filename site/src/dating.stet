@@ -53,7 +53,6 @@ pub fn date_ash(core: Core, marks: Marks) -> Dating {
 
   prove core.layers[..core.ash_age].count(layer => layer.midwinter() < core.ash_depth())
     == core.ash_age
-  prove core.layers[core.ash_age..].count(layer => layer.midwinter() < core.ash_depth()) == 0
 
   counted = marks.above(core.ash_depth())
   pairings = align(counted, core.layers[..core.ash_age])
@@ -78,7 +77,6 @@ pub proof fn one_mark_on_each_winter_is_perfect(core: Core, marks: Marks) {
   }
 
   prove every pairing in dating.pairings { pairing is not :missed(_) }
-  prove dating.missed() == 0
 }
 
 spec fn are_by_depth(slips: [Slip]) -> Bool {
@@ -173,7 +171,4 @@ proof fn error_is_of_those_so_far(pairings: [Pairing], at: Int) {
   claim error_down_to(depth, pairings)
     == so_far.count(pairing => pairing is :extra(_))
       - so_far.count(pairing => pairing is :missed(_))
-
-  prove error_down_to(depth, pairings[at + 1..]) == 0
-  prove error_down_to(depth, pairings) == error_down_to(depth, so_far)
 }

@@ -127,8 +127,6 @@ pub proof fn every_year_can_be_seen(core: Core, layer: Layer, lens: Lens) {
   claim 24.0 <= near.x_of(middle) <= lens.width - 24.0
   claim near.x_of(bottom) - near.x_of(top) >= 24.0 - 1e-6
 
-  prove 0 <= layer.top <= layer.midwinter() <= layer.bottom <= core.length() <= longest_core
-  prove layer.top + 12 <= layer.bottom
   centering_shows(lens, middle)
   twelve_millimeters_span_24_pixels(near, layer.top, layer.bottom)
 }

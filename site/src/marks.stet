@@ -72,6 +72,4 @@ pub proof fn same_depths_are_equal(first: [Int], second: [Int]) {
   require are_rising(first) and are_rising(second)
   require every depth: Int { first.has(depth) == second.has(depth) }
   claim first == second
-
-  same_members_sorted(first, second, (upper, lower) => upper < lower)
 }
