@@ -44,26 +44,39 @@ The brief leaves a few things open, which are settled like this:
 | Rule | In site/src |
 |-|-|
 | Each mark matches at most one winter, and each winter at most one mark. Every other mark is extra, and every other winter is missed. | alignment.stet |
-| A mark only matches in the cold part of a year, and a winter with a mark there is never called missed. | alignment.stet |
+| A mark only matches in the cold part of a year, and a winter with a mark there is never called missed. Of several, the nearest to its middle matches, and the upper one wins a tie. | alignment.stet |
 | The dating error, which is the marks above the ash less the winters above it, equals extra marks minus missed winters exactly. | dating.stet |
-| There are as many slips as extra marks and missed winters together, and their running error ends at the dating error. | dating.stet |
-| Every layer is thick enough to span 24 pixels at 2 pixels to a millimeter, and at least five winters lie above the ash. | core.stet |
-| Marks stay in order and distinct. Adding or removing one leaves the rest alone, and moving one never changes their number. | marks.stet |
-| Aiming at the middle of one band, true or false, never picks the mark at the middle of another, and aiming exactly at a mark picks that one. Both hold at any magnification. | aim.stet |
-| Writing one core's entry in the notebook keeps every other core's. | notebook.stet |
+| There's one slip for each extra mark and each missed winter, at its depth and with its layer's year, and they're in order of depth. At every slip, the running error is the extra marks less the missed winters so far, and it ends at the dating error. | dating.stet |
+| One mark anywhere on each winter above the ash, and no others, is a perfect count. | dating.stet |
+| The layers run from the surface with no gaps, each is at least 12 mm thick, and its cold part is its lower six tenths, to the millimeter. At least five winters lie above the ash. | core.stet |
+| However the lens has been resized, panned or zoomed, nine doublings bring it to 2 pixels to a millimeter, and it can zoom in until then. There, centering on any winter shows it, and its year spans 24 pixels, to within a millionth of one. This covers windows from 160 to 100,000 pixels wide. | lens.stet |
+| Marks stay in order and distinct. Adding, removing or moving one leaves the rest alone, and one that's moved onto another stays where it was. | marks.stet |
+| Starting with no marks, aiming once at the middle of each winter above the ash gives a perfect count, in any order and at any magnification. | aim.stet |
+| Aiming exactly at a mark removes it and no other. Aiming at the middle of one band, true or false, never removes the mark at the middle of another. | aim.stet |
+| Wherever it's aimed, a tap on the ice removes at most one mark, which is within its reach. It makes none but at that depth, and none below the ash. Which mark it picks doesn't depend on which bands are winters. | aim.stet |
+| Writing one core's entry in the notebook keeps every other core's, and an entry gives back just those of its marks that lie between the surface and the ash. | notebook.stet |
+| The code in a link reads back as the same site and number. | sites.stet |
+
+The proofs are about these plain functions, and only cover calls that return. They stop short of the
+handlers that call them, and of all that's drawn.
 
 **Only tested:**
 
-- That the nearest mark is the one that's matched, which is compared with a plain search.
-- How far a mark reaches, turning a pointer's place into a depth, and telling a double tap from two
-  taps. So it's only tested that tapping every winter, at any pace, gives a perfect count.
-- Each slip's depth, year and cause, and the running error before the last slip.
-- That the lens reaches full magnification on every layer, and that each winter is cloudier than the
-  ice beside it. Both are tried on samples of the cores.
-- What the page shows and does. Page tests read back its figures and lists and the pixels of its
-  canvases, and try the mouse, touch, the keys, links, saving and two tabs at once.
+- That a label always gives the same ice. A checksum pins the layers, the false bands and the ash of
+  all 39,996 cores. For one core at each site, tests also pin its cloudiness and specks, and open an
+  old link and an old save in the browser.
+- How far a mark reaches, turning a pointer's place into a depth, telling a double tap from two
+  taps, and tapping or dragging a flag. So it's only tested that the pace of tapping doesn't matter.
+- That a tap makes a mark when it, or any earlier mark, is off the middle of a band.
+- Each slip's cause.
+- That the buttons, keys and gestures give the lens sensible numbers, and that each winter is
+  cloudier than the ice beside it. Both are tried on samples of the cores.
+- The years on the flags and under the ice, the ash's tag, the rulers and the chart's axes. Tests
+  read back their words and places, and look for the real pen's ink on a flag and on the axis.
+- All else that the page shows and does. Page tests read back its figures and lists and the pixels
+  of its canvases, and try the mouse, touch, the keys, links, saving and two tabs at once.
 
-The lettering on the canvases, such as the years on the flags, has only been checked by eye.
+**Checked as it runs:** that a link or a saved entry names a real site, and a number from 1 to 9999.
 
 ## The code
 
@@ -76,7 +89,9 @@ The lettering on the canvases, such as the years on the flags, has only been che
 | Views and their handlers | app and the rest |
 
 A link or a saved count holds only a core's site and number. So a change to how core.stet draws its
-random numbers changes the ice under everyone's saved marks.
+random numbers changes the ice under everyone's saved marks, and core.tests then fails.
+
+Words reach a canvas through the port `Lettering`, in canvas.stet, so that tests can read them.
 
 The page uses Stet's look, icons, dialog, toasts, shortcuts, data_table, undo, gestures and
 zoomable's buttons. It leaves `Zoomable` itself, which scales a finished picture in both directions,
