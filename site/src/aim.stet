@@ -81,7 +81,13 @@ pub fn is_beside(bands: [Int], mark: Int, depth: Int) -> Bool {
 }
 
 // Two cores whose bands lie alike are aimed at alike, whichever of those bands are winters.
-pub proof fn aiming_gives_nothing_away(core: Core, other: Core, marks: Marks, spot: F64, reach: F64) {
+pub proof fn aiming_gives_nothing_away(
+  core: Core,
+  other: Core,
+  marks: Marks,
+  spot: F64,
+  reach: F64,
+) {
   require core.bands() == other.bands()
   claim mark_at(core, marks, spot, reach) == mark_at(other, marks, spot, reach)
 }
