@@ -1,6 +1,9 @@
-import test_tabs { css, open_blank_tab, open_tab }
+import test_tabs { css, open_blank_tab, open_tab, wait }
 import ./core { drill }
-import ./helpers { count_carelessly, drawn_marks, mark, table, text_of }
+import ./helpers {
+  count_carelessly, drawn_marks, first_winters, mark, open_phone, saved_marks, store_count, table,
+  text_of,
+}
 
 with test_tabs
 
@@ -92,6 +95,22 @@ test "a count that another tab changes during the question isn't handed in" {
   mark(second, [303])
   first.click("Date it anyway")
   expect text_of(first, "#tally") == "2 winters marked, back to the summer of 2024"
+}
+
+// "Count it again" appears under the finger, where the upper half of "Date the ash" was. All that
+// saves the count is that Stet ignores a double press which lands on another button.
+test "a double tap on Date the ash keeps the count, on a phone" {
+  tab = open_phone()
+  store_count(tab, first_winters)
+  (page, button) = (tab.bounding_box(css(".lab")), tab.bounding_box("Date the ash"))
+  for _ in 0..2 {
+    tab.finger_down(css(".lab"), button.x - page.x + 40.0, button.y - page.y + 15.0)
+    tab.finger_up()
+    wait(150ms)
+  }
+
+  expect saved_marks(tab) == first_winters
+  expect text_of(tab, ".headline h2") == "The ash fell in 2003"
 }
 
 test "a count that was wiped by mistake can be brought back" {

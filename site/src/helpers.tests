@@ -40,11 +40,15 @@ pub fn drawn_marks(tab: BrowserTab, depths: [Int]) -> List<Int> {
 
 pub const first_winters = first_core.layers[..first_core.ash_age].map(layer => layer.midwinter())
 
-// Hands in a whole count. Its marks arrive as another tab's would, which is quicker than clicking.
-pub fn count_first_core(tab: BrowserTab, adding: [Int] = [], skipping: [Int] = []) {
-  marks = first_winters.filter(depth => not skipping.has(depth)) + adding
+// Puts marks on the first core as another tab would, which is quicker than clicking.
+pub fn store_count(tab: BrowserTab, marks: [Int]) {
   saved = Notebook { entries: [Entry { label: first_core.label, marks }] }
   tab.store(:local, "notebook", json.encode(saved))
+}
+
+// Hands in a whole count.
+pub fn count_first_core(tab: BrowserTab, adding: [Int] = [], skipping: [Int] = []) {
+  store_count(tab, first_winters.filter(depth => not skipping.has(depth)) + adding)
   tab.click("Date the ash")
 }
 
