@@ -121,6 +121,25 @@ test "a count that was wiped by mistake can be brought back" {
   expect text_of(tab, ".sum dd") == "4 | 2 | +2"
 }
 
+test "bringing back a wiped count doesn't wipe the new one unasked" {
+  tab = open_tab("/")
+  count_carelessly(tab)
+  tab.click("Count it again")
+  mark(tab, [126, 303])
+  tab.click("Bring them back")
+  expect saved_marks(tab) == [126, 303]
+}
+
+test "a tab that hasn't yet heard of another's marks doesn't save over them" {
+  tab = open_tab("/")
+  mark(tab, [126])
+  store_count(tab, [126, 303, 431], is_heard: false)
+  mark(tab, [576])
+  expect saved_marks(tab).starts_with([126, 303, 431])
+  tab.press("ctrl+z")
+  expect saved_marks(tab) == [126, 303, 431] and drawn_marks(tab, [303, 576]) == [303]
+}
+
 test "saved marks that are out of order, repeated or outside the ice are tidied" {
   tab = open_blank_tab()
   untidy = `{"label": {"site": "halcyon", "number": 1}, "marks": [303, 126, 126, -4, 1600]}`

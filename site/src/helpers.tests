@@ -41,9 +41,9 @@ pub fn drawn_marks(tab: BrowserTab, depths: [Int]) -> List<Int> {
 pub const first_winters = first_core.layers[..first_core.ash_age].map(layer => layer.midwinter())
 
 // Puts marks on the first core as another tab would, which is quicker than clicking.
-pub fn store_count(tab: BrowserTab, marks: [Int]) {
+pub fn store_count(tab: BrowserTab, marks: [Int], is_heard: Bool = true) {
   saved = Notebook { entries: [Entry { label: first_core.label, marks }] }
-  tab.store(:local, "notebook", json.encode(saved))
+  tab.store(:local, "notebook", json.encode(saved), is_heard: is_heard)
 }
 
 // Hands in a whole count.
