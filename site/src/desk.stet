@@ -85,10 +85,10 @@ fn save_marks(change: fn(edit Marks)) {
   if @is_dated { return }
   var changed = copy @marks
   change(edit changed)
-  save(Entry { label: @label, marks: changed.depths })
+  save(Entry { label: @label, marks: changed.depths }, over: @entry)
 }
 
-fn save(changed: Entry) { @saved.change(it => it.write(changed)) }
+fn save(changed: Entry, over: Entry) { @saved.change(it => it.write(changed, over)) }
 
 pub action hand_in() {
   skip if running
@@ -107,14 +107,14 @@ pub action hand_in() {
     if not is_sure or @entry != asked_about { return }
   }
 
-  save(Entry { ..@entry, is_dated: true })
+  save(Entry { ..@entry, is_dated: true }, over: asked_about)
 }
 
 pub action count_again() {
   overlap if running
 
-  dated = @entry
-  save(Entry { label: @label })
+  (dated, blank) = (@entry, Entry { label: @label })
+  save(blank, over: dated)
   is_regretted = await toasts.show_with_button("Your marks were wiped.", "Bring them back")
-  if is_regretted { save(dated) }
+  if is_regretted { save(dated, over: blank) }
 }

@@ -24,9 +24,14 @@ pub fn Notebook.entry(self, label: Label) -> Entry {
   @entries.first_where(entry => entry.label == label) else Entry { label }
 }
 
-// A blank entry isn't kept.
-pub fn Notebook.write(edit self, entry: Entry) {
-  claim @entry(entry.label) == entry
+// `over` is the entry that the person means to replace. A blank entry isn't kept.
+pub fn Notebook.write(edit self, entry: Entry, over: Entry) {
+  claim if (old self).entry(entry.label) == over { @entry(entry.label) == entry }
+
+  // No count is lost but the one that was meant to be, whatever has been saved in the meantime.
+  claim every label: Label {
+    (old self).entry(label) == over or @entry(label) == (old self).entry(label)
+  }
 
   // Work on one core never loses the work on another.
   claim every other in old @entries { other.label == entry.label or @entries.has(other) }
