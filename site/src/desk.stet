@@ -102,19 +102,33 @@ pub action hand_in() {
       accept: "Date it anyway",
       decline: "Keep counting",
     )
-
-    // Back, or another tab, may have changed the count while the question was showing.
-    if not is_sure or @entry != asked_about { return }
+    if not is_sure { return }
   }
 
-  save(Entry { ..@entry, is_dated: true }, over: asked_about)
+  save(Entry { ..asked_about, is_dated: true }, over: asked_about)
 }
 
 pub action count_again() {
   overlap if running
 
-  (dated, blank) = (@entry, Entry { label: @label })
-  save(blank, over: dated)
+  dated = @entry
+  save(Entry { label: @label }, over: dated)
   is_regretted = await toasts.show_with_button("Your marks were wiped.", "Bring them back")
-  if is_regretted { save(dated, over: blank) }
+  if is_regretted { await bring_back(dated) }
+}
+
+fn bring_back(wiped: Entry) {
+  newer = @saved.value.entry(wiped.label)
+  if not newer.is_blank() {
+    is_sure = await dialog.confirm(
+      "Replace your new marks?",
+      detail: "The old count would wipe those that you've made since on {wiped.label.title()}.",
+      accept: "Replace them",
+      decline: "Keep them",
+      is_destructive: true,
+    )
+    if not is_sure { return }
+  }
+
+  save(wiped, over: newer)
 }

@@ -128,6 +128,20 @@ test "bringing back a wiped count doesn't wipe the new one unasked" {
   mark(tab, [126, 303])
   tab.click("Bring them back")
   expect saved_marks(tab) == [126, 303]
+  (answer, kept, sum) = each(("Keep them", 2, ""), ("Replace them", 25, "4 | 2 | +2"))
+  tab.click(answer)
+  expect saved_marks(tab).size == kept and text_of(tab, ".sum dd") == sum
+}
+
+test "agreeing to replace some marks doesn't replace those that another tab adds meanwhile" {
+  tab = open_tab("/")
+  count_carelessly(tab)
+  tab.click("Count it again")
+  mark(tab, [126])
+  tab.click("Bring them back")
+  store_count(tab, [126, 303])
+  tab.click("Replace them")
+  expect saved_marks(tab) == [126, 303]
 }
 
 test "a tab that hasn't yet heard of another's marks doesn't save over them" {

@@ -7,6 +7,8 @@ import ./sites { Label }
 pub data Entry { label: Label, marks: List<Int> = [], is_dated: Bool = false }
 pub Entry is Json
 
+pub fn Entry.is_blank(self) -> Bool { @marks.is_empty() and not @is_dated }
+
 // What's saved may have been edited by hand, so marks that the page couldn't have made are ignored.
 pub fn Entry.marks_on(self, core: Core) -> Marks {
   claim every depth: Int {
@@ -24,7 +26,8 @@ pub fn Notebook.entry(self, label: Label) -> Entry {
   @entries.first_where(entry => entry.label == label) else Entry { label }
 }
 
-// `over` is the entry that the person means to replace. A blank entry isn't kept.
+// `over` is the entry that the person means to replace, and if that has changed since they saw it,
+// nothing is written. A blank entry isn't kept.
 pub fn Notebook.write(edit self, entry: Entry, over: Entry) {
   claim if (old self).entry(entry.label) == over { @entry(entry.label) == entry }
 
@@ -39,8 +42,9 @@ pub fn Notebook.write(edit self, entry: Entry, over: Entry) {
     label == entry.label or @entry(label) == (old self).entry(label)
   }
 
+  if @entry(entry.label) != over { return }
   @entries.retain(other => other.label != entry.label)
-  if entry.is_dated or not entry.marks.is_empty() { @entries.insert(0, entry) }
+  if not entry.is_blank() { @entries.insert(0, entry) }
 }
 
 // Every change goes through the notebook, so its tidying mustn't touch marks that the page made.
