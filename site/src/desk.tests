@@ -76,6 +76,15 @@ test "two tabs add to one count, and neither can undo the other's marks" {
   expect drawn_marks(first, [126, 303]) == [126, 303] and first.is_disabled("Undo")
 }
 
+test "Clear can still be undone after another tab has marked another core" {
+  (first, second) = (open_tab("/"), open_tab("/?core=thaw-412"))
+  mark(first, [126, 303])
+  first.click("Clear")
+  mark(second, [200])
+  first.press("ctrl+z")
+  expect drawn_marks(first, [126, 303]) == [126, 303]
+}
+
 test "agreeing to date one core doesn't date another" {
   tab = open_tab("/")
   mark(tab, [126])
