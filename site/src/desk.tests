@@ -1,3 +1,5 @@
+import json
+import random
 import test_tabs { css, open_blank_tab, open_tab, wait }
 import ./core { drill }
 import ./helpers {
@@ -83,6 +85,53 @@ test "Clear can still be undone after another tab has marked another core" {
   mark(second, [200])
   first.press("ctrl+z")
   expect drawn_marks(first, [126, 303]) == [126, 303]
+}
+
+type Step = mark | clear | undo | redo
+
+// The counts that a tab's Undo and Redo ought to bring back, with the next one last.
+data Expected { undos: List<List<Int>> = [], redos: List<List<Int>> = [] }
+
+test "a tab keeps its Undo and Redo until another tab changes the marks on its own core" {
+  set_time_limit(120s)
+  var rng = random.new(each(0..4))
+  labels = [first_label, first_label, Label { site: :thaw, number: 412 }]
+  tabs = labels.map(opened => open_tab("/?core={opened.code()}"))
+  var expected = List.filled(tabs.size, Expected {})
+  var counts = Map<Label, List<Int>>()
+  for turn in 1..=30 {
+    (at, step) = (rng.below(tabs.size), Step.all[rng.below(Step.all.size)])
+    before = copy counts.get_or_insert(labels[at], [])
+    after: List<Int> = match step {
+      :mark => before + [30 * turn]
+      :clear => []
+      :undo => expected[at].undos.pop() else before
+      :redo => expected[at].redos.pop() else before
+    }
+
+    if after != before {
+      counts[labels[at]] = after
+      if step == :undo { expected[at].redos.push(before) } else { expected[at].undos.push(before) }
+      if step is :mark | :clear { expected[at].redos.clear() }
+      for other in 0..tabs.size {
+        if other != at and labels[other] == labels[at] { expected[other] = Expected {} }
+      }
+    }
+
+    match step {
+      :mark => mark(tabs[at], [30 * turn])
+      :clear => if not before.is_empty() { tabs[at].click("Clear") }
+      :undo => tabs[at].press("ctrl+z")
+      :redo => tabs[at].press("ctrl+shift+z")
+    }
+
+    stored = json.decode<Notebook>(tabs[at].stored(:local, "notebook") else `{}`)
+    for other, tab in tabs {
+      expect stored.entry(labels[other]).marks == (counts.get(labels[other]) else [])
+      expect tab.is_disabled("Undo") == expected[other].undos.is_empty()
+      expect tab.is_disabled("Redo") == expected[other].redos.is_empty()
+    }
+  }
 }
 
 test "agreeing to date one core doesn't date another" {
