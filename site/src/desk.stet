@@ -22,7 +22,10 @@ const unfinished_gap = 100
 
 pub var history = undo.History<Marks>.new()
 
-live saved = storage.slot("notebook", Notebook {}, on.outside_change: @history.clear())
+// The marks as this tab last left them, which is where its history leads back from.
+var own_marks = Marks()
+
+live saved = storage.slot("notebook", Notebook {}, on.outside_change: hear_another_tab())
 pub live entries = @saved.value.entries
 
 // With no core in its address, the page opens the one that was worked on last.
@@ -46,6 +49,11 @@ task forget_history {
   restart on @label, @is_dated
 
   @history.clear()
+}
+
+// Undo mustn't erase another tab's work on this core, and its work on any other doesn't matter.
+fn hear_another_tab() {
+  if @marks != @own_marks { @history.clear() }
 }
 
 task explain_a_bad_link {
@@ -85,6 +93,7 @@ fn save_marks(change: fn(edit Marks)) {
   if @is_dated { return }
   var changed = copy @marks
   change(edit changed)
+  @own_marks = changed
   save(Entry { label: @label, marks: changed.depths }, over: @entry)
 }
 
