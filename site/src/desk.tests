@@ -220,6 +220,16 @@ test "saved marks that are out of order, repeated or outside the ice are tidied"
   expect text_of(tab, "#tally") == "2 winters marked, back to the summer of 2024"
 }
 
+test "an entry that can't be read doesn't take the other counts with it" {
+  tab = open_blank_tab()
+  sound = `{"label": {"site": "halcyon", "number": 1}, "marks": [303]}`
+  unknown = `{"label": {"site": "mars", "number": 1}, "marks": [70]}`
+  tab.store(:local, "notebook", "\{\"entries\": [{unknown}, {sound}]}")
+  tab.visit("/")
+  mark(tab, [126])
+  expect saved_marks(tab) == [126, 303]
+}
+
 test "counting goes on when nothing more can be saved" {
   tab = open_tab("/")
   tab.set_storage_full(true)
