@@ -25,7 +25,13 @@ pub var history = undo.History<Marks>.new()
 // The marks as this tab last left them, which is where its history leads back from.
 var own_marks = Marks()
 
-live saved = storage.slot("notebook", Notebook {}, on.outside_change: hear_another_tab())
+live saved = storage.slot(
+  "notebook",
+  Notebook {},
+  from_text: Notebook.read,
+  on.outside_change: hear_another_tab(),
+)
+
 pub live entries = @saved.value.entries
 
 // With no core in its address, the page opens the one that was worked on last.

@@ -22,6 +22,8 @@ pub fn Entry.marks_on(self, core: Core) -> Marks {
 pub data Notebook { entries: List<Entry> = [] }
 pub Notebook is Json
 
+pub fn Notebook.read(text: Str) -> Notebook? { json.try_decode<Notebook>(text) }
+
 pub fn Notebook.entry(self, label: Label) -> Entry {
   @entries.first_where(entry => entry.label == label) else Entry { label }
 }
