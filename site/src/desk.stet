@@ -68,6 +68,12 @@ task explain_a_bad_link {
   }
 }
 
+task explain_an_empty_logbook {
+  if @saved.is_unreadable {
+    toasts.show("Your saved counts couldn't be read.", kind: :warning)
+  }
+}
+
 pub fn drill_at(site: Site) {
   fresh = Label { site, number: 1 + Random.below(last_core_number) }
   router.push("?core={fresh.code()}")

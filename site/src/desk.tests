@@ -228,6 +228,14 @@ test "an entry that can't be read doesn't take the other counts with it" {
   tab.visit("/")
   mark(tab, [126])
   expect saved_marks(tab) == [126, 303]
+  expect (tab.stored(:local, "notebook.replaced") else "").contains(unknown)
+}
+
+test "the person is told if nothing that was saved can be read" {
+  tab = open_blank_tab()
+  tab.store(:local, "notebook", `{"entries": [`)
+  tab.visit("/")
+  expect tab.has_text(css(".toast"), "Your saved counts couldn't be read.")
 }
 
 test "counting goes on when nothing more can be saved" {

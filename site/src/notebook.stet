@@ -22,7 +22,15 @@ pub fn Entry.marks_on(self, core: Core) -> Marks {
 pub data Notebook { entries: List<Entry> = [] }
 pub Notebook is Json
 
-pub fn Notebook.read(text: Str) -> Notebook? { json.try_decode<Notebook>(text) }
+data UnreadNotebook { entries: List<json.RawJson> = [] }
+UnreadNotebook is Json
+
+// If it can't be read whole, each entry is tried, so that a damaged one doesn't take the rest.
+pub fn Notebook.read(text: Str) -> Notebook? {
+  if json.try_decode<Notebook>(text) is some(whole) { return whole }
+  unread = try json.try_decode<UnreadNotebook>(text)
+  Notebook { entries: unread.entries.filter_map(entry => json.try_decode<Entry>(entry.text())) }
+}
 
 pub fn Notebook.entry(self, label: Label) -> Entry {
   @entries.first_where(entry => entry.label == label) else Entry { label }
