@@ -241,6 +241,15 @@ test "a flag can be clicked as far as its edge, and no farther" {
   expect saved_marks(tab) == [303, 325]
 }
 
+test "a click on a flag takes its own mark, and one on the point beside it takes that one" {
+  (y, kept) = each((18.0, 120), (33.0, 100))
+  tab = open_tab("/")
+  mark(tab, [100, 120])
+  wait(1s)
+  click_at(tab, x_of(117), y: y)
+  expect saved_marks(tab) == [kept]
+}
+
 test "a quick click at the same point marks the winter that has scrolled under it" {
   tab = open_tab("/")
   mark(tab, [126])
