@@ -1,7 +1,8 @@
 // The light table is 390 pixels high, and each kind of label has a row of its own.
+import random
 import test_tabs { open_tab, wait }
 import ./canvas { FakeLettering, Lettering }
-import ./helpers { count_carelessly, mark, table, x_of }
+import ./helpers { count_carelessly, mark, saved_marks, store_count, table, x_of }
 
 with test_tabs, Lettering = FakeLettering {}
 
@@ -37,6 +38,29 @@ test "a mark that's crowded or out of view still uses up its year" {
   expect Lettering.row("ice", flag_row) == ["2026 at 136", "2024 at 536", "2023 at 579"]
   tab.scroll_by(table, 0.0, 300.0)
   expect Lettering.row("ice", flag_row).ends_with(["2024 at 236", "2023 at 279"])
+}
+
+// The flags are found by what's written on them, as a person finds them.
+test "a click or a drag anywhere on a flag takes the mark whose year it shows, however crowded" {
+  set_time_limit(120s)
+  var rng = random.new(each(0..2))
+  tab = open_tab("/")
+  tab.click(each("Zoom in", "Zoom out"))
+  for _ in 0..12 {
+    marks = Marks.at(List.filled_by(40, _ => rng.between(400, 800))).depths
+    store_count(tab, marks)
+    flags =
+      Lettering.writings.filter(writing => writing.canvas_id == "ice" and writing.y == flag_row)
+    flag = flags[rng.below(flags.size)]
+    year = flag.text.to_int() else panic("a flag has a year")
+    tab.point_at(table, flag.x + F64(rng.between(-20, 20)), F64(rng.between(9, 27)))
+    tab.pointer_down()
+    if rng.chance(0.5) { tab.point_at(table, 1200.0, flag_row) }
+    tab.pointer_up()
+    kept = saved_marks(tab)
+    expect marks.filter(depth => not kept.has(depth)) == [marks[2026 - year]]
+    wait(1s)
+  }
 }
 
 test "the ash's tag has only the person's own year until the count is handed in" {
