@@ -5,7 +5,7 @@ import ./canvas { Canvas }
 import ./desk
 import ./keyboard
 import ./marks { Marks }
-import ./marks_picture { flag_width }
+import ./marks_picture { flag_lift, flag_width, flagged }
 import ./table_picture { lane_height, paint_table }
 import ./viewer
 import ./wording { meters }
@@ -127,7 +127,13 @@ fn is_on_last_tap(event: PointerEvent) -> Bool {
 
 fn flag_under(event: PointerEvent) -> Int? {
   if not is_in_flag_lane(event) { return none }
-  desk.marks.nearest(viewer.lens.depth_at(event.x), reach(event))
+  spot = viewer.lens.depth_at(event.x)
+
+  // A flag may hang over the points of other marks, which are nearer than its own.
+  flags = Marks.at(flagged(viewer.lens, desk.marks.depths))
+  is_above_points = event.y < lane_height - flag_lift
+  if is_above_points and flags.nearest(spot, reach(event)) is some(mark) { return mark }
+  desk.marks.nearest(spot, reach(event))
 }
 
 fn is_in_flag_lane(event: PointerEvent) -> Bool { event.y < lane_height }

@@ -4,18 +4,25 @@ import ./colors
 import ./core { Layer, year_at }
 import ./dating { Dating }
 import ./ice_picture { Tray }
+import ./lens { Lens }
 
 pub const flag_width = 42.0
+
+// A flag stands on a point, which holds it this far above the ice.
+pub const flag_lift = 12.0
 
 const slip_tag_width = 56.0
 
 pub data Flag { depth: Int, color: Text }
 
+// The marks that have room for a flag. The rest have only its point.
+pub fn flagged(lens: Lens, depths: [Int]) -> List<Int> { spaced_out(lens, depths, flag_width) }
+
 pub fn paint_flags(surface: Surface, tray: Tray, flags: [Flag]) {
-  labeled = spaced_out(tray, flags.map(flag => flag.depth), flag_width)
+  labeled = flagged(tray.lens, flags.map(flag => flag.depth))
   for age, flag in flags {
     x = tray.x_of(flag.depth).round()
-    base = tray.top - 12.0
+    base = tray.top - flag_lift
     surface.upright(x, tray.top, tray.bottom, colors.shade, width: 4.0)
     surface.upright(x, base, tray.bottom, flag.color, width: 2.0)
     surface.shape([(x - 6.0, base), (x + 6.0, base), (x, base + 9.0)], flag.color)
@@ -55,11 +62,11 @@ pub fn paint_alignment(surface: Surface, tray: Tray, dating: Dating) {
   paint_true_years(surface, tray, winters)
   extra = dating.slips.filter(slip => slip.cause.is_extra).map(slip => slip.depth)
   missed = dating.slips.filter(slip => not slip.cause.is_extra).map(slip => slip.depth)
-  for depth in spaced_out(tray, extra, slip_tag_width) {
+  for depth in spaced_out(tray.lens, extra, slip_tag_width) {
     surface.tag("extra", tray.x_of(depth), tray.top + 20.0, slip_tag_width, colors.extra)
   }
 
-  for depth in spaced_out(tray, missed, slip_tag_width) {
+  for depth in spaced_out(tray.lens, missed, slip_tag_width) {
     surface.tag("missed", tray.x_of(depth), tray.bottom - 20.0, slip_tag_width, colors.missed)
   }
 }
@@ -82,7 +89,7 @@ fn wash(surface: Surface, tray: Tray, winter: Layer) {
 }
 
 fn paint_true_years(surface: Surface, tray: Tray, winters: [Flag]) {
-  labeled = spaced_out(tray, winters.map(winter => winter.depth), flag_width)
+  labeled = spaced_out(tray.lens, winters.map(winter => winter.depth), flag_width)
   for age, winter in winters {
     (x, base) = (tray.x_of(winter.depth), tray.bottom + 2.0)
     surface.shape([(x - 5.0, base), (x + 5.0, base), (x, base + 8.0)], winter.color)
@@ -91,10 +98,10 @@ fn paint_true_years(surface: Surface, tray: Tray, winters: [Flag]) {
 }
 
 // As many of the depths as can each have a label of this width without overlapping.
-fn spaced_out(tray: Tray, depths: [Int], width: F64) -> List<Int> {
+fn spaced_out(lens: Lens, depths: [Int], width: F64) -> List<Int> {
   var chosen = List<Int>()
   for depth in depths {
-    if chosen.last() is some(last) and F64(depth - last) * tray.lens.scale <= width { continue }
+    if chosen.last() is some(last) and F64(depth - last) * lens.scale <= width { continue }
     chosen.push(depth)
   }
 
