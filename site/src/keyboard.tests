@@ -1,5 +1,6 @@
-import test_tabs { css, open_tab }
-import ./helpers { drawn_marks, table, text_of }
+import test_tabs { BrowserTab, css, open_tab }
+import ./colors
+import ./helpers { count_carelessly, drawn_marks, hex_at, table, text_of }
 
 with test_tabs
 
@@ -31,6 +32,18 @@ test "the ice scrolls to keep the hairline in view" {
   tab.point_at(table, 1148.0, 150.0)
   tab.press("shift+right")
   expect tab.name_of(table) == "Ice core, 0.06 m to 1.34 m"
+}
+
+// The hairline is the only bright thing in the gap between the true years and the light meter.
+fn has_hairline_at(tab: BrowserTab, x: F64) -> Bool {
+  [x - 0.5, x + 0.5].any(near => hex_at(tab, table, near, 307.5) == colors.bright)
+}
+
+test "the hairline still shows once the ash is dated" {
+  tab = open_tab("/")
+  count_carelessly(tab)
+  tab.press("shift+right")
+  expect has_hairline_at(tab, 76.0)
 }
 
 test "Space still presses a button that has the focus" {
