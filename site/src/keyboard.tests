@@ -1,3 +1,4 @@
+import random
 import test_tabs { BrowserTab, css, open_tab }
 import ./colors
 import ./helpers { count_carelessly, drawn_marks, hex_at, table, text_of }
@@ -44,6 +45,27 @@ test "the hairline still shows once the ash is dated" {
   count_carelessly(tab)
   tab.press("shift+right")
   expect has_hairline_at(tab, 76.0)
+}
+
+type Stage = counting | dated | at_a_slip
+
+test "every press of an arrow can be seen, at each stage of a count" {
+  set_time_limit(120s)
+  stage = each(Stage.all)
+  var rng = random.new(Int(stage))
+  tab = open_tab("/")
+  tab.set_reduced_motion(true)
+  if stage != :counting { count_carelessly(tab) }
+  if stage == :at_a_slip { tab.click("Next slip") }
+  var x = 640.0
+  tab.point_at(table, x, 150.0)
+  arrows = [("right", 5.0), ("left", -5.0), ("shift+right", 40.0), ("shift+left", -40.0)]
+  for _ in 0..10 {
+    (key, pixels) = arrows[rng.below(arrows.size)]
+    tab.press(key)
+    expect has_hairline_at(tab, x + pixels) and not has_hairline_at(tab, x)
+    x += pixels
+  }
 }
 
 test "Space still presses a button that has the focus" {
