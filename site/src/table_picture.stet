@@ -24,6 +24,10 @@ pub fn paint_table(surface: Surface, marks: Marks) {
   paint_ash(surface, tray, desk.ash)
   paint_meter(surface, meter, desk.readings)
   paint_ruler(surface, lens)
+  if viewer.hairline is some(depth) {
+    surface.upright(lens.x_of(depth), tray.top, meter_bottom, colors.bright)
+  }
+
   if desk.dating is some(dating) {
     // The tag hangs lower now, to leave room for the true years.
     answer = "Ash: {year_at(dating.true_age)}"
@@ -38,10 +42,6 @@ pub fn paint_table(surface: Surface, marks: Marks) {
 fn paint_count(surface: Surface, tray: Tray, marks: Marks) {
   surface.text("↑ Surface", tray.x_of(0), tray.bottom + 12.0, colors.muted, align: :left)
   surface.text("Cloudiness", tray.x_of(0), tray.bottom + 34.0, colors.meter, align: :left)
-  if viewer.hairline is some(depth) {
-    surface.upright(tray.lens.x_of(depth), tray.top, surface.height - ruler_height, colors.bright)
-  }
-
   guess = if marks.depths.is_empty() { "Ash" } else { "Ash: {year_at(marks.depths.size)}?" }
   paint_ash_tag(surface, tray, desk.core.ash_depth(), guess, stem: 10.0)
   paint_flags(surface, tray, marks.depths.map(depth => Flag { depth, color: colors.mark }))

@@ -8,7 +8,7 @@ const glide_milliseconds = 450.0
 var width = 0.0
 var moved: Lens? = none
 
-// The depth of the hairline, which shows where a mark would go.
+// The depth of the hairline, which follows the mouse and the arrow keys.
 pub var hairline: F64? = none
 
 pub var chosen_slip: Slip? = none
