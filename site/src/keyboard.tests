@@ -89,3 +89,11 @@ test "minus zooms out, as far as the whole core" {
   tab.press("-")
   expect text_of(tab, "#magnification") == "37%"
 }
+
+// That's a laptop's window, with the browser's own zoom at 200%.
+test "the keys can be looked up in a narrow window" {
+  tab = open_tab("/")
+  tab.resize(640, 400)
+  tab.press_in("Keys", "enter")
+  expect tab.has_text(css("dialog"), "Move the hairline deeper")
+}
