@@ -53,6 +53,18 @@ test "nothing is cut off, on a phone or on a desktop" {
   expect not tab.overflows_horizontally(css("html, :has(> table)"))
 }
 
+test "a computer has the same buttons in a window of any width" {
+  set_time_limit(120s)
+  tab = open_tab("/")
+  if each(false, true) { count_carelessly(tab) }
+  buttons = css(":is(.masthead, .toolbar) button")
+  when_wide = tab.texts(buttons)
+  for width in 320..1280 by 120 {
+    tab.resize(width, 800)
+    expect tab.texts(buttons) == when_wide and not tab.overflows_horizontally(css("html"))
+  }
+}
+
 test "clicking about at random breaks nothing" {
   set_time_limit(120s)
   tab = open_tab("/")
