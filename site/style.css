@@ -190,3 +190,8 @@ main { padding-bottom: 1rem }
   .guide canvas { height: 96px }
   #ice { height: clamp(300px, 100svh - 440px, 400px) }
 }
+
+/* A phone has no keys, but a narrow window may. */
+@media (width < 720px) and (pointer: coarse) {
+  .masthead .keys { display: none }
+}

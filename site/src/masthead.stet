@@ -16,7 +16,7 @@ pub view Masthead() {
     <h1><Icon name={icons.snowflake}/>"Count the Winters"</h1>
     <p id="core-title" class="muted">{desk.label.title()}</p>
     <div class="row end">
-      <button class="ghost wide-only" on.click={@opened = :keys}>
+      <button class="ghost keys" on.click={@opened = :keys}>
         <Icon name={icons.keyboard}/><span>"Keys"</span>
       </button>
       <button class="ghost" on.click={await copy_link()}>
