@@ -1,4 +1,4 @@
-import test_tabs { css, open_tab, wait }
+import test_tabs { BrowserTab, css, open_tab, wait }
 import ./colors
 import ./core { drill }
 import ./helpers { click_at, first_core, hex_at, saved_marks, table, text_of, whole_x, x_of }
@@ -110,16 +110,21 @@ test "the ash is drawn at the depth that the briefing gives" {
   expect hex_at(tab, css("#overview"), whole_x(1595), 27.0) == colors.ash
 }
 
-test "a flick coasts on until a click stops it, which leaves no mark" {
-  tab = open_tab("/")
+// Drags the ice from 600 pixels in three quick steps, and lets go while it's moving.
+fn flick(tab: BrowserTab, step: F64) {
   tab.point_at(table, 600.0, 150.0)
   tab.pointer_down()
-  for x in [570.0, 540.0, 510.0] {
+  for steps in 1..=3 {
     wait(20ms)
-    tab.point_at(table, x, 150.0)
+    tab.point_at(table, 600.0 + F64(steps) * step, 150.0)
   }
 
   tab.pointer_up()
+}
+
+test "a flick coasts on until a click stops it, which leaves no mark" {
+  tab = open_tab("/")
+  flick(tab, -30.0)
   let_go_at = tab.name_of(table)
   wait(150ms)
   click_at(tab, 510.0)
@@ -127,4 +132,12 @@ test "a flick coasts on until a click stops it, which leaves no mark" {
   wait(500ms)
   expect stopped_at > let_go_at and tab.name_of(table) == stopped_at
   expect text_of(tab, "#tally") == "No winters marked yet"
+}
+
+test "a click makes its mark after a flick that had nowhere to go" {
+  tab = open_tab("/")
+  flick(tab, 30.0)
+  wait(300ms)
+  click_at(tab, x_of(126))
+  expect saved_marks(tab) == [126]
 }
