@@ -1,3 +1,4 @@
+import random
 import test_tabs { BrowserTab, css, open_tab, wait }
 import ./colors
 import ./core { drill }
@@ -140,4 +141,20 @@ test "a click makes its mark after a flick that had nowhere to go" {
   wait(300ms)
   click_at(tab, x_of(126))
   expect saved_marks(tab) == [126]
+}
+
+test "after any flick, a click marks if the ice is at rest, and not if it's moving" {
+  set_time_limit(120s)
+  var rng = random.new(each(0..8))
+  tab = open_tab("/")
+
+  // This leaves 216 pixels each way. The ice is let go either well short of an end, or right at it.
+  tab.scroll_by(table, 0.0, 216.0)
+  speed = if rng.chance(0.5) { rng.between(15, 40) } else { rng.between(72, 150) }
+  flick(tab, F64(if rng.chance(0.5) { speed } else { -speed }))
+  let_go_at = tab.name_of(table)
+  wait(Duration.from_ms(rng.between(100, 200)))
+  is_at_rest = tab.name_of(table) == let_go_at
+  click_at(tab, 600.0)
+  expect saved_marks(tab).size == if is_at_rest { 1 } else { 0 }
 }
