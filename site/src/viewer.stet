@@ -62,8 +62,11 @@ pub action glide_to(depth: F64) {
     from = @lens.middle()
     to = @lens.centered_on(depth).middle()
     started = await Window.next_frame()
+    pixels = (from - to).abs() * @lens.scale
     var left_to_go = 1.0
-    while left_to_go > 0.0 {
+
+    // A tap during a glide makes no mark, so the glide ends as soon as the ice looks still.
+    while pixels * left_to_go.powi(3) >= 0.5 {
       @moved = @lens.centered_on(to + (from - to) * left_to_go.powi(3))
       left_to_go = 1.0 - (await Window.next_frame() - started) / glide_milliseconds
     }
