@@ -33,6 +33,22 @@ test "a new core starts blank at its surface, and Back returns to the old one's 
   expect drawn_marks(tab, [126, 200]) == [126] and tab.is_disabled("Undo")
 }
 
+test "a new core isn't one that's already in the logbook" {
+  set_time_limit(120s)
+  var counted = List<Entry>()
+  for number in 1..=last_core_number {
+    if number == 412 { continue }
+    counted.push(Entry { label: Label { site: :thaw, number }, marks: [100], is_dated: true })
+  }
+
+  tab = open_tab("/")
+  tab.store(:local, "notebook", json.encode(Notebook { entries: counted }))
+  tab.click("New core")
+  tab.click(css(".sites button", showing: "Thaw Saddle"))
+  expect text_of(tab, ".headline h2") == "When did the ash fall?"
+  expect text_of(tab, "#core-title") == "Thaw Saddle, core 412"
+}
+
 test "a copied link shows a friend the same ice" {
   tab = open_tab("/")
   tab.click("New core")
