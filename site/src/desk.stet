@@ -75,7 +75,8 @@ task explain_an_empty_logbook {
 }
 
 pub fn drill_at(site: Site) {
-  fresh = Label { site, number: 1 + Random.below(last_core_number) }
+  drawn = Label { site, number: 1 + Random.below(last_core_number) }
+  fresh = drawn.or_unused(@entries.map(counted => counted.label) + [@label])
   router.push("?core={fresh.code()}")
 }
 

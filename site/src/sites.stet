@@ -27,6 +27,16 @@ pub Label is Json
 
 pub fn Label.title(self) -> Text { "{@site.title}, core {@number}" }
 
+// This label, unless it has been used and its site has one that hasn't.
+pub fn Label.or_unused(self, used: [Label]) -> Label {
+  claim result.site == @site and (used.has(self) or result == self)
+  claim if used.has(result) {
+    every number in 1..=last_core_number { used.has(Label { site: @site, number }) }
+  }
+
+  self
+}
+
 // How a label is written in a link, as in "thaw-412".
 pub fn Label.code(self) -> Text { "{@site.name}-{@number}" }
 
