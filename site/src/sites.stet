@@ -34,6 +34,12 @@ pub fn Label.or_unused(self, used: [Label]) -> Label {
     every number in 1..=last_core_number { used.has(Label { site: @site, number }) }
   }
 
+  if not used.has(self) { return self }
+  for number in 1..=last_core_number {
+    other = Label { site: @site, number }
+    if not used.has(other) { return other }
+  }
+
   self
 }
 
