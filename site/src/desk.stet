@@ -106,8 +106,10 @@ fn save_marks(change: fn(edit Marks)) {
   if @is_dated { return }
   var changed = copy @marks
   change(edit changed)
-  @own_marks = changed
   save(Entry { label: @label, marks: changed.depths }, over: @entry)
+
+  // This comes last, since a save may hear of another tab's work just before it writes.
+  @own_marks = changed
 }
 
 fn save(changed: Entry, over: Entry) { @saved.change(it => it.write(changed, over)) }

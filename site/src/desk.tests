@@ -103,6 +103,19 @@ test "Clear can still be undone after another tab has marked another core" {
   expect drawn_marks(first, [126, 303]) == [126, 303]
 }
 
+test "Clear can be undone if another core's marks are only heard of as it's saved" {
+  tab = open_tab("/")
+  mark(tab, [126])
+  both: List<Entry> = [
+    Entry { label: Label { site: :thaw, number: 412 }, marks: [200] },
+    Entry { label: first_label, marks: [126] },
+  ]
+  tab.store(:local, "notebook", json.encode(Notebook { entries: both }), is_heard: false)
+  tab.click("Clear")
+  tab.press("ctrl+z")
+  expect drawn_marks(tab, [126]) == [126]
+}
+
 type Step = mark | clear | undo | redo
 
 // The counts that a tab's Undo and Redo ought to bring back, with the next one last.
