@@ -257,3 +257,11 @@ test "a quick click at the same point marks the winter that has scrolled under i
   click_at(tab, x_of(126))
   expect saved_marks(tab) == [126, 303]
 }
+
+test "a double click on Keep counting leaves no mark on the ice behind it" {
+  tab = open_tab("/")
+  mark(tab, [126])
+  tab.click("Date the ash")
+  tab.double_click("Keep counting")
+  expect saved_marks(tab) == [126]
+}
