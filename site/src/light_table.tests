@@ -265,3 +265,28 @@ test "a double click on Keep counting leaves no mark on the ice behind it" {
   tab.double_click("Keep counting")
   expect saved_marks(tab) == [126]
 }
+
+test "no button in a dialog lets a double press through to the ice, but a later press marks it" {
+  set_time_limit(120s)
+  (opener, button) = each(
+    ("New core", css(".sites button", showing: "Halcyon Dome")),
+    ("New core", css(".sites button", showing: "Windscour Ridge")),
+    ("Logbook", css("dialog a")),
+    ("Logbook", css("dialog footer button")),
+    ("Date the ash", css("dialog button", text: "Keep counting")),
+  )
+  is_by_finger = each(false, true)
+  tab = open_tab("/")
+  mark(tab, [126])
+  ice = tab.bounding_box(table)
+  tab.click(opener)
+  wait(1s)
+  box = tab.bounding_box(button)
+  (x, y) = (box.x + box.width / 2.0 - ice.x, box.y + box.height / 2.0 - ice.y)
+  if is_by_finger { tab.tap(button) } else { tab.click(button) }
+  for (pause, is_meant) in [(150ms, false), (1s, true)] {
+    wait(pause)
+    if is_by_finger { tap_at(tab, x + 6.0, y) } else { click_at(tab, x, y) }
+    expect (saved_marks(tab) != [126]) == is_meant
+  }
+}
