@@ -6,7 +6,7 @@ import ./desk
 import ./field_guide { FieldGuide }
 import ./headline { Headline }
 import ./keyboard
-import ./light_table { LightTable }
+import ./light_table { LightTable, hear_lift_elsewhere }
 import ./masthead { Masthead }
 import ./overview { Overview }
 import ./report { Report }
@@ -15,7 +15,7 @@ import ./toolbar { Toolbar }
 with Lettering = PenLettering {}
 
 view Page() {
-  <div class="lab dark" on.keydown={keyboard.press(event)}>
+  <div class="lab dark" on.keydown={keyboard.press(event)} on.pointerup={hear_lift_elsewhere(event)}>
     <Masthead/>
     <main>
       <Headline/>

@@ -13,12 +13,20 @@ import ./wording { meters }
 // A flick coasts as far as it would go in this time.
 const coast_milliseconds = 150.0
 
+// A tap this soon after a press off the ice, and this near to it, is that press's second half.
+const double_milliseconds = 500.0
+const double_pixels = 20.0
+
+// Where in the window a pointer was let go, and when.
+data Lift { x: F64, y: F64, time: F64 }
+
 // A mark that's being dragged by its flag. It only really moves when it's let go.
 data Drag { from: Int, to: Int }
 
 var pointers = Pointers()
 var taps = Taps()
 var last_tap_spot = 0.0
+var lift_elsewhere: Lift? = none
 var flick = Flick()
 var was_coasting = false
 var drag: Drag? = none
@@ -80,7 +88,13 @@ fn move(event: PointerEvent) {
   }
 }
 
+// The page calls this for each lift that reaches it, which those on the ice don't.
+pub fn hear_lift_elsewhere(event: PointerEvent) {
+  @lift_elsewhere = Lift { x: event.client_x, y: event.client_y, time: event.time_stamp }
+}
+
 fn lift(event: PointerEvent) {
+  event.stop_propagation()
   dropped = @drag.take()
   speed = @flick.speed(event.time_stamp)
   @flick = Flick()
@@ -102,6 +116,9 @@ fn tap(event: PointerEvent) {
   // A tap on ice that's still moving is only meant to stop it.
   if @was_coasting { return }
 
+  // A double click that closes a dialog ends on the ice behind it.
+  if repeats_a_press_elsewhere(event) { return }
+
   // The second half of a double click would undo the first. A quick tap on the next band is meant.
   spot = viewer.lens.depth_at(event.x)
   is_repeat = @taps.is_double(event) and is_on_last_tap(event)
@@ -116,6 +133,12 @@ fn tap(event: PointerEvent) {
   } else {
     desk.toggle_mark(spot, reach(event))
   }
+}
+
+fn repeats_a_press_elsewhere(event: PointerEvent) -> Bool {
+  last = @lift_elsewhere else return false
+  distance = (event.client_x - last.x).hypot(event.client_y - last.y)
+  event.time_stamp - last.time <= double_milliseconds and distance <= double_pixels
 }
 
 fn is_on_last_tap(event: PointerEvent) -> Bool {
