@@ -6,6 +6,19 @@ winters are faint, and summer melts and trains of bubbles pass for winters. When
 count, it lines your marks up with the true winters, explains each slip, and charts how the error
 built up with depth.
 
+## Open questions
+
+The brief doesn't settle these, and each is left as it was built.
+
+- **Should wiping marks ask first?** Clear can only be undone until a reload or a change of core,
+  and Count it again only while its ten-second notice shows. After that the marks are gone.
+- **Should a count outlast a crash?** A browser that's killed can lose its last minute of marks.
+  Stet has storage that doesn't, but everyone's saves would have to be moved to it.
+- **Should the plain address name its core?** It opens the one that was worked on last, in any tab,
+  so a reload, or Back after one, can show a different core. Naming it would tie bookmarks to it.
+- **Should a dragged flag keep its place under the pointer?** Its mark jumps to the pointer, so one
+  that's held by its right edge and nudged left ends up to the right of where it was.
+
 ## Using it
 
 - **Click or tap** a band to mark it, and a mark to remove it. Drag a mark by its flag to move it.
@@ -31,13 +44,20 @@ The brief leaves a few things open, which are settled like this:
 - On the ice, you're on the nearest mark if you're within 10 pixels of it by finger, 5 by mouse or 3
   by Space, but **a mark never reaches more than half as far as its next band.** That's the second
   nearest band to the mark, since the nearest is its own. False bands count just as winters do, so
-  this gives nothing away. A flag can be tapped or dragged anywhere on its width.
+  this gives nothing away.
+- A flag can be tapped or dragged anywhere on its width, even where it hangs over other marks. Those
+  are taken by their points, just below it.
 - A quick second click or tap is ignored if it's on the first, by that same rule. So a double tap
-  makes one mark, or removes one.
+  makes one mark, or removes one. One that began off the ice, as in a dialog, does neither.
+- A tap on ice that's still coasting only stops it.
 - Only what's above the ash counts, and a mark below it is refused.
 - The error is the counted age less the true one, so a positive error makes the ash too old.
 - A year is too thin to see if it would be under 24 pixels wide at full magnification, which is 2
   pixels to a millimeter.
+- A save replaces only the count that the person saw. So bringing back a wiped count asks first if
+  there are new marks, and a click in a tab that's out of date just brings it up to date.
+- A tab loses its Undo when another changes the marks on the same core.
+- A saved entry that can't be read is skipped. If nothing can be read, the page says so.
 
 **Proved,** for every core and any marks:
 
@@ -55,6 +75,8 @@ The brief leaves a few things open, which are settled like this:
 | Aiming exactly at a mark removes it and no other. Aiming at the middle of one band, true or false, never removes the mark at the middle of another. | aim.stet |
 | Wherever it's aimed, a tap on the ice removes at most one mark, which is within its reach. It makes none but at that depth, and none below the ash. Which mark it picks doesn't depend on which bands are winters. | aim.stet |
 | Writing one core's entry in the notebook keeps every other core's, and an entry gives back just those of its marks that lie between the surface and the ash. | notebook.stet |
+| An entry is written if the one that it's meant to replace is unchanged, and no other count is ever replaced. | notebook.stet |
+| Given the cores that have been used, a new one is none of them, unless its site has no other. | sites.stet |
 | The code in a link reads back as the same site and number. | sites.stet |
 
 The proofs are about these plain functions, and only cover calls that return. They stop short of the
@@ -68,13 +90,15 @@ handlers that call them, and of all that's drawn.
 - How far a mark reaches, turning a pointer's place into a depth, telling a double tap from two
   taps, and tapping or dragging a flag. So it's only tested that the pace of tapping doesn't matter.
 - That a tap makes a mark when it, or any earlier mark, is off the middle of a band.
-- Each slip's cause.
+- Each slip's cause, and just where in its cold part a winter's middle lies.
+- Reading the saved text, Undo and Redo, that each save names the count that the person saw, and
+  that New core treats all those in the logbook as used.
 - That the buttons, keys and gestures give the lens sensible numbers, and that each winter is
   cloudier than the ice beside it. Both are tried on samples of the cores.
 - The years on the flags and under the ice, the ash's tag, the rulers and the chart's axes. Tests
   read back their words and places, and look for the real pen's ink on a flag and on the axis.
 - All else that the page shows and does. Page tests read back its figures and lists and the pixels
-  of its canvases, and try the mouse, touch, the keys, links, saving and two tabs at once.
+  of its canvases, and try the mouse, touch, the keys, links, saving and three tabs at once.
 
 **Checked as it runs:** that a link or a saved entry names a real site, and a number from 1 to 9999.
 
