@@ -15,7 +15,11 @@ import ./toolbar { Toolbar }
 with Lettering = PenLettering {}
 
 view Page() {
-  <div class="lab dark" on.keydown={keyboard.press(event)} on.pointerup={hear_lift_elsewhere(event)}>
+  <div
+    class="lab dark"
+    on.keydown={keyboard.press(event)}
+    on.pointerup={hear_lift_elsewhere(event)}
+  >
     <Masthead/>
     <main>
       <Headline/>
