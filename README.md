@@ -6,19 +6,6 @@ winters are faint, and summer melts and trains of bubbles pass for winters. When
 count, it lines your marks up with the true winters, explains each slip, and charts how the error
 built up with depth.
 
-## Open questions
-
-The brief doesn't settle these, and each is left as it was built.
-
-- **Should wiping marks ask first?** Clear can only be undone until a reload or a change of core,
-  and Count it again only while its ten-second notice shows. After that the marks are gone.
-- **Should a count outlast a crash?** A browser that's killed can lose its last minute of marks.
-  Stet has storage that doesn't, but everyone's saves would have to be moved to it.
-- **Should the plain address name its core?** It opens the one that was worked on last, in any tab,
-  so a reload, or Back after one, can show a different core. Naming it would tie bookmarks to it.
-- **Should a dragged flag keep its place under the pointer?** Its mark jumps to the pointer, so one
-  that's held by its right edge and nudged left ends up to the right of where it was.
-
 ## Using it
 
 - **Click or tap** a band to mark it, and a mark to remove it. Drag a mark by its flag to move it.
@@ -35,6 +22,12 @@ invented too: a real glacier takes hundreds of meters to thin as much as these d
     stet prove --thorough
     stet test --thorough --scripts   # needs Chromium
 
+## Limits
+
+- A browser that's killed may lose its last minute of marks.
+- The plain address opens the core that was worked on last, in any tab. So a reload, or Back after
+  one, can show a different core. A link from **Copy link** always opens the same one.
+
 ## The rules
 
 The brief leaves a few things open, which are settled like this:
@@ -47,13 +40,26 @@ The brief leaves a few things open, which are settled like this:
   this gives nothing away.
 - A flag can be tapped or dragged anywhere on its width, even where it hangs over other marks. Those
   are taken by their points, just below it.
+- Wherever its flag is held, a dragged mark moves as far along the ice as the pointer has since the
+  press, to the nearest millimeter, and is drawn there. It stops at the surface and just above the
+  ash, and stays where it was if it's dropped on another. A drag is one step of Undo, and a press
+  that barely moves is a tap.
 - A quick second click or tap is ignored if it's on the first, by that same rule. So a double tap
   makes one mark, or removes one. One that began off the ice, as in a dialog, does neither.
 - A tap on ice that's still coasting only stops it.
 - Only what's above the ash counts, and a mark below it is refused.
 - The error is the counted age less the true one, so a positive error makes the ash too old.
+- A missed winter that's faint is called "a faint winter", **even if it's squeezed too.** Any other
+  is called squeezed if its own year or the one below is lean, and otherwise plain.
 - A year is too thin to see if it would be under 24 pixels wide at full magnification, which is 2
   pixels to a millimeter.
+- **Clear and Count it again always ask first,** naming the core and how many marks would go. Escape
+  keeps them, as does Enter pressed straight away, and keeping them changes nothing. A double click
+  or tap never answers its own question.
+- They wipe only the count that was asked about. If another tab has changed it, nothing is wiped,
+  and the page says why.
+- Undo brings back what Clear wiped, until a reload or a change of core. After Count it again, Bring
+  them back is offered for ten seconds.
 - A save replaces only the count that the person saw. So bringing back a wiped count asks first if
   there are new marks, and a click in a tab that's out of date just brings it up to date.
 - A tab loses its Undo when another changes the marks on the same core.
