@@ -67,6 +67,48 @@ test "a mark is dragged by its flag, in one step that can be undone" {
   expect drawn_marks(tab, [100, 200, 303]) == [100]
 }
 
+// Takes hold of the flag at `x`, moves by each of the distances in turn, and lets go.
+fn drag_flag(tab: BrowserTab, x: F64, distances: [F64]) {
+  tab.point_at(table, x, 20.0)
+  tab.pointer_down()
+  for moves in 1..=distances.size { tab.point_at(table, x + distances[..moves].sum(), 20.0) }
+  tab.pointer_up()
+}
+
+test "a flag that's dragged left takes its mark left, whichever side it's held by" {
+  tab = open_tab("/")
+  mark(tab, [303])
+  drag_flag(tab, x_of(303) + each(18.0, -18.0), [-12.0])
+  expect saved_marks(tab) == [291]
+  tab.click("Undo")
+  expect saved_marks(tab) == [303]
+}
+
+test "a flag that's brought back to where it was pressed leaves its mark where it was" {
+  tab = open_tab("/")
+  mark(tab, [303])
+  drag_flag(tab, x_of(303) + 18.0, [63.0, -63.0])
+  expect saved_marks(tab) == [303]
+}
+
+test "a finger that holds a flag by its side moves the mark as far as it goes itself" {
+  tab = open_phone()
+  tap_at(tab, 186.0)
+  expect saved_marks(tab) == [300]
+  tab.finger_down(table, 186.0 + 18.0, 20.0)
+  tab.finger_move(table, 186.0 + 18.0 - 15.0, 20.0)
+  tab.finger_up()
+  expect saved_marks(tab) == [270]
+}
+
+test "it's the mark, and not the pointer, that lands on another or stops at the surface" {
+  (distance, upper, lower) = each((-177.0, 126, 303), (-320.0, 0, 126))
+  tab = open_tab("/")
+  mark(tab, [126, 303])
+  drag_flag(tab, x_of(303) + 18.0, [distance])
+  expect saved_marks(tab) == [upper, lower]
+}
+
 test "a flag that's dragged past the ash or the surface stops there, and keeps its mark" {
   (scroll, x, depth) = each((0.0, 5.0, 0), (396.0, 1270.0, 1594))
   tab = open_tab("/")
