@@ -1,8 +1,10 @@
 import random
 import test_tabs { BrowserTab, css, open_tab, wait }
+import ./colors
 import ./core { drill }
 import ./helpers {
-  click_at, drawn_marks, mark, open_phone, saved_marks, table, tap_at, text_of, x_of,
+  click_at, drawn_marks, first_core, hex_at, store_count, mark, open_phone, saved_marks, table,
+  tap_at, text_of, x_of,
 }
 import ./lens { Lens }
 import ./sites { Label, Site, last_core_number }
@@ -107,6 +109,69 @@ test "it's the mark, and not the pointer, that lands on another or stops at the 
   mark(tab, [126, 303])
   drag_flag(tab, x_of(303) + 18.0, [distance])
   expect saved_marks(tab) == [upper, lower]
+}
+
+test "a mark goes as far as the pointer, whatever the hold, the path, the tool and the scale" {
+  set_time_limit(120s)
+  (doublings, is_by_finger) = (each(0..3), each(false, true))
+  var rng = random.stream(doublings, Int(is_by_finger))
+  tab = open_tab("/")
+  tab.click("Show all")
+  for _ in 0..doublings { tab.press("=") }
+
+  lens = Lens.whole(first_core.length(), 1280.0).zoomed(F64(1 << doublings), 640.0)
+  for _ in 0..3 {
+    from = rng.between(700, 900)
+
+    // The first move is too long for a tap, and the last ends near enough for the hold to matter.
+    path = [rng.between(30, 300), rng.between(-300, 300), rng.between(-20, 20)]
+    var ends = Set<Int>()
+    for hold in [rng.between(-20, -1), rng.between(1, 20)] {
+      store_count(tab, [from])
+      pressed = lens.x_of(F64(from)).round() + F64(hold)
+      if is_by_finger {
+        tab.finger_down(table, pressed, 20.0)
+      } else {
+        tab.point_at(table, pressed, 20.0)
+        tab.pointer_down()
+      }
+
+      for pixels in path {
+        x = pressed + F64(pixels)
+        if is_by_finger { tab.finger_move(table, x, 20.0) } else { tab.point_at(table, x, 20.0) }
+        depth = F64(from) + (F64(pixels) / lens.scale).round()
+        expect hex_at(tab, table, lens.x_of(depth).round(), 100.0) == colors.mark
+      }
+
+      if is_by_finger { tab.finger_up() } else { tab.pointer_up() }
+      [end] = saved_marks(tab) else panic("a drag keeps its mark")
+      expect (F64(end - from) - F64(path[2]) / lens.scale).abs() <= 0.5
+      ends.add(end)
+    }
+
+    expect ends.size == 1
+  }
+}
+
+test "a held mark goes along with the pointer when the wheel moves the ice under it" {
+  tab = open_tab("/")
+  mark(tab, [500])
+  tab.point_at(table, x_of(500) + 18.0, 20.0)
+  tab.pointer_down()
+
+  // A test turns the wheel at the table's middle, which is 86 pixels on.
+  tab.point_at(table, 640.0, 195.0)
+  tab.scroll_by(table, 0.0, 100.0)
+  expect hex_at(tab, table, 640.0 - 18.0, 100.0) == colors.mark
+  tab.pointer_up()
+  expect saved_marks(tab) == [686]
+}
+
+test "a press on a flag that barely moves is a tap, and removes its mark" {
+  tab = open_tab("/")
+  store_count(tab, [126, 303])
+  drag_flag(tab, x_of(303) + 18.0, [-2.0])
+  expect saved_marks(tab) == [126]
 }
 
 test "a flag that's dragged past the ash or the surface stops there, and keeps its mark" {
