@@ -77,6 +77,7 @@ The brief leaves a few things open, which are settled like this:
 | The layers run from the surface with no gaps, each is at least 12 mm thick, and its cold part is its lower six tenths, to the millimeter. At least five winters lie above the ash. | core.stet |
 | However the lens has been resized, panned or zoomed, nine doublings bring it to 2 pixels to a millimeter, and it can zoom in until then. There, centering on any winter shows it, and its year spans 24 pixels, to within a millionth of one. This covers windows from 160 to 100,000 pixels wide. | lens.stet |
 | Marks stay in order and distinct. Adding, removing or moving one leaves the rest alone, and one that's moved onto another stays where it was. | marks.stet |
+| A dragged mark ends between the surface and the ash. While the lens stays still, it moves as far as the pointer, to the nearest millimeter, until one of those stops it. It then never moves against the drag, and where its flag is held makes no difference. This covers a pointer within 100,000 pixels of the table's left edge. | grip.stet |
 | Starting with no marks, aiming once at the middle of each winter above the ash gives a perfect count, in any order and at any magnification. | aim.stet |
 | Aiming exactly at a mark removes it and no other. Aiming at the middle of one band, true or false, never removes the mark at the middle of another. | aim.stet |
 | Wherever it's aimed, a tap on the ice removes at most one mark, which is within its reach. It makes none but at that depth, and none below the ash. Which mark it picks doesn't depend on which bands are winters. | aim.stet |
@@ -94,7 +95,8 @@ handlers that call them, and of all that's drawn.
   all 39,996 cores. For one core at each site, tests also pin its cloudiness and specks, and open an
   old link and an old save in the browser.
 - How far a mark reaches, turning a pointer's place into a depth, telling a double tap from two
-  taps, and tapping or dragging a flag. So it's only tested that the pace of tapping doesn't matter.
+  taps, and which flag is pressed. So it's only tested that the pace of tapping doesn't matter.
+- Telling a drag from a tap, and where a mark goes if the lens moves during its drag.
 - That a tap makes a mark when it, or any earlier mark, is off the middle of a band.
 - Each slip's cause, and just where in its cold part a winter's middle lies.
 - Reading the saved text, Undo and Redo, that each save names the count that the person saw, and

@@ -23,7 +23,7 @@ spec fn is_covered(length: F64, width: F64) -> Bool {
 }
 
 // A sound lens has no NaN in it, hasn't strayed far from its core, and can be magnified again.
-spec fn Lens.is_sound_for(self, length: F64) -> Bool {
+pub spec fn Lens.is_sound_for(self, length: F64) -> Bool {
   @length == length
     and is_covered(@length, @width)
     and 1.0 / 256.0 <= @scale <= 2.0

@@ -3,6 +3,7 @@ import extra/gestures { Flick, Motion, Pointers, Taps }
 import ./aim { depth_of }
 import ./canvas { Canvas }
 import ./desk
+import ./grip { Grip }
 import ./keyboard
 import ./marks { Marks }
 import ./marks_picture { flag_lift, flag_width, flagged }
@@ -20,8 +21,9 @@ const double_pixels = 20.0
 // Where in the window a pointer was let go, and when.
 data Lift { x: F64, y: F64, time: F64 }
 
-// A mark that's being dragged by its flag. It only really moves when it's let go.
-data Drag { from: Int, to: Int }
+// A mark that's being dragged by its flag. It only really moves when it's let go. `x` is where the
+// pointer has got to, and is none while the press may still be a tap.
+data Drag { grip: Grip, x: F64? = none }
 
 var pointers = Pointers()
 var taps = Taps()
@@ -59,8 +61,12 @@ pub view LightTable() {
 
 fn shown_marks() -> Marks {
   var marks = desk.marks
-  if @drag is some(drag) { marks.move(drag.from, drag.to) }
+  if @drag is some(drag) { marks.move(drag.grip.mark, drag.depth()) }
   marks
+}
+
+fn Drag.depth(self) -> Int {
+  if @x is some(x) { @grip.dragged_to(desk.core, viewer.lens, x) } else { @grip.mark }
 }
 
 fn press(event: PointerEvent) {
@@ -70,7 +76,8 @@ fn press(event: PointerEvent) {
   @pointers.press(event)
   @flick = Flick()
   can_drag = @pointers.count() == 1 and not desk.is_dated
-  @drag = if can_drag { flag_under(event).map(from => Drag { from, to: from }) } else { none }
+  held = if can_drag { flag_under(event) } else { none }
+  @drag = held.map(mark => Drag { grip: Grip { mark, x: event.x, lens: viewer.lens } })
 }
 
 fn move(event: PointerEvent) {
@@ -81,7 +88,7 @@ fn move(event: PointerEvent) {
   motion = @pointers.move(event) else return
   viewer.set_hairline(none)
   if edit @drag is some(drag) {
-    drag.to = viewer.lens.depth_at(event.x).round().to_int_clamped(0, desk.core.ash_depth() - 1)
+    drag.x = event.x
   } else {
     @flick.add(motion, event.time_stamp)
     follow(motion)
@@ -101,7 +108,7 @@ fn lift(event: PointerEvent) {
   if @pointers.lift(event) {
     tap(event)
   } else if dropped is some(drag) {
-    desk.move_mark(drag.from, drag.to)
+    desk.move_mark(drag.grip.mark, drag.depth())
   } else if @pointers.count() == 0 and speed is some((across, _)) {
     viewer.glide_to(viewer.lens.middle() - across * coast_milliseconds / viewer.lens.scale)
   }

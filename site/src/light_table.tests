@@ -60,9 +60,9 @@ test "a mark is dragged by its flag, in one step that can be undone" {
   mark(tab, [100])
   tab.point_at(table, x_of(110), 20.0)
   tab.pointer_down()
-  tab.point_at(table, x_of(200), 20.0)
+  tab.point_at(table, x_of(210), 20.0)
   expect drawn_marks(tab, [100, 200]) == [200]
-  tab.point_at(table, x_of(303), 90.0)
+  tab.point_at(table, x_of(313), 90.0)
   tab.pointer_up()
   expect drawn_marks(tab, [100, 200, 303]) == [303]
   tab.click("Undo")
