@@ -94,8 +94,6 @@ pub fn remove_mark(mark: Int) { change_marks(it => it.remove(mark)) }
 
 pub fn move_mark(from: Int, to: Int) { change_marks(it => it.move(from, to)) }
 
-pub fn clear_marks() { change_marks(it => it = Marks()) }
-
 pub fn undo_change() { save_marks(it => @history.undo(edit it)) }
 
 pub fn redo_change() { save_marks(it => @history.redo(edit it)) }
@@ -112,7 +110,9 @@ fn save_marks(change: fn(edit Marks)) {
   @own_marks = changed
 }
 
-fn save(changed: Entry, over: Entry) { @saved.change(it => it.write(changed, over)) }
+fn save(changed: Entry, over: Entry) -> ignorable Bool {
+  @saved.change(it => it.write(changed, over))
+}
 
 pub action hand_in() {
   skip if running
@@ -132,13 +132,44 @@ pub action hand_in() {
   save(Entry { ..asked_about, is_dated: true }, over: asked_about)
 }
 
+pub action clear_marks() {
+  skip if running
+
+  cleared = @marks
+  if await wipe_if_agreed(@entry) {
+    @history.record(cleared)
+    @own_marks = Marks()
+  }
+}
+
 pub action count_again() {
   overlap if running
 
   dated = @entry
-  save(Entry { label: @label }, over: dated)
+  if not await wipe_if_agreed(dated) { return }
   is_regretted = await toasts.show_with_button("Your marks were wiped.", "Bring them back")
   if is_regretted { await bring_back(dated) }
+}
+
+// Returns whether the count was wiped.
+fn wipe_if_agreed(count: Entry) -> Bool {
+  if not await agrees_to_lose(count) { return false }
+  is_wiped = save(Entry { label: count.label }, over: count)
+  if not is_wiped {
+    toasts.show("The count was changed in another tab, so nothing was wiped.", kind: :warning)
+  }
+
+  is_wiped
+}
+
+fn agrees_to_lose(count: Entry) -> Bool {
+  at_stake = count.marks_on(drill(count.label)).depths.size
+  await dialog.confirm(
+    "Wipe {at_stake.with_noun("mark", "marks")} on {count.label.title()}?",
+    accept: "Wipe them",
+    decline: "Keep them",
+    is_destructive: true,
+  )
 }
 
 fn bring_back(wiped: Entry) {

@@ -4,7 +4,7 @@ import test_tabs { css, open_blank_tab, open_tab, wait }
 import ./core { drill }
 import ./helpers {
   count_carelessly, drawn_marks, first_winters, mark, open_phone, saved_marks, store_count, table,
-  text_of,
+  text_of, wipe_by,
 }
 
 with test_tabs
@@ -97,13 +97,13 @@ test "two tabs add to one count, and neither can undo the other's marks" {
 test "Clear can still be undone after another tab has marked another core" {
   (first, second) = (open_tab("/"), open_tab("/?core=thaw-412"))
   mark(first, [126, 303])
-  first.click("Clear")
+  wipe_by(first, "Clear")
   mark(second, [200])
   first.press("ctrl+z")
   expect drawn_marks(first, [126, 303]) == [126, 303]
 }
 
-test "Clear can be undone if another core's marks are only heard of as it's saved" {
+test "a mark or Clear can be undone if another core's marks are only heard of as it's saved" {
   tab = open_tab("/")
   mark(tab, [126])
   both: List<Entry> = [
@@ -111,9 +111,10 @@ test "Clear can be undone if another core's marks are only heard of as it's save
     Entry { label: first_label, marks: [126] },
   ]
   tab.store(:local, "notebook", json.encode(Notebook { entries: both }), is_heard: false)
-  tab.click("Clear")
+  if each(true, false) { wipe_by(tab, "Clear") } else { mark(tab, [303]) }
+  expect saved_marks(tab) != [126]
   tab.press("ctrl+z")
-  expect drawn_marks(tab, [126]) == [126]
+  expect drawn_marks(tab, [126, 303]) == [126]
 }
 
 type Step = mark | clear | undo | redo
@@ -149,7 +150,7 @@ test "a tab keeps its Undo and Redo until another tab changes the marks on its o
 
     match step {
       :mark => mark(tabs[at], [30 * turn])
-      :clear => if not before.is_empty() { tabs[at].click("Clear") }
+      :clear => if not before.is_empty() { wipe_by(tabs[at], "Clear") }
       :undo => tabs[at].press("ctrl+z")
       :redo => tabs[at].press("ctrl+shift+z")
     }
@@ -203,7 +204,7 @@ test "a double tap on Date the ash keeps the count, on a phone" {
 test "a count that was wiped by mistake can be brought back" {
   tab = open_tab("/")
   count_carelessly(tab)
-  tab.click("Count it again")
+  wipe_by(tab, "Count it again")
   tab.click("Bring them back")
   expect text_of(tab, ".sum dd") == "4 | 2 | +2"
 }
@@ -211,7 +212,7 @@ test "a count that was wiped by mistake can be brought back" {
 test "bringing back a wiped count doesn't wipe the new one unasked" {
   tab = open_tab("/")
   count_carelessly(tab)
-  tab.click("Count it again")
+  wipe_by(tab, "Count it again")
   mark(tab, [126, 303])
   tab.click("Bring them back")
   expect saved_marks(tab) == [126, 303]
@@ -223,7 +224,7 @@ test "bringing back a wiped count doesn't wipe the new one unasked" {
 test "agreeing to replace some marks doesn't replace those that another tab adds meanwhile" {
   tab = open_tab("/")
   count_carelessly(tab)
-  tab.click("Count it again")
+  wipe_by(tab, "Count it again")
   mark(tab, [126])
   tab.click("Bring them back")
   store_count(tab, [126, 303])

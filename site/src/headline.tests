@@ -2,6 +2,7 @@ import test_tabs { css, open_tab, wait }
 import ./colors
 import ./helpers {
   click_at, count_carelessly, count_first_core, drawn_marks, hex_at, mark, table, text_of, whole_x,
+  wipe_by,
 }
 
 with test_tabs
@@ -42,6 +43,6 @@ test "a dated count can't be changed, but it can be started again" {
   click_at(tab, whole_x(30))
   click_at(tab, whole_x(126))
   expect text_of(tab, ".sum dd") == "0 | 0 | 0"
-  tab.click("Count it again")
+  wipe_by(tab, "Count it again")
   expect drawn_marks(tab, [30, 126]) == [] and tab.is_disabled("Undo")
 }

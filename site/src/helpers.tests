@@ -58,6 +58,12 @@ pub fn count_carelessly(tab: BrowserTab) {
   count_first_core(tab, adding: [330, 641, 1045, 1114], skipping: [686, 1498])
 }
 
+// Presses Clear or Count it again, and agrees.
+pub fn wipe_by(tab: BrowserTab, button: Str) {
+  tab.click(button)
+  tab.click("Wipe them")
+}
+
 // A touch screen, on which a core opens at half a pixel to a millimeter.
 pub fn open_phone(address: Str = "/") -> BrowserTab {
   tab = open_blank_tab()

@@ -3,8 +3,8 @@ import test_tabs { BrowserTab, css, open_tab, wait }
 import ./colors
 import ./core { drill }
 import ./helpers {
-  click_at, drawn_marks, first_core, hex_at, store_count, mark, open_phone, saved_marks, table,
-  tap_at, text_of, x_of,
+  click_at, drawn_marks, first_core, hex_at, mark, open_phone, saved_marks, store_count, table,
+  tap_at, text_of, wipe_by, x_of,
 }
 import ./lens { Lens }
 import ./sites { Label, Site, last_core_number }
@@ -203,7 +203,7 @@ test "clearing the marks can be undone and redone" {
   tab = open_tab("/")
   expect tab.is_disabled("Undo") and tab.is_disabled("Redo") and tab.is_disabled("Clear")
   mark(tab, [126, 303])
-  tab.click("Clear")
+  wipe_by(tab, "Clear")
   expect drawn_marks(tab, [126, 303]) == []
   tab.click("Undo")
   expect drawn_marks(tab, [126, 303]) == [126, 303]

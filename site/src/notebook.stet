@@ -37,8 +37,9 @@ pub fn Notebook.entry(self, label: Label) -> Entry {
 }
 
 // `over` is the entry that the person means to replace, and if that has changed since they saw it,
-// nothing is written. A blank entry isn't kept.
-pub fn Notebook.write(edit self, entry: Entry, over: Entry) {
+// nothing is written, and the result is false. A blank entry isn't kept.
+pub fn Notebook.write(edit self, entry: Entry, over: Entry) -> Bool {
+  claim result == ((old self).entry(entry.label) == over)
   claim if (old self).entry(entry.label) == over { @entry(entry.label) == entry }
 
   // No count is lost but the one that was meant to be, whatever has been saved in the meantime.
@@ -52,9 +53,10 @@ pub fn Notebook.write(edit self, entry: Entry, over: Entry) {
     label == entry.label or @entry(label) == (old self).entry(label)
   }
 
-  if @entry(entry.label) != over { return }
+  if @entry(entry.label) != over { return false }
   @entries.retain(other => other.label != entry.label)
   if not entry.is_blank() { @entries.insert(0, entry) }
+  true
 }
 
 // Every change goes through the notebook, so its tidying mustn't touch marks that the page made.

@@ -1,0 +1,148 @@
+import json
+import test_tabs { BrowserTab, css, open_tab, wait }
+import ./helpers { drawn_marks, first_core, mark, saved_marks, store_count, text_of }
+import ./notebook { Entry, Notebook }
+import ./sites { Label }
+
+with test_tabs
+
+const question = css("dialog")
+const refusal = "The count was changed in another tab, so nothing was wiped."
+
+table Wiper   | button: Str      | is_dated: Bool {
+  clear       | "Clear"          | false
+  count_again | "Count it again" | true
+}
+
+// A count that the button can be pressed on.
+fn Wiper.count(self) -> Entry {
+  Entry { label: first_core.label, marks: [126, 303], is_dated: @is_dated }
+}
+
+fn store(tab: BrowserTab, entries: [Entry], is_heard: Bool = true) {
+  tab.store(:local, "notebook", json.encode(Notebook { entries }), is_heard: is_heard)
+}
+
+fn stored(tab: BrowserTab) -> List<Entry> {
+  json.decode<Notebook>(tab.stored(:local, "notebook") else return []).entries
+}
+
+test "the question names the core and its marks, and a reload leaves them" {
+  wiper = each(Wiper.all)
+  tab = open_tab("/")
+  store(tab, [wiper.count()])
+  tab.click(wiper.button)
+  expect tab.texts(question) == ["Wipe 2 marks on Halcyon Dome, core 1? Keep them Wipe them"]
+  tab.reload()
+  expect stored(tab) == [wiper.count()] and not tab.is_visible(question)
+}
+
+test "even one mark is asked about, and saved marks that aren't shown aren't counted" {
+  tab = open_tab("/?core=thaw-412")
+  store(tab, [Entry { label: Label { site: :thaw, number: 412 }, marks: [200, 200, -4] }])
+  tab.click("Clear")
+  expect tab.name_of(question) == "Wipe 1 mark on Thaw Saddle, core 412?"
+}
+
+type Way = button | escape | enter
+
+fn keep_them(tab: BrowserTab, way: Way) {
+  if way == :button { tab.click("Keep them") } else { tab.press(way.name) }
+}
+
+test "keeping the marks from Clear leaves Undo and Redo as they were" {
+  tab = open_tab("/")
+  mark(tab, [126, 303, 431])
+  tab.click("Undo")
+  for way in Way.all {
+    tab.click("Clear")
+    expect tab.is_visible(question)
+    keep_them(tab, way)
+    expect saved_marks(tab) == [126, 303] and not tab.is_visible(question)
+  }
+
+  tab.click("Redo")
+  expect saved_marks(tab) == [126, 303, 431]
+  for _ in 0..2 { tab.click("Undo") }
+  expect saved_marks(tab) == [126]
+}
+
+test "keeping the marks from Count it again leaves the core dated, with the same report" {
+  tab = open_tab("/")
+  store(tab, [Wiper.count_again.count()])
+  before = tab.screen()
+  for way in Way.all {
+    tab.click("Count it again")
+    expect tab.is_visible(question)
+    keep_them(tab, way)
+    expect tab.screen() == before and stored(tab) == [Wiper.count_again.count()]
+  }
+}
+
+test "Wipe them leaves an undated core with no marks, and one press brings the count back" {
+  (wiper, way_back) = each((Wiper.clear, "Undo"), (Wiper.count_again, "Bring them back"))
+  tab = open_tab("/")
+  store(tab, [wiper.count()])
+  tab.click(wiper.button)
+  tab.click("Wipe them")
+  expect stored(tab) == [] and text_of(tab, "#tally") == "No winters marked yet"
+  tab.click(way_back)
+  expect stored(tab) == [wiper.count()]
+}
+
+test "a mark that another tab adds during the question stops the wipe, and the page says why" {
+  (first, second) = (open_tab("/"), open_tab("/"))
+  mark(first, [126, 303])
+  first.click("Clear")
+  mark(second, [431])
+  first.click("Wipe them")
+  expect drawn_marks(first, [126, 303, 431]) == [126, 303, 431]
+  expect first.is_visible(refusal) and first.is_disabled("Undo")
+}
+
+type Meanwhile = add | remove | move | redate | wipe | mark_another_core
+
+test "only the count that was asked about is wiped, whatever another tab does, heard or not" {
+  set_time_limit(120s)
+  (wiper, is_heard) = (each(Wiper.all), each(true, false))
+  asked = wiper.count()
+  other = Entry { label: Label { site: :thaw, number: 412 }, marks: [200] }
+  tab = open_tab("/")
+  for meanwhile in Meanwhile.all {
+    changed: List<Entry> = match meanwhile {
+      :add => [Entry { ..asked, marks: [126, 303, 431] }]
+      :remove => [Entry { ..asked, marks: [126] }]
+      :move => [Entry { ..asked, marks: [126, 304] }]
+      :redate => [Entry { ..asked, is_dated: not asked.is_dated }]
+      :wipe => []
+      :mark_another_core => [other, asked]
+    }
+
+    store(tab, [asked])
+    tab.click(wiper.button)
+    store(tab, changed, is_heard: is_heard)
+    tab.click("Wipe them")
+    if meanwhile == :mark_another_core {
+      expect stored(tab) == [other] and not tab.is_visible(refusal)
+    } else {
+      expect tab.is_visible(refusal) and not tab.is_visible("Bring them back")
+
+      // A wipe that didn't happen leaves no step to undo.
+      tab.press("ctrl+z")
+      expect stored(tab) == changed
+      tab.click("Dismiss")
+    }
+  }
+}
+
+test "Clear and its Undo work when nothing more can be saved" {
+  tab = open_tab("/")
+  store_count(tab, [126])
+  tab.set_storage_full(true)
+  mark(tab, [303])
+  tab.click("Clear")
+  tab.click("Wipe them")
+  expect drawn_marks(tab, [126, 303]) == []
+  tab.click("Undo")
+  expect drawn_marks(tab, [126, 303]) == [126, 303]
+}
