@@ -185,8 +185,8 @@ test "a count that another tab changes during the question isn't handed in" {
   expect text_of(first, "#tally") == "2 winters marked, back to the summer of 2024"
 }
 
-// "Count it again" appears under the finger, where the upper half of "Date the ash" was. All that
-// saves the count is that Stet ignores a double press which lands on another button.
+// "Count it again" appears under the finger, where the upper half of "Date the ash" was. It doesn't
+// ask its question, because Stet ignores a double press which lands on another button.
 test "a double tap on Date the ash keeps the count, on a phone" {
   tab = open_phone()
   store_count(tab, first_winters)
@@ -197,7 +197,7 @@ test "a double tap on Date the ash keeps the count, on a phone" {
     wait(150ms)
   }
 
-  expect saved_marks(tab) == first_winters
+  expect saved_marks(tab) == first_winters and not tab.is_visible("Wipe them")
   expect text_of(tab, ".headline h2") == "The ash fell in 2003"
 }
 

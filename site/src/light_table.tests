@@ -373,6 +373,14 @@ test "a double click on Keep counting leaves no mark on the ice behind it" {
   expect saved_marks(tab) == [126]
 }
 
+test "a double click on Wipe them leaves no mark on the ice behind it" {
+  tab = open_tab("/")
+  mark(tab, [126])
+  tab.click("Clear")
+  tab.double_click("Wipe them")
+  expect saved_marks(tab) == []
+}
+
 test "no button in a dialog lets a double press through to the ice, but a later press marks it" {
   set_time_limit(120s)
   (opener, button) = each(
@@ -381,6 +389,7 @@ test "no button in a dialog lets a double press through to the ice, but a later 
     ("Logbook", css("dialog a")),
     ("Logbook", css("dialog footer button")),
     ("Date the ash", css("dialog button", text: "Keep counting")),
+    ("Clear", css("dialog button", text: "Keep them")),
   )
   is_by_finger = each(false, true)
   tab = open_tab("/")

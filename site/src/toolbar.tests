@@ -1,6 +1,6 @@
 import json
 import test_tabs { BrowserTab, css, open_tab, wait }
-import ./helpers { drawn_marks, first_core, mark, saved_marks, store_count, text_of }
+import ./helpers { drawn_marks, first_core, mark, open_phone, saved_marks, store_count, text_of }
 import ./notebook { Entry, Notebook }
 import ./sites { Label }
 
@@ -133,6 +133,52 @@ test "only the count that was asked about is wiped, whatever another tab does, h
       tab.click("Dismiss")
     }
   }
+}
+
+// The page is scrolled so that the answer comes up right under the button that asks.
+test "a double click or tap never answers its own question, but a later press does" {
+  set_time_limit(120s)
+  (wiper, answer) = each(
+    (Wiper.clear, "Wipe them"),
+    (Wiper.count_again, "Wipe them"),
+    (Wiper.count_again, "Keep them"),
+  )
+  is_by_finger = each(false, true)
+  tab = open_phone()
+  store(tab, [wiper.count()])
+  tab.click(wiper.button)
+  above = tab.bounding_box(answer)
+  tab.press("escape")
+  tab.scroll_by(wiper.button, 0.0, (tab.bounding_box(wiper.button).y - above.y).round())
+  below = tab.bounding_box(wiper.button)
+  expect above.overlaps(below)
+  (x, y) = (max(above.x, below.x) + 5.0, above.y + 15.0)
+  wait(1s)
+  if is_by_finger {
+    for (target, box) in [(wiper.button, below), (answer, above)] {
+      tab.finger_down(target, x - box.x, y - box.y)
+      tab.finger_up()
+      wait(300ms)
+    }
+  } else {
+    tab.point_at(wiper.button, x - below.x, y - below.y)
+    tab.double_click(wiper.button)
+  }
+
+  expect tab.is_visible(question) and stored(tab) == [wiper.count()]
+  wait(1s)
+  if is_by_finger { tab.tap(answer) } else { tab.click(answer) }
+  expect not tab.is_visible(question) and stored(tab).is_empty() == (answer == "Wipe them")
+}
+
+test "a double click that ends beside the question leaves it open, and Enter still keeps them" {
+  wiper = each(Wiper.all)
+  tab = open_tab("/")
+  store(tab, [wiper.count()])
+  tab.double_click(wiper.button)
+  expect tab.is_visible(question)
+  tab.press("enter")
+  expect stored(tab) == [wiper.count()] and not tab.is_visible(question)
 }
 
 test "Clear and its Undo work when nothing more can be saved" {
