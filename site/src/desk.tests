@@ -221,6 +221,20 @@ test "bringing back a wiped count doesn't wipe the new one unasked" {
   expect saved_marks(tab).size == kept and text_of(tab, ".sum dd") == sum
 }
 
+test "Bring them back, pressed while Clear's question is open, follows its answer" {
+  tab = open_tab("/")
+  count_carelessly(tab)
+  wipe_by(tab, "Count it again")
+  mark(tab, [126])
+  tab.click("Clear")
+  tab.click("Bring them back")
+  is_wiped = each(true, false)
+  tab.click(if is_wiped { "Wipe them" } else { "Keep them" })
+  was_asked = tab.is_visible("Replace them")
+  if was_asked { tab.click("Replace them") }
+  expect text_of(tab, ".sum dd") == "4 | 2 | +2" and was_asked != is_wiped
+}
+
 test "agreeing to replace some marks doesn't replace those that another tab adds meanwhile" {
   tab = open_tab("/")
   count_carelessly(tab)
