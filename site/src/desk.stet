@@ -25,6 +25,9 @@ pub var history = undo.History<Marks>.new()
 // The marks as this tab last left them, which is where its history leads back from.
 var own_marks = Marks()
 
+// The core whose marks the person is being asked about wiping.
+var in_question: Label? = none
+
 live saved = storage.slot(
   "notebook",
   Notebook {},
@@ -153,7 +156,10 @@ pub action count_again() {
 
 // Returns whether the count was wiped.
 fn wipe_if_agreed(count: Entry) -> Bool {
-  if not await agrees_to_lose(count) { return false }
+  @in_question = count.label
+  is_agreed = await agrees_to_lose(count)
+  @in_question = none
+  if not is_agreed { return false }
   is_wiped = save(Entry { label: count.label }, over: count)
   if not is_wiped {
     toasts.show("The count was changed in another tab, so nothing was wiped.", kind: :warning)
@@ -173,6 +179,8 @@ fn agrees_to_lose(count: Entry) -> Bool {
 }
 
 fn bring_back(wiped: Entry) {
+  // A notice can be pressed during a question, whose answer decides what there is to replace.
+  await until @in_question != wiped.label
   newer = @saved.value.entry(wiped.label)
   if not newer.is_blank() {
     is_sure = await dialog.confirm(
