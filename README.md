@@ -83,11 +83,12 @@ The brief leaves a few things open, which are settled like this:
 | Wherever it's aimed, a tap on the ice removes at most one mark, which is within its reach. It makes none but at that depth, and none below the ash. Which mark it picks doesn't depend on which bands are winters. | aim.stet |
 | Writing one core's entry in the notebook keeps every other core's, and an entry gives back just those of its marks that lie between the surface and the ash. | notebook.stet |
 | An entry is written if the one that it's meant to replace is unchanged, and no other count is ever replaced. | notebook.stet |
+| Clear and Count it again store nothing but the wipe itself and Bring them back. A count is only passed to the wipe after a yes to a question about that same count. | app.stet, desk.stet |
 | Given the cores that have been used, a new one is none of them, unless its site has no other. | sites.stet |
 | The code in a link reads back as the same site and number. | sites.stet |
 
-The proofs are about these plain functions, and only cover calls that return. They stop short of the
-handlers that call them, and of all that's drawn.
+Apart from the one about wiping, the proofs are about plain functions, and only cover calls that
+return. They stop short of the handlers that call them, and of all that's drawn.
 
 **Only tested:**
 
@@ -99,8 +100,10 @@ handlers that call them, and of all that's drawn.
 - Telling a drag from a tap, and where a mark goes if the lens moves during its drag.
 - That a tap makes a mark when it, or any earlier mark, is off the middle of a band.
 - Each slip's cause, and just where in its cold part a winter's middle lies.
-- Reading the saved text, Undo and Redo, that each save names the count that the person saw, and
-  that New core treats all those in the logbook as used.
+- Reading the saved text, Undo and Redo, that each save or wipe names the count that the person saw,
+  and that New core treats all those in the logbook as used.
+- The words of the question before a wipe, its keys, double presses on it, and that Keep them leaves
+  Undo and the report alone.
 - That the buttons, keys and gestures give the lens sensible numbers, and that each winter is
   cloudier than the ice beside it. Both are tried on samples of the cores.
 - The years on the flags and under the ice, the ash's tag, the rulers and the chart's axes. Tests

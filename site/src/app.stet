@@ -14,6 +14,14 @@ import ./toolbar { Toolbar }
 
 with Lettering = PenLettering {}
 
+// A count is only wiped once the person has said yes to a question about that very count.
+claim before desk.wipe(count) {
+  desk.agrees_to_lose(count) returned true and dialog.confirm returned true
+}
+
+// Nothing is stored but by `save`, which only replaces the count that it's told to.
+claim never uses Storage.set except [desk.save]
+
 view Page() {
   <div
     class="lab dark"

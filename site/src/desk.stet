@@ -138,6 +138,8 @@ pub action hand_in() {
 pub action clear_marks() {
   skip if running
 
+  claim never uses Storage.set except [wipe]
+
   cleared = @marks
   if await wipe_if_agreed(@entry) {
     @history.record(cleared)
@@ -147,6 +149,8 @@ pub action clear_marks() {
 
 pub action count_again() {
   overlap if running
+
+  claim never uses Storage.set except [wipe, bring_back]
 
   dated = @entry
   if not await wipe_if_agreed(dated) { return }
@@ -159,7 +163,10 @@ fn wipe_if_agreed(count: Entry) -> Bool {
   @in_question = count.label
   is_agreed = await agrees_to_lose(count)
   @in_question = none
-  if not is_agreed { return false }
+  is_agreed and wipe(count)
+}
+
+fn wipe(count: Entry) -> Bool {
   is_wiped = save(Entry { label: count.label }, over: count)
   if not is_wiped {
     toasts.show("The count was changed in another tab, so nothing was wiped.", kind: :warning)
