@@ -73,6 +73,7 @@ The brief leaves a few things open, which are settled like this:
 | A mark only matches in the cold part of a year, and a winter with a mark there is never called missed. Of several, the nearest to its middle matches, and the upper one wins a tie. | alignment.stet |
 | The dating error, which is the marks above the ash less the winters above it, equals extra marks minus missed winters exactly. | dating.stet |
 | There's one slip for each extra mark and each missed winter, at its depth and with its layer's year, and they're in order of depth. At every slip, the running error is the extra marks less the missed winters so far, and it ends at the dating error. | dating.stet |
+| Each slip's cause is true of the ice at its depth, and a missed winter that's faint is always called faint. | dating.stet |
 | One mark anywhere on each winter above the ash, and no others, is a perfect count. | dating.stet |
 | The layers run from the surface with no gaps, each is at least 12 mm thick, and its cold part is its lower six tenths, to the millimeter. At least five winters lie above the ash. | core.stet |
 | However the lens has been resized, panned or zoomed, nine doublings bring it to 2 pixels to a millimeter, and it can zoom in until then. There, centering on any winter shows it, and its year spans 24 pixels, to within a millionth of one. This covers windows from 160 to 100,000 pixels wide. | lens.stet |
@@ -99,7 +100,7 @@ return. They stop short of the handlers that call them, and of all that's drawn.
   taps, and which flag is pressed. So it's only tested that the pace of tapping doesn't matter.
 - Telling a drag from a tap, and where a mark goes if the lens moves during its drag.
 - That a tap makes a mark when it, or any earlier mark, is off the middle of a band.
-- Each slip's cause, and just where in its cold part a winter's middle lies.
+- Just where in its cold part a winter's middle lies.
 - Reading the saved text, Undo and Redo, that each save or wipe names the count that the person saw,
   and that New core treats all those in the logbook as used.
 - The words of the question before a wipe, its keys, double presses on it, and that Keep them leaves

@@ -50,6 +50,7 @@ pub fn date_ash(core: Core, marks: Marks) -> Dating {
   claim every slip in result.slips { slip.depth < core.ash_depth() }
   claim every slip in result.slips { is_true_to(slip, result.pairings) }
   claim every slip in result.slips { slip.year == drilling_year - core.age_at(slip.depth) }
+  claim every slip in result.slips { is_borne_out(slip.cause, core, slip.depth) }
 
   prove core.layers[..core.ash_age].count(layer => layer.midwinter() < core.ash_depth())
     == core.ash_age
@@ -99,14 +100,34 @@ spec fn is_true_to(slip: Slip, pairings: [Pairing]) -> Bool {
   }
 }
 
+// What has to be true of the ice for a slip at this depth to be given each cause.
+spec fn is_borne_out(cause: Cause, core: Core, depth: Int) -> Bool {
+  year = core.layers[core.age_at(depth)]
+  is_squeezed = year.is_lean or core.layers[core.age_at(year.bottom)].is_lean
+  match cause {
+    :melt => year.summer == :melt and not year.is_cold_at(depth)
+    :bubbles => year.summer == :bubbles and not year.is_cold_at(depth)
+    :clear_ice => year.summer == :clear and not year.is_cold_at(depth)
+    :doubled => year.is_cold_at(depth)
+    :faint => year.is_faint
+    :crowded => is_squeezed and not year.is_faint
+    :overlooked => not is_squeezed and not year.is_faint
+  }
+}
+
 fn find_slips(core: Core, pairings: [Pairing]) -> List<Slip> {
   proved require are_in_order(pairings)
+  proved require every pairing in pairings {
+    if pairing is :missed(winter) { core.layers.has(winter) }
+  }
+
   spec extra = pairings.count(pairing => pairing is :extra(_))
   spec missed = pairings.count(pairing => pairing is :missed(_))
   claim result.size == extra + missed and (result.last()?.error else 0) == extra - missed
   claim are_by_depth(result)
   claim every slip in result { is_true_to(slip, pairings) }
   claim every slip in result { slip.year == drilling_year - core.age_at(slip.depth) }
+  claim every slip in result { is_borne_out(slip.cause, core, slip.depth) }
 
   var slips = List<Slip>()
   var error = 0

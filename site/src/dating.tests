@@ -47,3 +47,9 @@ test "after each year, the running error is the marks so far less the winters so
 test "a missed winter is crowded if its own year is lean, and not if the one above is" {
   expect dated([70, 170, 270, 370]).slips.map(slip => slip.cause) == [:crowded, :overlooked]
 }
+
+test "a missed winter is called faint just when it is, squeezed or not" (label: Label) {
+  core = drill(label)
+  called_faint = date_ash(core, Marks()).slips.map(slip => slip.cause == :faint)
+  expect called_faint == core.layers[..core.ash_age].map(layer => layer.is_faint)
+}

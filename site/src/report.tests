@@ -1,6 +1,10 @@
+import json
 import test_tabs { css, open_tab, wait }
 import ./colors
+import ./core { drill }
 import ./helpers { count_carelessly, count_first_core, hex_at, table, text_of, whole_x }
+import ./notebook { Entry, Notebook }
+import ./sites { Label }
 
 with test_tabs
 
@@ -19,6 +23,20 @@ test "every slip is listed, with its year, its cause and the error so far" {
   ]
   expect hex_at(tab, css("#overview"), whole_x(641), 10.0) == colors.extra
   expect hex_at(tab, css("#overview"), whole_x(686), 43.0) == colors.missed
+}
+
+test "a missed winter that's both faint and squeezed is called faint" {
+  core = drill(Label { site: :farthest, number: 77 })
+  missed = core.layers[core.age_at(4731)]
+  expect missed.is_faint and missed.is_lean
+  winters = core.layers[..core.ash_age].map(layer => layer.midwinter())
+  count = Entry { label: core.label, marks: winters.filter(depth => depth != 4731) }
+  tab = open_tab("/?core=farthest-77")
+  tab.store(:local, "notebook", json.encode(Notebook { entries: [count] }))
+  expect text_of(tab, "#tally") == "96 winters marked, back to the summer of 1930"
+  tab.click("Date the ash")
+  expect text_of(tab, "#verdict").ends_with("You found 96 of the 97 winters.")
+  expect tab.texts(css("#slips tbody tr:has(button)")) == ["4.73 m 1961 Missed: a faint winter −1"]
 }
 
 test "the chart's line is at the running error all the way down to the ash" {
