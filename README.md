@@ -43,7 +43,8 @@ The brief leaves a few things open, which are settled like this:
 - Wherever its flag is held, a dragged mark moves as far along the ice as the pointer has since the
   press, to the nearest millimeter, and is drawn there. It stops at the surface and just above the
   ash, and stays where it was if it's dropped on another. A drag is one step of Undo, and a press
-  that barely moves is a tap.
+  that barely moves is a tap. If the ice is scrolled or magnified during a drag, the ice that passes
+  under the pointer counts as part of the drag.
 - A quick second click or tap is ignored if it's on the first, by that same rule. So a double tap
   makes one mark, or removes one. One that began off the ice, as in a dialog, does neither.
 - A tap on ice that's still coasting only stops it.
@@ -57,9 +58,10 @@ The brief leaves a few things open, which are settled like this:
   keeps them, as does Enter pressed straight away, and keeping them changes nothing. A double click
   or tap never answers its own question.
 - They wipe only the count that was asked about. If another tab has changed it, nothing is wiped,
-  and the page says why.
+  and the page says why. One that was changed and then put back is still the same count.
 - Undo brings back what Clear wiped, until a reload or a change of core. After Count it again, Bring
-  them back is offered for ten seconds.
+  them back is offered for ten seconds. If that's pressed during a question about wiping the same
+  core, it waits for the answer.
 - A save replaces only the count that the person saw. So bringing back a wiped count asks first if
   there are new marks, and a click in a tab that's out of date just brings it up to date.
 - A tab loses its Undo when another changes the marks on the same core.
@@ -118,7 +120,7 @@ return. They stop short of the handlers that call them, and of all that's drawn.
 
 | In site/src | Files |
 |-|-|
-| The rules, with no vars or views | sites, core, magnification, marks, aim, alignment, dating, notebook, lens, wording |
+| The rules, with no vars or views | sites, core, magnification, marks, aim, grip, alignment, dating, notebook, lens, wording |
 | What the ice looks like | ice, specks |
 | The page's state | desk, viewer |
 | Painting | canvas, colors, instruments, and the three that end in _picture |
