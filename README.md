@@ -9,6 +9,8 @@ built up with depth.
 ## Using it
 
 - **Click or tap** a band to mark it, and a mark to remove it. Drag a mark by its flag to move it.
+- Turn on **Doubt** for a band that you can't decide about, which then counts as half a year, give or
+  take a half. **Next doubt** takes you back to each of those.
 - **Drag the ice,** turn the wheel or use the strip below it to go deeper. To magnify, pinch, hold
   Ctrl with the wheel, or press the + button. **Keys** shows how to count with a keyboard.
 - **Date the ash** when you reach it. Then step through your slips, or click one in the chart.
@@ -33,7 +35,23 @@ invented too: a real glacier takes hundreds of meters to thin as much as these d
 The brief leaves a few things open, which are settled like this:
 
 - A mark can match a winter if it's in the cold part of that year, the lower six tenths of its
-  layer. If several are, the nearest to the band's middle matches, and the upper one wins a tie.
+  layer. If several are, a sure one comes before any doubtful one. Then the nearest to the band's
+  middle matches, and the upper one wins a tie.
+- A mark is sure or doubtful. While Doubt is on, a tap that would make a mark makes a doubtful one,
+  and a tap that would remove one switches it, as one step of Undo. D always does that at the
+  hairline, and Space never does. Doubt is off after a reload, a change of core or a dating.
+- A mark keeps its doubt when it's dragged, saved or brought back. A switch changes the count, so a
+  dated count refuses it. Marks that were saved before there was doubt are sure.
+- A sure mark counts 1 and a doubtful one ½, and the margin is ½ for each doubtful mark. A sure
+  flag's year is 2026 less the count above it. Halves are never rounded.
+- Next doubt centers the first doubtful mark that's deeper than where it last stopped, or else the
+  top one, and leaves the magnification alone. It starts afresh whenever Doubt is turned off for you.
+- A doubtful mark is half a slip, at its own depth: half missed if it matches a winter, and otherwise
+  half extra. It's ½ in the sum and in the error so far, and half of its winter counts as found. But
+  it's one slip to look at, and one in the logbook's Slips.
+- A count with a margin is **Sound** if it has no whole slip. Otherwise it's **Within the margin by
+  luck** if its error is no bigger than the margin, and **Outside the margin** if it's bigger. How
+  far too old or young it is goes by the count itself, and not by the margin's edge.
 - On the ice, you're on the nearest mark if you're within 10 pixels of it by finger, 5 by mouse or 3
   by Space, but **a mark never reaches more than half as far as its next band.** That's the second
   nearest band to the mark, since the nearest is its own. False bands count just as winters do, so
@@ -54,11 +72,15 @@ The brief leaves a few things open, which are settled like this:
   is called squeezed if its own year or the one below is lean, and otherwise plain.
 - A year is too thin to see if it would be under 24 pixels wide at full magnification, which is 2
   pixels to a millimeter.
+- A train of bubbles is only a haze up to 50% magnification, which is the most that a core opens at.
+  Its specks come out between there and 80%. The field guide always shows them.
+- On a phone, each slip in the list takes two lines, under one set of headings.
 - **Clear and Count it again always ask first,** naming the core and how many marks would go. Escape
   keeps them, as does Enter pressed straight away, and keeping them changes nothing. A double click
   or tap never answers its own question.
 - They wipe only the count that was asked about. If another tab has changed it, nothing is wiped,
-  and the page says why. One that was changed and then put back is still the same count.
+  and the page says why, as it does for Date it anyway and Replace them. One that was changed and
+  then put back is still the same count.
 - Undo brings back what Clear wiped, until a reload or a change of core. After Count it again, Bring
   them back is offered for ten seconds. If that's pressed during a question about wiping the same
   core, it waits for the answer.
