@@ -117,6 +117,16 @@ fn save(changed: Entry, over: Entry) -> ignorable Bool {
   @saved.change(it => it.write(changed, over))
 }
 
+// Saves what the person has agreed to, or says why not. `otherwise` is how that sentence ends.
+fn save_or_explain(changed: Entry, over: Entry, otherwise: Str) -> ignorable Bool {
+  is_saved = save(changed, over)
+  if not is_saved {
+    toasts.show("The count was changed in another tab, so {otherwise}.", kind: :warning)
+  }
+
+  is_saved
+}
+
 pub action hand_in() {
   skip if running
 
@@ -132,7 +142,8 @@ pub action hand_in() {
     if not is_sure { return }
   }
 
-  save(Entry { ..asked_about, is_dated: true }, over: asked_about)
+  dated = Entry { ..asked_about, is_dated: true }
+  save_or_explain(dated, over: asked_about, otherwise: "it wasn't dated here")
 }
 
 pub action clear_marks() {
@@ -167,12 +178,7 @@ fn wipe_if_agreed(count: Entry) -> Bool {
 }
 
 fn wipe(count: Entry) -> Bool {
-  is_wiped = save(Entry { label: count.label }, over: count)
-  if not is_wiped {
-    toasts.show("The count was changed in another tab, so nothing was wiped.", kind: :warning)
-  }
-
-  is_wiped
+  save_or_explain(Entry { label: count.label }, over: count, otherwise: "nothing was wiped")
 }
 
 fn agrees_to_lose(count: Entry) -> Bool {
@@ -200,5 +206,5 @@ fn bring_back(wiped: Entry) {
     if not is_sure { return }
   }
 
-  save(wiped, over: newer)
+  save_or_explain(wiped, over: newer, otherwise: "nothing was replaced")
 }

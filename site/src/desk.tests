@@ -9,6 +9,9 @@ import ./helpers {
 
 with test_tabs
 
+const not_dated = "The count was changed in another tab, so it wasn't dated here."
+const not_replaced = "The count was changed in another tab, so nothing was replaced."
+
 test "a reload keeps the marks, and the verdict" {
   tab = open_tab("/")
   mark(tab, [30])
@@ -183,6 +186,17 @@ test "a count that another tab changes during the question isn't handed in" {
   mark(second, [303])
   first.click("Date it anyway")
   expect text_of(first, "#tally") == "2 winters marked, back to the summer of 2024"
+  expect first.is_visible(not_dated)
+}
+
+test "Date it anyway gives a reason only when it does nothing, even for a change it hadn't heard of" {
+  tab = open_tab("/")
+  mark(tab, [126])
+  tab.click("Date the ash")
+  is_changed = each(true, false)
+  if is_changed { store_count(tab, [126, 303], is_heard: false) }
+  tab.click("Date it anyway")
+  expect tab.is_visible(not_dated) == is_changed and tab.is_visible(css("#verdict")) != is_changed
 }
 
 // "Count it again" appears under the finger, where the upper half of "Date the ash" was. It doesn't
@@ -219,6 +233,7 @@ test "bringing back a wiped count doesn't wipe the new one unasked" {
   (answer, kept, sum) = each(("Keep them", 2, ""), ("Replace them", 25, "4 | 2 | +2"))
   tab.click(answer)
   expect saved_marks(tab).size == kept and text_of(tab, ".sum dd") == sum
+  expect not tab.is_visible(not_replaced)
 }
 
 test "Bring them back, pressed while Clear's question is open, follows its answer" {
@@ -243,7 +258,7 @@ test "agreeing to replace some marks doesn't replace those that another tab adds
   tab.click("Bring them back")
   store_count(tab, [126, 303])
   tab.click("Replace them")
-  expect saved_marks(tab) == [126, 303]
+  expect saved_marks(tab) == [126, 303] and tab.is_visible(not_replaced)
 }
 
 test "a tab that hasn't yet heard of another's marks doesn't save over them" {
