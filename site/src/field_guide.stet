@@ -51,5 +51,5 @@ fn paint(surface: Surface, band: Band) {
   lens = Lens(@specimen_ice.core.length(), surface.width).zoomed(band.zoom, 0.0)
   tray = Tray { lens: lens.centered_on(F64(band.depth)), top: 0.0, bottom: surface.height }
   paint_ice(surface, tray, @specimen_ice)
-  paint_bubbles(surface, tray, @specimen_bubbles)
+  paint_bubbles(surface, tray, @specimen_bubbles, sharpness: 1.0)
 }

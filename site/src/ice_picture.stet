@@ -16,6 +16,10 @@ const tile_height = 64
 // That's about 10 MB, and enough for the longest core at every magnification.
 const most_tiles = 300
 
+// In pixels to a millimeter. A train of bubbles is only a haze at the scales that a core opens at.
+const hazy_scale = 1.0
+const sharp_scale = 1.6
+
 // A tile has 2 to the power of `level` pixels to a millimeter, and tile 0 begins at the surface.
 data Tile { core: Label, level: Int, index: Int }
 
@@ -49,17 +53,27 @@ pub fn paint_ice(surface: Surface, tray: Tray, ice: Ice) {
   pen.restore()
 }
 
-pub fn paint_bubbles(surface: Surface, tray: Tray, bubbles: [Speck]) {
+// How far a train's specks have come out of its haze, from 0 to 1.
+pub fn sharpness_of_trains(lens: Lens) -> F64 {
+  ((lens.scale - hazy_scale) / (sharp_scale - hazy_scale)).clamp(0.0, 1.0)
+}
+
+// The haze is part of the ice, and these are just the specks.
+pub fn paint_bubbles(surface: Surface, tray: Tray, bubbles: [Speck], sharpness: F64) {
   pen = surface.pen
   pen.fill_style = "rgb(215 240 250 / 0.25)"
   pen.stroke_style = "rgb(225 245 255 / {min(0.6, 0.1 + 0.25 * tray.lens.scale)})"
   pen.line_width = 0.8
   for bubble in bubbles {
-    if not tray.lens.shows(bubble.depth) { continue }
+    opacity = if bubble.is_in_train { sharpness } else { 1.0 }
+    if opacity == 0.0 or not tray.lens.shows(bubble.depth) { continue }
+    pen.global_alpha = opacity
     trace_speck(surface, tray, bubble)
     pen.fill()
     pen.stroke()
   }
+
+  pen.global_alpha = 1.0
 }
 
 pub fn paint_ash(surface: Surface, tray: Tray, grains: [Speck]) {

@@ -4,7 +4,7 @@ import ./core { Layer }
 import ./ice { Ice }
 
 // The radius is in millimeters.
-pub data Speck { depth: F64, across: F64, radius: F64 }
+pub data Speck { depth: F64, across: F64, radius: F64, is_in_train: Bool = false }
 
 pub fn bubbles(ice: Ice) -> List<Speck> {
   var rng = random.stream(ice.core.label.number, 100)
@@ -19,7 +19,8 @@ pub fn bubbles(ice: Ice) -> List<Speck> {
 
     if layer.summer != :bubbles { continue }
     for _ in 0..110 + layer.thickness() {
-      specks.push(speck(ice, in_summer(layer, 0.16, edit rng), layer, edit rng))
+      bubble = speck(ice, in_summer(layer, 0.16, edit rng), layer, edit rng)
+      specks.push(Speck { ..bubble, is_in_train: true })
     }
   }
 

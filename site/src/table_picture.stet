@@ -3,7 +3,7 @@ import ./canvas { Surface }
 import ./colors
 import ./core { year_at }
 import ./desk
-import ./ice_picture { Tray, paint_ash, paint_bubbles, paint_ice }
+import ./ice_picture { Tray, paint_ash, paint_bubbles, paint_ice, sharpness_of_trains }
 import ./instruments { paint_meter, paint_ruler, ruler_height }
 import ./marks { Marks }
 import ./marks_picture { Flag, paint_alignment, paint_ash_tag, paint_flags, paint_spotlight }
@@ -20,7 +20,7 @@ pub fn paint_table(surface: Surface, marks: Marks) {
   meter = Tray { lens, top: meter_bottom - meter_height, bottom: meter_bottom }
   tray = Tray { lens, top: lane_height, bottom: meter.top - lane_height }
   paint_ice(surface, tray, desk.ice)
-  paint_bubbles(surface, tray, desk.bubbles)
+  paint_bubbles(surface, tray, desk.bubbles, sharpness: sharpness_of_trains(lens))
   paint_ash(surface, tray, desk.ash)
   paint_meter(surface, meter, desk.readings)
   paint_ruler(surface, lens)
