@@ -189,6 +189,18 @@ main { padding-bottom: 1rem }
   .guide { grid-template-columns: 1fr }
   .guide canvas { height: 96px }
   #ice { height: clamp(300px, 100svh - 440px, 400px) }
+
+  /* A slip has its figures on one line and what happened on the next, and so do the headings. */
+  #slips {
+    font-size: min(0.875rem, 3.6vw);
+
+    table, thead, tbody { display: block; min-width: 0; font-size: inherit }
+    tr { display: grid; grid-template-columns: repeat(3, 1fr); height: auto; padding-block: 0.375rem; border-bottom: 1px solid var(--border) }
+    th, td { width: auto; min-width: 0; height: auto; padding: 0; border: 0; background: none; box-shadow: none; white-space: nowrap }
+    :is(th, td):first-child { justify-self: start }
+    :is(th, td):nth-child(3) { grid-area: 2 / 1 / auto / -1 }
+    button { font-size: inherit }
+  }
 }
 
 /* A phone has no keys, but a narrow window may. */

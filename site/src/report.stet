@@ -29,7 +29,7 @@ view SlipTable(slips: List<Slip>) {
   ]
   live table = data_table.table(slips, slip => "{slip.depth}", @columns)
 
-  <data_table.Table id="slips" table={@table} label="Slips">
+  <data_table.Table id="slips" table={@table} label="Slips" cards={false}>
     view cell(slip, field) {
       match field {
         "depth" => <button class="link" on.click={viewer.show_slip(slip)}>

@@ -2,7 +2,7 @@ import json
 import test_tabs { css, open_tab, wait }
 import ./colors
 import ./core { drill }
-import ./helpers { count_carelessly, count_first_core, hex_at, table, text_of, whole_x }
+import ./helpers { count_carelessly, count_first_core, hex_at, open_phone, table, text_of, whole_x }
 import ./notebook { Entry, Notebook }
 import ./sites { Label }
 
@@ -83,4 +83,18 @@ test "a perfect count has nothing to list" {
   tab = open_tab("/")
   count_first_core(tab)
   expect tab.has_text(css(".part"), "There are none.") and not tab.is_visible("Next slip")
+}
+
+test "on a phone, each slip takes two lines, with nothing cut off" {
+  set_time_limit(120s)
+  tab = open_phone("/?core=farthest-77")
+  tab.resize(each(320, 390, 700), 800)
+  core = drill(Label { site: :farthest, number: 77 })
+  marks = core.layers[16..core.ash_age].map(layer => layer.midwinter())
+  count = Entry { label: core.label, marks, is_dated: true }
+  tab.store(:local, "notebook", json.encode(Notebook { entries: [count] }))
+  expect tab.has_text(css("#slips"), "Missed: a winter squeezed against another")
+  rows = tab.bounding_boxes(css("#slips tbody tr:has(button)"))
+  expect rows.size == 16 and rows.all(row => row.height < 60.0)
+  expect not tab.overflows_horizontally(css("html, #slips, #slips td"))
 }
