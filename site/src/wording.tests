@@ -1,6 +1,9 @@
-import ./core { sample_core }
+import crc
+import random
+import ./core { drill, sample_core }
 import ./dating { date_ash }
 import ./marks { Marks }
+import ./sites { Label, Site }
 
 expect meters(1284.0) == "1.28 m"
 expect [2, 0, -3].map(signed) == ["+2", "0", "−3"]
@@ -17,4 +20,25 @@ test "a lucky count isn't called a perfect one" {
 test "missed winters make the ash too young" {
   expect verdict_on([70, 170])
     == "You said 2024, which makes it 4 years too young. You found 2 of the 6 winters."
+}
+
+// The checksum was taken before a mark could be doubtful. If this fails, mend the code.
+test "counts with only sure marks get the figures, slips and verdicts that they always did" {
+  var checksum: u32 = 0
+  for number in 1..=400 {
+    var rng = random.new(number)
+    core = drill(Label { site: Site.all[number % Site.all.size], number })
+    winters = core.layers.map(layer => layer.midwinter()).filter(_ => rng.below(number + 5) > 2)
+    strays = List.filled_by(number % 5 * (number % 7), _ => rng.below(core.length()))
+    dating = date_ash(core, Marks.at(winters + strays))
+    var told = verdict(dating)
+    for total in [dating.extra(), dating.missed(), dating.error()] { told.add(signed(total)) }
+    for slip in dating.slips {
+      told.add("{slip.depth} {slip.year} {slip.cause.description} {signed(slip.error)}")
+    }
+
+    checksum = crc.crc32(checksum, told)
+  }
+
+  expect checksum.hex(8) == "3b7a2dc7"
 }
