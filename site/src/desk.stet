@@ -107,7 +107,7 @@ fn save_marks(change: fn(edit Marks)) {
   if @is_dated { return }
   var changed = copy @marks
   change(edit changed)
-  save(Entry { label: @label, marks: changed.depths }, over: @entry)
+  save(Entry.undated(@label, changed), over: @entry)
 
   // This comes last, since a save may hear of another tab's work just before it writes.
   @own_marks = changed

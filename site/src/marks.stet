@@ -6,21 +6,34 @@ pub spec fn are_rising(depths: [Int]) -> Bool {
   }
 }
 
-// The marks are in order of depth, and no two are at the same one.
-pub type Marks { pub readonly depths: List<Int> }
+// The marks are in order of depth, and no two are at the same one. Those in `doubts` are doubtful,
+// and the rest are sure.
+pub type Marks { pub readonly depths: List<Int>, doubts: Set<Int> }
   claim are_rising(@depths)
+  claim every depth in @doubts { @depths.has(depth) }
 
-pub fn Marks.new() -> Marks { Marks { depths: [] } }
+pub fn Marks.new() -> Marks { Marks { depths: [], doubts: Set() } }
 
-pub fn Marks.at(depths: [Int]) -> Marks {
+// A doubt that has no mark is ignored.
+pub fn Marks.at(depths: [Int], doubts: [Int] = []) -> Marks {
   claim every depth: Int { result.depths.has(depth) == depths.has(depth) }
+  claim every depth: Int {
+    result.is_doubtful(depth) == (depths.has(depth) and doubts.has(depth))
+  }
 
   var marks = Marks()
   for depth in depths { marks.add(depth) }
-  marks
+  Marks { depths: marks.depths, doubts: Set.of(doubts.filter(depth => depths.has(depth))) }
 }
 
+pub fn Marks.is_doubtful(self, depth: Int) -> Bool { @doubts.has(depth) }
+
+// The depths of the doubtful marks, in order.
+pub fn Marks.doubtful(self) -> List<Int> { @depths.filter(depth => @is_doubtful(depth)) }
+
+// A new mark is sure.
 pub fn Marks.add(edit self, depth: Int) {
+  claim every other: Int { @is_doubtful(other) == (old self).is_doubtful(other) }
   claim every other: Int {
     @depths.has(other) == (other == depth or (old @depths).has(other))
   }
@@ -32,11 +45,30 @@ pub fn Marks.add(edit self, depth: Int) {
 
 pub fn Marks.remove(edit self, depth: Int) {
   claim every other: Int {
+    @is_doubtful(other) == (other != depth and (old self).is_doubtful(other))
+  }
+
+  claim every other: Int {
     @depths.has(other) == (other != depth and (old @depths).has(other))
   }
 
   position = @depths.find(depth) else return
+  _ = @doubts.swap_remove(depth)
   _ = @depths.remove(position)
+}
+
+// Makes a sure mark doubtful, or a doubtful one sure.
+pub fn Marks.switch(edit self, depth: Int) {
+  claim @depths == old @depths
+  claim every other in @depths {
+    (@is_doubtful(other) != (old self).is_doubtful(other)) == (other == depth)
+  }
+
+  if @is_doubtful(depth) {
+    _ = @doubts.swap_remove(depth)
+  } else if @depths.has(depth) {
+    @doubts.add(depth)
+  }
 }
 
 // A mark that's moved onto another stays where it was, so that neither is lost.
@@ -51,9 +83,17 @@ pub fn Marks.move(edit self, from: Int, to: Int) {
     @depths == before
   }
 
+  // Each mark is as doubtful as it was, wherever it ends.
+  claim every mark in before {
+    end = if mark == from and not before.has(to) { to } else { mark }
+    @is_doubtful(end) == (old self).is_doubtful(mark)
+  }
+
   if @depths.has(to) or not @depths.has(from) { return }
+  was_doubtful = @is_doubtful(from)
   @remove(from)
   @add(to)
+  if was_doubtful { @switch(to) }
 }
 
 pub fn Marks.nearest(self, depth: F64, within: F64) -> Int? {
@@ -63,8 +103,12 @@ pub fn Marks.nearest(self, depth: F64, within: F64) -> Int? {
 
 pub fn Marks.above(self, limit: Int) -> Marks {
   claim result.depths == @depths.filter(depth => depth < limit)
+  claim every depth: Int {
+    result.is_doubtful(depth) == (@is_doubtful(depth) and depth < limit)
+  }
 
-  Marks { depths: @depths.filter(depth => depth < limit) }
+  depths = @depths.filter(depth => depth < limit)
+  Marks { depths, doubts: Set.of(depths.filter(depth => @is_doubtful(depth))) }
 }
 
 // There's only one way to put some depths in order.

@@ -4,8 +4,19 @@ import ./core { Core }
 import ./marks { Marks, same_depths_are_equal }
 import ./sites { Label }
 
-pub data Entry { label: Label, marks: List<Int> = [], is_dated: Bool = false }
+// `marks` has every mark, and `doubts` has the doubtful ones again.
+pub data Entry {
+  label: Label,
+  marks: List<Int> = [],
+  doubts: List<Int> = [],
+  is_dated: Bool = false,
+}
+
 pub Entry is Json
+
+pub fn Entry.undated(label: Label, marks: Marks) -> Entry {
+  Entry { label, marks: marks.depths, doubts: marks.doubtful() }
+}
 
 pub fn Entry.is_blank(self) -> Bool { @marks.is_empty() and not @is_dated }
 
@@ -15,7 +26,9 @@ pub fn Entry.marks_on(self, core: Core) -> Marks {
     result.depths.has(depth) == (@marks.has(depth) and 0 <= depth < core.ash_depth())
   }
 
-  Marks.at(@marks.filter(depth => 0 <= depth < core.ash_depth()))
+  claim every depth in result.depths { result.is_doubtful(depth) == @doubts.has(depth) }
+
+  Marks.at(@marks.filter(depth => 0 <= depth < core.ash_depth()), doubts: @doubts)
 }
 
 // The entry that was changed last comes first.
@@ -61,9 +74,12 @@ pub fn Notebook.write(edit self, entry: Entry, over: Entry) -> Bool {
 
 // Every change goes through the notebook, so its tidying mustn't touch marks that the page made.
 pub proof fn marks_read_back(core: Core, marks: Marks, entry: Entry) {
-  require entry.marks == marks.depths
+  require entry == Entry.undated(core.label, marks)
   require every depth in marks.depths { 0 <= depth < core.ash_depth() }
   claim entry.marks_on(core).depths == marks.depths
+  claim every depth: Int {
+    entry.marks_on(core).is_doubtful(depth) == marks.is_doubtful(depth)
+  }
 
   same_depths_are_equal(entry.marks_on(core).depths, marks.depths)
 }
