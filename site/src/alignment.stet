@@ -1,28 +1,54 @@
 // Lines up someone's marks with the true winters.
 import ./core { Layer, are_stacked }
 import ./marks { Marks }
+import ./years { Years, half }
 
-// A mark is known by its depth, and a winter by its layer.
-pub type Pairing = matched(mark: Int, winter: Layer) | extra(mark: Int) | missed(winter: Layer)
+// A mark is known by its depth, and a winter by its layer. The halves are the doubtful marks.
+pub type Pairing =
+  | matched(mark: Int, winter: Layer)
+  | half_missed(mark: Int, winter: Layer)
+  | extra(mark: Int)
+  | half_extra(mark: Int)
+  | missed(winter: Layer)
+
+pub fn Pairing.is_half(self) -> Bool { self is :half_missed(_, _) | :half_extra(_) }
+
+pub table winters_found(pairing: Pairing) -> Years {
+  :matched(_, _)     => 1
+  :half_missed(_, _) => half
+  else               => 0
+}
+
+pub table extra_marks(pairing: Pairing) -> Years {
+  :extra(_)      => 1
+  :half_extra(_) => half
+  else           => 0
+}
+
+pub table missed_winters(pairing: Pairing) -> Years {
+  :missed(_)         => 1
+  :half_missed(_, _) => half
+  else               => 0
+}
 
 pub fn Pairing.mark(self) -> Int? {
   match self {
-    :matched(mark, _) | :extra(mark) => mark
+    :matched(mark, _) | :half_missed(mark, _) | :extra(mark) | :half_extra(mark) => mark
     :missed(_) => none
   }
 }
 
 pub fn Pairing.winter(self) -> Layer? {
   match self {
-    :matched(_, winter) | :missed(winter) => winter
-    :extra(_) => none
+    :matched(_, winter) | :half_missed(_, winter) | :missed(winter) => winter
+    :extra(_) | :half_extra(_) => none
   }
 }
 
 // Where its mark is, or for a missed winter, where the mark should have been.
 pub fn Pairing.depth(self) -> Int {
   match self {
-    :matched(mark, _) | :extra(mark) => mark
+    :matched(mark, _) | :half_missed(mark, _) | :extra(mark) | :half_extra(mark) => mark
     :missed(winter) => winter.midwinter()
   }
 }
@@ -33,7 +59,7 @@ pub spec fn are_in_order(pairings: [Pairing]) -> Bool {
   }
 }
 
-// Each winter takes the mark nearest to its middle, out of those in the cold part of its year.
+// Each winter takes the best of the marks in the cold part of its year.
 pub fn align(marks: Marks, winters: [Layer]) -> List<Pairing> {
   proved require are_stacked(winters)
 
@@ -41,57 +67,72 @@ pub fn align(marks: Marks, winters: [Layer]) -> List<Pairing> {
   claim result.filter_map(pairing => pairing.mark()) == marks.depths
   claim result.filter_map(pairing => pairing.winter()) == winters
   claim are_in_order(result)
-  claim every pairing in result { is_fair(pairing, marks.depths) }
+  claim every pairing in result { is_fair(pairing, marks) }
   claim every pairing in result {
-    if pairing is :matched(mark, winter) { is_nearest(mark, winter, marks.depths) }
+    if pairing is :matched(mark, winter) | :half_missed(mark, winter) {
+      is_best(mark, winter, marks)
+    }
   }
 
   depths = marks.depths
   var pairings = List<Pairing>()
   var next = 0
   for winter in winters {
-    while next < depths.size and is_passed_over(depths, next, winter) {
-      pairings.push(:extra(depths[next]))
+    best = best_mark(marks, winter)
+    while next < depths.size and depths[next] < (best else winter.cold_top()) {
+      pairings.push(unmatched(marks, depths[next]))
       next += 1
     }
 
-    if next < depths.size and winter.is_cold_at(depths[next]) {
-      pairings.push(:matched(depths[next], winter))
+    if best is some(mark) {
+      pairings.push(
+        if marks.is_doubtful(mark) { :half_missed(mark, winter) } else { :matched(mark, winter) }
+      )
       next += 1
     } else {
       pairings.push(:missed(winter))
     }
   }
 
-  for mark in depths[next..] { pairings.push(:extra(mark)) }
+  for mark in depths[next..] { pairings.push(unmatched(marks, mark)) }
 
   pairings
 }
 
 // Nobody gets credit for a mark in summer ice, or blame for a winter that they marked.
-spec fn is_fair(pairing: Pairing, marks: [Int]) -> Bool {
+spec fn is_fair(pairing: Pairing, marks: Marks) -> Bool {
   match pairing {
-    :matched(mark, winter) => winter.is_cold_at(mark)
-    :missed(winter) => every mark in marks { not winter.is_cold_at(mark) }
-    :extra(_) => true
+    :matched(mark, winter) => winter.is_cold_at(mark) and not marks.is_doubtful(mark)
+    :half_missed(mark, winter) => winter.is_cold_at(mark) and marks.is_doubtful(mark)
+    :missed(winter) => every mark in marks.depths { not winter.is_cold_at(mark) }
+    :extra(mark) => not marks.is_doubtful(mark)
+    :half_extra(mark) => marks.is_doubtful(mark)
   }
 }
 
-// No other mark on the winter is nearer to its middle, and any that's as near is deeper.
-spec fn is_nearest(mark: Int, winter: Layer, marks: [Int]) -> Bool {
-  every other in marks {
+// It's sure if any mark on the winter is. No other of its kind is nearer to the winter's middle,
+// and any that's as near is deeper.
+spec fn is_best(mark: Int, winter: Layer, marks: Marks) -> Bool {
+  every other in marks.depths {
     (gap, other_gap) = ((mark - winter.midwinter()).abs(), (other - winter.midwinter()).abs())
-    if winter.is_cold_at(other) { gap < other_gap or (gap == other_gap and mark <= other) }
+    if winter.is_cold_at(other) {
+      if marks.is_doubtful(mark) == marks.is_doubtful(other) {
+        gap < other_gap or (gap == other_gap and mark <= other)
+      } else {
+        marks.is_doubtful(other)
+      }
+    }
   }
 }
 
-// Whether the mark at `position` is above the winter, or the mark after it fits the winter better.
-fn is_passed_over(marks: [Int], position: Int, winter: Layer) -> Bool {
-  mark = marks[position]
-  if mark < winter.cold_top() { return true }
-  following = marks.get(position + 1) else return false
-  middle = winter.midwinter()
-  winter.is_cold_at(following) and (following - middle).abs() < (mark - middle).abs()
+fn best_mark(marks: Marks, winter: Layer) -> Int? {
+  marks.depths
+    .filter(mark => winter.is_cold_at(mark))
+    .min_by(mark => (marks.is_doubtful(mark), (mark - winter.midwinter()).abs(), mark))
+}
+
+fn unmatched(marks: Marks, mark: Int) -> Pairing {
+  if marks.is_doubtful(mark) { :half_extra(mark) } else { :extra(mark) }
 }
 
 // Each mark matches at most one winter, and each winter at most one mark.

@@ -5,7 +5,9 @@ import ./sites { Label }
 const upper = Layer { top: 0, bottom: 100 }
 const lower = Layer { top: 100, bottom: 200 }
 
-fn aligned(depths: [Int]) -> List<Pairing> { align(Marks.at(depths), [upper, lower]) }
+fn aligned(depths: [Int], doubts: [Int] = []) -> List<Pairing> {
+  align(Marks.at(depths, doubts), [upper, lower])
+}
 
 test "with no marks, every winter is missed" {
   expect aligned([]) == [:missed(upper), :missed(lower)]
@@ -37,4 +39,38 @@ test "it agrees with searching all the marks for each winter" (label: Label, spo
   }
 
   expect align(marks, winters).filter(pairing => pairing is :matched(_, _)) == expected
+}
+
+test "a sure mark matches before a nearer doubtful one, on either side of it" {
+  expect aligned([40, 70, 170, 199], doubts: [70, 170])
+    == [:matched(40, upper), :half_extra(70), :half_extra(170), :matched(199, lower)]
+}
+
+test "of doubtful marks, the nearest matches, and a sure one in summer doesn't stop it" {
+  expect aligned([39, 45, 60, 80], doubts: [45, 60, 80])
+    == [:extra(39), :half_extra(45), :half_missed(60, upper), :half_extra(80), :missed(lower)]
+}
+
+test "it agrees with trying each winter's sure marks, and then its doubtful ones" (
+  label: Label,
+  spots: List<(u16, Bool)>,
+) {
+  winters = drill(label).layers[..6].list()
+  depths = spots.map(spot => Int(spot.0) % winters[5].bottom)
+  doubts = spots.filter(spot => spot.1).map(spot => Int(spot.0) % winters[5].bottom)
+  var expected = List<Pairing>()
+  for winter in winters {
+    inside = depths.filter(mark => winter.is_cold_at(mark)).sorted()
+    nearest_first = inside.sorted_by(mark => (mark - winter.midwinter()).abs())
+    expected.push(
+      match (nearest_first.first_where(mark => not doubts.has(mark)), nearest_first.first()) {
+        (some(sure), _) => :matched(sure, winter)
+        (none, some(doubtful)) => :half_missed(doubtful, winter)
+        (none, none) => :missed(winter)
+      }
+    )
+  }
+
+  pairings = align(Marks.at(depths, doubts), winters)
+  expect pairings.filter(pairing => pairing.winter() is not none) == expected
 }

@@ -7,6 +7,7 @@ import ./instruments { paint_ruler, ruler_height }
 import ./lens { Lens }
 import ./viewer
 import ./wording { signed }
+import ./years { Years }
 
 // The room above the highest error and below the lowest, in pixels.
 const padding = 24.0
@@ -15,8 +16,8 @@ data Axes { lens: Lens, lowest: Int, highest: Int, bottom: F64 }
 
 fn Axes.x_of(self, depth: Int) -> F64 { @lens.x_of(F64(depth)) }
 
-fn Axes.y_of(self, error: Int) -> F64 {
-  (padding + (@bottom - padding) * F64(@highest - error) / F64(@highest - @lowest)).round()
+fn Axes.y_of(self, error: Years) -> F64 {
+  (padding + (@bottom - padding) * F64(Years(@highest) - error) / F64(@highest - @lowest)).round()
 }
 
 pub view Chart(dating: Dating) {
@@ -39,8 +40,8 @@ fn paint(surface: Surface, dating: Dating) {
   errors = dating.slips.map(slip => slip.error)
   axes = Axes {
     lens: Lens.whole(desk.core.length(), surface.width),
-    lowest: min(errors.min() else 0, -1),
-    highest: max(errors.max() else 0, 1),
+    lowest: min(errors.min() else 0, -1).to_int(:floor),
+    highest: max(errors.max() else 0, 1).to_int(:ceiling),
     bottom: surface.height - ruler_height - padding,
   }
 
@@ -59,9 +60,9 @@ fn paint_grid(surface: Surface, axes: Axes) {
   spacing = years_between_figures(axes.highest - axes.lowest)
   for error in axes.lowest..=axes.highest {
     if error % spacing != 0 { continue }
-    y = axes.y_of(error)
+    y = axes.y_of(Years(error))
     surface.box(left, y, right, y + 1.0, if error == 0 { colors.muted } else { colors.rule })
-    surface.text(signed(error), left - 6.0, y, colors.muted, align: :right, room: left - 8.0)
+    surface.text(signed(Years(error)), left - 6.0, y, colors.muted, align: :right, room: left - 8.0)
   }
 
   surface.text("↑ years too old", left, padding / 2.0, colors.extra, align: :left)
@@ -82,7 +83,12 @@ fn years_between_figures(span: Int) -> Int {
 fn paint_steps(surface: Surface, axes: Axes, slips: [Slip]) {
   var points = List<(F64, F64)>()
   for step in 0..=slips.size {
-    (from, error) = if step == 0 { (0, 0) } else { (slips[step - 1].depth, slips[step - 1].error) }
+    (from, error) = if step == 0 {
+      (0, Years(0))
+    } else {
+      (slips[step - 1].depth, slips[step - 1].error)
+    }
+
     to = slips.get(step)?.depth else desk.core.ash_depth()
     (left, right, y) = (axes.x_of(from), axes.x_of(to), axes.y_of(error))
     wash = if error > 0 { colors.extra_wash } else { colors.missed_wash }

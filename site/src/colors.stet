@@ -19,6 +19,6 @@ pub const missed_wash = "#b08cff40"
 
 pub table of(pairing: Pairing) -> Str {
   :matched(_, _) => found
-  :extra(_)      => extra
-  :missed(_)     => missed
+  :extra(_) or :half_extra(_) => extra
+  :missed(_) or :half_missed(_, _) => missed
 }

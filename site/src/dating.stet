@@ -1,8 +1,9 @@
 // Dates the ash from someone's marks, and accounts for each year by which they're out.
 import fields
-import ./alignment { Pairing, align, are_in_order }
+import ./alignment { Pairing, align, are_in_order, extra_marks, missed_winters, winters_found }
 import ./core { Core, Layer, drilling_year, year_at }
 import ./marks { Marks }
+import ./years { Years, half }
 
 pub table Cause | is_extra: Bool | description: Str {
   melt          | true           | "a summer melt"
@@ -14,36 +15,50 @@ pub table Cause | is_extra: Bool | description: Str {
   overlooked    | false          | "a plain winter"
 }
 
-// An extra mark or a missed winter. `error` is how far out the count is just below it.
-pub data Slip { depth: Int, year: Int, cause: Cause, error: Int }
+// An extra mark or a missed winter, or half of one. `error` is how far out the count is just below
+// it, and `margin` is the count's margin there.
+pub data Slip {
+  depth: Int,
+  year: Int,
+  cause: Cause,
+  error: Years,
+  is_half: Bool = false,
+  margin: Years = 0,
+}
+
 pub Slip is fields.Fields
 
 // An age is a number of winters, and a positive error makes the ash too old.
 pub type Dating {
-  pub readonly counted_age: Int,
+  pub readonly counted_age: Years,
+  pub readonly margin: Years,
   pub readonly true_age: Int,
   pub readonly pairings: List<Pairing>,
   pub readonly slips: List<Slip>,
 }
 
-pub fn Dating.error(self) -> Int { @counted_age - @true_age }
+pub fn Dating.error(self) -> Years { @counted_age - Years(@true_age) }
 
-pub fn Dating.found(self) -> Int { @pairings.count(pairing => pairing is :matched(_, _)) }
+pub fn Dating.found(self) -> Years { @pairings.sum(winters_found) }
 
-pub fn Dating.extra(self) -> Int { @pairings.count(pairing => pairing is :extra(_)) }
+pub fn Dating.extra(self) -> Years { @pairings.sum(extra_marks) }
 
-pub fn Dating.missed(self) -> Int { @pairings.count(pairing => pairing is :missed(_)) }
+pub fn Dating.missed(self) -> Years { @pairings.sum(missed_winters) }
 
 pub fn date_ash(core: Core, marks: Marks) -> Dating {
   claim result.pairings == align(marks.above(core.ash_depth()), core.layers[..core.ash_age])
-  claim result.counted_age == marks.depths.count(mark => mark < core.ash_depth())
+
+  spec sure = marks.depths.count(mark => mark < core.ash_depth() and not marks.is_doubtful(mark))
+  spec doubtful = marks.depths.count(mark => mark < core.ash_depth() and marks.is_doubtful(mark))
+  claim result.counted_age == Years(sure) + half * doubtful and result.margin == half * doubtful
   claim result.true_age == core.layers.count(layer => layer.midwinter() < core.ash_depth())
   claim result.error() == result.extra() - result.missed()
-  claim result.found() + result.missed() == result.true_age
+  claim result.found() + result.missed() == Years(result.true_age)
 
-  // The chart ends at the error that's announced, and no slip is left off it.
+  // The chart ends at the error and the margin that are announced, and no slip is left off it.
   claim (result.slips.last()?.error else 0) == result.error()
-  claim result.slips.size == result.extra() + result.missed()
+  claim (result.slips.last()?.margin else 0) == result.margin
+  claim result.slips.size == result.pairings.count(pairing => pairing is not :matched(_, _))
 
   // The slips go down toward the ash, and no two share a depth.
   claim are_by_depth(result.slips)
@@ -57,14 +72,20 @@ pub fn date_ash(core: Core, marks: Marks) -> Dating {
 
   counted = marks.above(core.ash_depth())
   pairings = align(counted, core.layers[..core.ash_age])
-  proof pairings_balance(pairings)
+  proof pairings_balance(counted, pairings)
   slips = find_slips(core, pairings)
-  Dating { counted_age: counted.depths.size, true_age: core.ash_age, pairings, slips }
+  Dating {
+    counted_age: counted.count(),
+    margin: counted.margin(),
+    true_age: core.ash_age,
+    pairings,
+    slips,
+  }
 }
 
-// One mark anywhere on each winter above the ash, and no others, is a perfect count.
+// One sure mark anywhere on each winter above the ash, and no others, is a perfect count.
 pub proof fn one_mark_on_each_winter_is_perfect(core: Core, marks: Marks) {
-  require marks.depths.size == core.ash_age
+  require marks.depths.size == core.ash_age and marks.doubtful().is_empty()
   require every age, mark in marks.depths { core.layers[age].is_cold_at(mark) }
   claim date_ash(core, marks).slips.is_empty() and date_ash(core, marks).error() == 0
 
@@ -87,17 +108,28 @@ spec fn are_by_depth(slips: [Slip]) -> Bool {
 }
 
 // The extra marks less the missed winters, from the surface down to this depth.
-spec fn error_down_to(depth: Int, pairings: [Pairing]) -> Int {
-  pairings.count(pairing => pairing is :extra(_) and pairing.depth() <= depth)
-    - pairings.count(pairing => pairing is :missed(_) and pairing.depth() <= depth)
+spec fn error_down_to(depth: Int, pairings: [Pairing]) -> Years {
+  so_far = pairings.filter(pairing => pairing.depth() <= depth)
+  so_far.sum(extra_marks) - so_far.sum(missed_winters)
 }
 
-// A slip is at an extra mark or a missed winter, says which, and has the error so far.
+spec fn margin_down_to(depth: Int, pairings: [Pairing]) -> Years {
+  half * pairings.filter(pairing => pairing.depth() <= depth).count(pairing => pairing.is_half())
+}
+
+// A slip is at an extra mark or a missed winter, says which and whether it's a half, and has the
+// error and the margin so far.
 spec fn is_true_to(slip: Slip, pairings: [Pairing]) -> Bool {
-  slip.error == error_down_to(slip.depth, pairings) and any pairing in pairings {
-    pairing.depth() == slip.depth
-      and if slip.cause.is_extra { pairing is :extra(_) } else { pairing is :missed(_) }
-  }
+  slip.error == error_down_to(slip.depth, pairings)
+    and slip.margin == margin_down_to(slip.depth, pairings)
+    and any pairing in pairings {
+      pairing.depth() == slip.depth and match (slip.cause.is_extra, slip.is_half) {
+        (true, false) => pairing is :extra(_)
+        (true, true) => pairing is :half_extra(_)
+        (false, false) => pairing is :missed(_)
+        (false, true) => pairing is :half_missed(_, _)
+      }
+    }
 }
 
 // What has to be true of the ice for a slip at this depth to be given each cause.
@@ -118,34 +150,38 @@ spec fn is_borne_out(cause: Cause, core: Core, depth: Int) -> Bool {
 fn find_slips(core: Core, pairings: [Pairing]) -> List<Slip> {
   proved require are_in_order(pairings)
   proved require every pairing in pairings {
-    if pairing is :missed(winter) { core.layers.has(winter) }
+    if pairing.winter() is some(winter) {
+      core.layers.has(winter) and winter.is_cold_at(pairing.depth())
+    }
   }
 
-  spec extra = pairings.count(pairing => pairing is :extra(_))
-  spec missed = pairings.count(pairing => pairing is :missed(_))
-  claim result.size == extra + missed and (result.last()?.error else 0) == extra - missed
+  claim result.size == pairings.count(pairing => pairing is not :matched(_, _))
+  claim (result.last()?.error else 0) == pairings.sum(extra_marks) - pairings.sum(missed_winters)
+  claim (result.last()?.margin else 0) == half * pairings.count(pairing => pairing.is_half())
   claim are_by_depth(result)
   claim every slip in result { is_true_to(slip, pairings) }
   claim every slip in result { slip.year == drilling_year - core.age_at(slip.depth) }
   claim every slip in result { is_borne_out(slip.cause, core, slip.depth) }
 
   var slips = List<Slip>()
-  var error = 0
+  var error = Years(0), margin = Years(0)
   for at, pairing in pairings {
     invariant are_by_depth(slips)
     invariant every slip in slips { is_true_to(slip, pairings) }
     invariant every slip in slips { at == pairings.size or slip.depth < pairings[at].depth() }
 
-    proof error_is_of_those_so_far(pairings, at)
+    proof those_above_come_first(pairings, at)
 
-    (depth, cause) = match pairing {
+    cause = match pairing {
       :matched(_, _) => continue
-      :extra(mark) => (mark, why_extra(core, mark))
-      :missed(winter) => (winter.midwinter(), why_missed(core, winter))
+      :extra(mark) | :half_extra(mark) => why_extra(core, mark)
+      :missed(winter) | :half_missed(_, winter) => why_missed(core, winter)
     }
 
-    error += if cause.is_extra { 1 } else { -1 }
-    slips.push(Slip { depth, year: year_at(core.age_at(depth)), cause, error })
+    (depth, is_half) = (pairing.depth(), pairing.is_half())
+    error += extra_marks(pairing) - missed_winters(pairing)
+    if is_half { margin += half }
+    slips.push(Slip { depth, year: year_at(core.age_at(depth)), cause, error, is_half, margin })
   }
 
   slips
@@ -173,23 +209,25 @@ fn why_missed(core: Core, winter: Layer) -> Cause {
 }
 
 // A match uses up one mark and one winter, so matches cancel out of the error.
-proof fn pairings_balance(pairings: [Pairing]) {
-  spec matched = pairings.count(pairing => pairing is :matched(_, _))
-  claim pairings.filter_map(pairing => pairing.mark()).size
-    == matched + pairings.count(pairing => pairing is :extra(_))
-  claim pairings.filter_map(pairing => pairing.winter()).size
-    == matched + pairings.count(pairing => pairing is :missed(_))
+proof fn pairings_balance(marks: Marks, pairings: [Pairing]) {
+  require every pairing in pairings {
+    if pairing.mark() is some(mark) { pairing.is_half() == marks.is_doubtful(mark) }
+  }
 
-  if not pairings.is_empty() { pairings_balance(pairings[..pairings.size - 1]) }
+  spec found = pairings.sum(winters_found)
+  spec paired = pairings.filter_map(pairing => pairing.mark())
+  claim paired.sum(mark => marks.weight(mark)) == found + pairings.sum(extra_marks)
+  claim paired.count(mark => marks.is_doubtful(mark))
+    == pairings.count(pairing => pairing.is_half())
+  claim Years(pairings.filter_map(pairing => pairing.winter()).size)
+    == found + pairings.sum(missed_winters)
+
+  if not pairings.is_empty() { pairings_balance(marks, pairings[..pairings.size - 1]) }
 }
 
 // Since the pairings are in order, those down to one's depth are just those that come up to it.
-proof fn error_is_of_those_so_far(pairings: [Pairing], at: Int) {
+proof fn those_above_come_first(pairings: [Pairing], at: Int) {
   require are_in_order(pairings) and 0 <= at < pairings.size
 
-  spec depth = pairings[at].depth()
-  spec so_far = pairings[..at + 1]
-  claim error_down_to(depth, pairings)
-    == so_far.count(pairing => pairing is :extra(_))
-      - so_far.count(pairing => pairing is :missed(_))
+  claim pairings.filter(pairing => pairing.depth() <= pairings[at].depth()) == pairings[..at + 1]
 }

@@ -6,7 +6,7 @@ fn dated(depths: [Int]) -> Dating { date_ash(sample_core(), Marks.at(depths)) }
 test "a mark on every winter gives the true age, with no slips" (label: Label) {
   core = drill(label)
   dating = date_ash(core, Marks.at(core.layers.map(layer => layer.midwinter())))
-  expect dating.slips.is_empty() and dating.counted_age == core.ash_age
+  expect dating.slips.is_empty() and dating.counted_age == Years(core.ash_age)
 }
 
 test "each slip has its depth, its year, its cause and the error so far" {
@@ -40,7 +40,7 @@ test "after each year, the running error is the marks so far less the winters so
   slips = date_ash(core, marks).slips
   for age, layer in core.layers[..core.ash_age] {
     charted = slips.last_where(slip => slip.depth < layer.bottom)?.error else 0
-    expect charted == marks.depths.count(mark => mark < layer.bottom) - (age + 1)
+    expect charted == Years(marks.depths.count(mark => mark < layer.bottom) - (age + 1))
   }
 }
 
@@ -52,4 +52,36 @@ test "a missed winter is called faint just when it is, squeezed or not" (label: 
   core = drill(label)
   called_faint = date_ash(core, Marks()).slips.map(slip => slip.cause == :faint)
   expect called_faint == core.layers[..core.ash_age].map(layer => layer.is_faint)
+}
+
+test "each doubtful mark is half a slip, at its own depth, and adds a half to the margin" {
+  marks = Marks.at([70, 120, 170, 180, 220, 290, 370, 510, 600], doubts: [120, 170, 290, 600])
+  dating = date_ash(sample_core(), marks)
+  expect dating.slips == [
+    Slip { depth: 120, year: 2025, cause: :melt, error: 0.5, is_half: true, margin: 0.5 },
+    Slip { depth: 170, year: 2025, cause: :doubled, error: 1, is_half: true, margin: 1 },
+    Slip { depth: 220, year: 2024, cause: :bubbles, error: 2, margin: 1 },
+    Slip { depth: 290, year: 2024, cause: :faint, error: 1.5, is_half: true, margin: 1.5 },
+    Slip { depth: 428, year: 2022, cause: :crowded, error: 0.5, margin: 1.5 },
+  ]
+  expect (dating.counted_age, dating.margin, dating.error()) == (6.5, 1.5, 0.5)
+  expect (dating.found(), dating.extra(), dating.missed()) == (4.5, 2, 1.5)
+}
+
+test "after each year, the running error and margin follow from the marks so far, with halves" (
+  label: Label,
+  spots: List<(u16, Bool)>,
+) {
+  core = drill(label)
+  depths = spots.map(spot => Int(spot.0) % core.layers[4].bottom)
+  doubts = spots.filter(spot => spot.1).map(spot => Int(spot.0) % core.layers[4].bottom)
+  marks = Marks.at(depths, doubts)
+  slips = date_ash(core, marks).slips
+  for age, layer in core.layers[..core.ash_age] {
+    last = slips.last_where(slip => slip.depth < layer.bottom)
+    so_far = marks.depths.filter(mark => mark < layer.bottom)
+    doubtful = so_far.count(mark => doubts.has(mark))
+    expect (last?.error else 0) * 2 == Years(2 * so_far.size - doubtful - 2 * (age + 1))
+    expect (last?.margin else 0) * 2 == Years(doubtful)
+  }
 }

@@ -2,7 +2,7 @@
 import ./core { drilling_year, year_at }
 import ./dating { Dating }
 import ./desk
-import ./wording { meters, signed, verdict }
+import ./wording { figure, meters, signed, verdict }
 
 pub view Headline() {
   <div aria-live="polite">
@@ -30,8 +30,8 @@ view Verdict(dating: Dating) {
       <small>"Your years run above the ice, and the true ones below it."</small>
     </p>
     <dl class="sum">
-      <div><dt>"Extra marks"</dt><dd class="extra">"{dating.extra()}"</dd></div>
-      <div><dt>"Missed winters"</dt><dd class="missed">"{dating.missed()}"</dd></div>
+      <div><dt>"Extra marks"</dt><dd class="extra">{figure(dating.extra())}</dd></div>
+      <div><dt>"Missed winters"</dt><dd class="missed">{figure(dating.missed())}</dd></div>
       <div><dt>"Dating error"</dt><dd>{signed(dating.error())}</dd></div>
     </dl>
   </div>

@@ -1,4 +1,5 @@
 // The depths at which someone says that they see a winter.
+import ./years { Years, half }
 
 pub spec fn are_rising(depths: [Int]) -> Bool {
   every lower in 0..depths.size {
@@ -30,6 +31,12 @@ pub fn Marks.is_doubtful(self, depth: Int) -> Bool { @doubts.has(depth) }
 
 // The depths of the doubtful marks, in order.
 pub fn Marks.doubtful(self) -> List<Int> { @depths.filter(depth => @is_doubtful(depth)) }
+
+pub fn Marks.weight(self, mark: Int) -> Years { if @is_doubtful(mark) { half } else { 1 } }
+
+pub fn Marks.count(self) -> Years { @depths.sum(mark => @weight(mark)) }
+
+pub fn Marks.margin(self) -> Years { half * @depths.count(mark => @is_doubtful(mark)) }
 
 // A new mark is sure.
 pub fn Marks.add(edit self, depth: Int) {

@@ -50,11 +50,11 @@ pub fn paint_alignment(surface: Surface, tray: Tray, dating: Dating) {
     if pairing.winter() is some(winter) { winters.push(Flag { depth: winter.midwinter(), color }) }
     match pairing {
       :matched(_, winter) => underline(surface, tray, winter, color)
-      :missed(winter) => {
+      :missed(winter) | :half_missed(_, winter) => {
         underline(surface, tray, winter, color)
         wash(surface, tray, winter)
       }
-      :extra(_) => continue
+      :extra(_) | :half_extra(_) => continue
     }
   }
 

@@ -1,21 +1,39 @@
 // How the page writes its numbers and its verdicts.
-import ./core { year_at }
+import ./core { drilling_year }
 import ./dating { Dating }
+import ./years { Years, is_whole }
 
 pub fn meters(millimeters: F64) -> Text { "{(millimeters / 1000.0).to_fixed(2)} m" }
 
-pub fn signed(number: Int) -> Text {
-  if number > 0 { "+{number}" } else if number < 0 { "−{-number}" } else { "0" }
+// As in "23", "23½" or "½".
+pub fn figure(number: Years) -> Text {
+  if number < 0 { return "-{figure(-number)}" }
+  whole = number.to_int(:floor)
+  if is_whole(number) { "{whole}" } else if whole == 0 { "½" } else { "{whole}½" }
 }
 
-pub fn describe_error(years: Int) -> Text {
-  direction = if years > 0 { "too old" } else { "too young" }
-  "{years.abs().with_noun("year", "years")} {direction}"
+pub fn signed(number: Years) -> Text {
+  if number > 0 { "+{figure(number)}" } else if number < 0 { "−{figure(-number)}" } else { "0" }
+}
+
+// The year of whatever lies beneath this count.
+pub fn counted_year(count: Years) -> Text { figure(Years(drilling_year) - count) }
+
+pub fn describe_error(error: Years) -> Text {
+  direction = if error > 0 { "too old" } else { "too young" }
+  size = error.abs()
+  years = if is_whole(size) {
+    size.to_int(:floor).with_noun("year")
+  } else {
+    "{figure(size)} years"
+  }
+
+  "{years} {direction}"
 }
 
 pub fn verdict(dating: Dating) -> Text {
-  said = "You said {year_at(dating.counted_age)}"
-  found = "You found {dating.found()} of the {dating.true_age} winters."
+  said = "You said {counted_year(dating.counted_age)}"
+  found = "You found {figure(dating.found())} of the {dating.true_age} winters."
   if dating.slips.is_empty() {
     "{said}. You found all {dating.true_age} winters and nothing fooled you: a perfect count."
   } else if dating.error() == 0 {

@@ -6,7 +6,12 @@ import ./marks { Marks }
 import ./sites { Label, Site }
 
 expect meters(1284.0) == "1.28 m"
-expect [2, 0, -3].map(signed) == ["+2", "0", "−3"]
+expect [Years(2), 0, -3, 0.5, -0.5, -2.5].map(signed) == ["+2", "0", "−3", "+½", "−½", "−2½"]
+
+expect [Years(0), 23.5, 2025.5, 2026.5, 2028].map(counted_year)
+  == ["2026", "2002½", "½", "-½", "-2"]
+
+expect [Years(1), -1.5].map(describe_error) == ["1 year too old", "1½ years too young"]
 
 fn verdict_on(depths: [Int]) -> Text { verdict(date_ash(sample_core(), Marks.at(depths))) }
 
