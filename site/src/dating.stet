@@ -45,6 +45,21 @@ pub fn Dating.extra(self) -> Years { @pairings.sum(extra_marks) }
 
 pub fn Dating.missed(self) -> Years { @pairings.sum(missed_winters) }
 
+// How a count with a margin turned out.
+pub type Standing = sound | lucky | outside
+
+pub fn Dating.standing(self) -> Standing {
+  claim (result == :sound) == every slip in @slips { slip.is_half }
+  claim if result != :sound { (result == :lucky) == @is_within_margin() }
+
+  if @slips.all(slip => slip.is_half) { return :sound }
+  if @error().abs() <= @margin { :lucky } else { :outside }
+}
+
+spec fn Dating.is_within_margin(self) -> Bool {
+  @counted_age - @margin <= Years(@true_age) <= @counted_age + @margin
+}
+
 pub fn date_ash(core: Core, marks: Marks) -> Dating {
   claim result.pairings == align(marks.above(core.ash_depth()), core.layers[..core.ash_age])
 

@@ -41,14 +41,20 @@ pub fn drawn_marks(tab: BrowserTab, depths: [Int]) -> List<Int> {
 pub const first_winters = first_core.layers[..first_core.ash_age].map(layer => layer.midwinter())
 
 // Puts marks on the first core as another tab would, which is quicker than clicking.
-pub fn store_count(tab: BrowserTab, marks: [Int], is_heard: Bool = true) {
-  saved = Notebook { entries: [Entry { label: first_core.label, marks }] }
+pub fn store_count(tab: BrowserTab, marks: [Int], doubts: [Int] = [], is_heard: Bool = true) {
+  saved = Notebook { entries: [Entry { label: first_core.label, marks, doubts }] }
   tab.store(:local, "notebook", json.encode(saved), is_heard: is_heard)
 }
 
+// Stores a whole count. There's a doubtful mark at each of `doubting`, on a winter or not.
+pub fn mark_first_core(tab: BrowserTab, adding: [Int] = [], skipping: [Int] = [], doubting: [Int] = []) {
+  sure = first_winters.filter(depth => not skipping.has(depth) and not doubting.has(depth))
+  store_count(tab, sure + adding + doubting, doubts: doubting)
+}
+
 // Hands in a whole count.
-pub fn count_first_core(tab: BrowserTab, adding: [Int] = [], skipping: [Int] = []) {
-  store_count(tab, first_winters.filter(depth => not skipping.has(depth)) + adding)
+pub fn count_first_core(tab: BrowserTab, adding: [Int] = [], skipping: [Int] = [], doubting: [Int] = []) {
+  mark_first_core(tab, adding, skipping, doubting)
   tab.click("Date the ash")
 }
 

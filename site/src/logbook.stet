@@ -6,7 +6,7 @@ import ./core { drill }
 import ./dating { date_ash }
 import ./desk
 import ./notebook { Entry }
-import ./wording { describe_error }
+import ./wording { describe_error, describe_standing, figure }
 
 // A count that hasn't been handed in has no `slips`, since they would give its answer away.
 data Line { code: Text, title: Text, marks: Int, slips: Int?, outcome: Text }
@@ -21,6 +21,7 @@ fn line_for(entry: Entry) -> Line {
 
   dating = date_ash(core, marks)
   outcome = match (dating.slips.size, dating.error()) {
+    _ if dating.margin > 0 => "{describe_standing(dating)} (± {figure(dating.margin)})"
     (0, _) => "Perfect"
     (_, 0) => "Right by luck"
     (_, error) => describe_error(error)

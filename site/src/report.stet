@@ -46,9 +46,13 @@ view SlipTable(slips: List<Slip>) {
 
 pub view SlipText(slip: Slip) {
   if slip.cause.is_extra {
-    <strong class="extra">if slip.is_half { "Half extra: " } else { "Extra: " }</strong>
+    <strong class="extra">
+      if slip.is_half { "Half extra: " } else { "Extra: " }
+    </strong>
   } else {
-    <strong class="missed">if slip.is_half { "Half missed: " } else { "Missed: " }</strong>
+    <strong class="missed">
+      if slip.is_half { "Half missed: " } else { "Missed: " }
+    </strong>
   }
   {slip.cause.description}
 }

@@ -1,5 +1,5 @@
 import json
-import test_tabs { css, open_tab, wait }
+import test_tabs { BrowserTab, css, open_tab, wait }
 import ./colors
 import ./core { drill }
 import ./helpers { count_carelessly, count_first_core, hex_at, open_phone, table, text_of, whole_x }
@@ -90,11 +90,99 @@ test "on a phone, each slip takes two lines, with nothing cut off" {
   tab = open_phone("/?core=farthest-77")
   tab.resize(each(320, 390, 700), 800)
   core = drill(Label { site: :farthest, number: 77 })
-  marks = core.layers[16..core.ash_age].map(layer => layer.midwinter())
-  count = Entry { label: core.label, marks, is_dated: true }
+  marks = core.layers[..core.ash_age].map(layer => layer.midwinter())
+  count = Entry { label: core.label, marks, doubts: marks[..16], is_dated: true }
   tab.store(:local, "notebook", json.encode(Notebook { entries: [count] }))
-  expect tab.has_text(css("#slips"), "Missed: a winter squeezed against another")
+  expect tab.has_text(css("#slips"), "Half missed: a winter squeezed against another")
   rows = tab.bounding_boxes(css("#slips tbody tr:has(button)"))
   expect rows.size == 16 and rows.all(row => row.height < 60.0)
   expect not tab.overflows_horizontally(css("html, #slips, #slips td"))
+}
+
+// The sum, the verdict, the list of slips and the logbook's line.
+fn account(tab: BrowserTab) -> List<Text> {
+  slips = tab.texts(css("#slips tbody tr:has(button)"))
+  on_page = [text_of(tab, ".sum dd"), text_of(tab, "#verdict")] + slips
+  tab.click("Logbook")
+  on_page + tab.texts(css("dialog tbody tr"))
+}
+
+test "doubting both a false band and a faint winter is sound, and Next slip visits both" {
+  tab = open_tab("/")
+  count_first_core(tab, doubting: [641, 686])
+  for caption in [
+    "1 of 2 · Half extra: a train of bubbles",
+    "2 of 2 · Half missed: a faint winter",
+  ] {
+    tab.click("Next slip")
+    expect text_of(tab, "#slip-caption") == caption
+  }
+
+  expect account(tab) == [
+    "½ | ½ | 0",
+    "You said 2003 ± 1. Sound. You found 22½ of the 23 winters.",
+    "0.64 m 2022 Half extra: a train of bubbles +½",
+    "0.69 m 2022 Half missed: a faint winter 0",
+    "Halcyon Dome, core 1 24 2 Sound (± 1)",
+  ]
+}
+
+test "a doubted melt leaves half a year's error, and is sound" {
+  tab = open_tab("/")
+  count_first_core(tab, doubting: [1045])
+  expect account(tab) == [
+    "½ | 0 | +½",
+    "You said 2002½ ± ½. Sound. You found 23 of the 23 winters.",
+    "1.04 m 2017 Half extra: a summer melt +½",
+    "Halcyon Dome, core 1 24 1 Sound (± ½)",
+  ]
+}
+
+test "a sure mark takes its winter from a nearer doubtful one" {
+  tab = open_tab("/")
+  count_first_core(tab, adding: [330], doubting: [303])
+  expect account(tab) == [
+    "½ | 0 | +½",
+    "You said 2002½ ± ½. Sound. You found 23 of the 23 winters.",
+    "0.30 m 2025 Half extra: a second mark on one winter +½",
+    "Halcyon Dome, core 1 24 1 Sound (± ½)",
+  ]
+}
+
+test "of two doubtful marks on a winter, the nearer half finds it" {
+  tab = open_tab("/")
+  count_first_core(tab, doubting: [303, 330])
+  expect account(tab) == [
+    "½ | ½ | 0",
+    "You said 2003 ± 1. Sound. You found 22½ of the 23 winters.",
+    "0.30 m 2025 Half missed: a plain winter −½",
+    "0.33 m 2025 Half extra: a second mark on one winter 0",
+    "Halcyon Dome, core 1 24 2 Sound (± 1)",
+  ]
+}
+
+test "two doubted melts that cover a missed winter are within the margin by luck" {
+  tab = open_tab("/")
+  count_first_core(tab, skipping: [1498], doubting: [1045, 1114])
+  expect account(tab) == [
+    "1 | 1 | 0",
+    "You said 2003 ± 1. Within the margin by luck. You found 22 of the 23 winters.",
+    "1.04 m 2017 Half extra: a summer melt +½",
+    "1.11 m 2016 Half extra: a summer melt +1",
+    "1.50 m 2008 Missed: a plain winter 0",
+    "Halcyon Dome, core 1 24 3 Within the margin by luck (± 1)",
+  ]
+}
+
+test "two sure marks on false bands are outside a margin of a half" {
+  tab = open_tab("/")
+  count_first_core(tab, adding: [641, 1045], doubting: [1114])
+  expect account(tab) == [
+    "2½ | 0 | +2½",
+    "You said 2000½ ± ½. Outside the margin, and 2½ years too old. You found 23 of the 23 winters.",
+    "0.64 m 2022 Extra: a train of bubbles +1",
+    "1.04 m 2017 Extra: a summer melt +2",
+    "1.11 m 2016 Half extra: a summer melt +2½",
+    "Halcyon Dome, core 1 26 3 Outside the margin, and 2½ years too old (± ½)",
+  ]
 }

@@ -31,10 +31,20 @@ pub fn describe_error(error: Years) -> Text {
   "{years} {direction}"
 }
 
+pub fn describe_standing(dating: Dating) -> Text {
+  match dating.standing() {
+    :sound => "Sound"
+    :lucky => "Within the margin by luck"
+    :outside => "Outside the margin, and {describe_error(dating.error())}"
+  }
+}
+
 pub fn verdict(dating: Dating) -> Text {
   said = "You said {counted_year(dating.counted_age)}"
   found = "You found {figure(dating.found())} of the {dating.true_age} winters."
-  if dating.slips.is_empty() {
+  if dating.margin > 0 {
+    "{said} ± {figure(dating.margin)}. {describe_standing(dating)}. {found}"
+  } else if dating.slips.is_empty() {
     "{said}. You found all {dating.true_age} winters and nothing fooled you: a perfect count."
   } else if dating.error() == 0 {
     "{said}, but only because your slips canceled out. {found}"

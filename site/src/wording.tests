@@ -47,3 +47,16 @@ test "counts with only sure marks get the figures, slips and verdicts that they 
 
   expect checksum.hex(8) == "3b7a2dc7"
 }
+
+fn standing_of(sure: [Int], doubts: [Int]) -> Text {
+  describe_standing(date_ash(sample_core(), Marks.at(sure + doubts, doubts)))
+}
+
+test "an error as big as the margin is within it, either way, and the next isn't" {
+  expect standing_of([70, 170, 270, 370, 428], doubts: [120]) == "Within the margin by luck"
+  expect standing_of([70, 120, 170, 270, 370, 428], doubts: [510]) == "Within the margin by luck"
+  expect standing_of([70, 170, 270, 370], doubts: [120])
+    == "Outside the margin, and 1½ years too young"
+  expect standing_of([70, 120, 170, 270, 370, 428, 510], doubts: [220])
+    == "Outside the margin, and 1½ years too old"
+}
