@@ -18,7 +18,7 @@ pub fn Entry.undated(label: Label, marks: Marks) -> Entry {
   Entry { label, marks: marks.depths, doubts: marks.doubtful() }
 }
 
-pub fn Entry.is_blank(self) -> Bool { @marks.is_empty() and not @is_dated }
+pub fn Entry.is_blank(self) -> Bool { @marks.is_empty() and @doubts.is_empty() and not @is_dated }
 
 // What's saved may have been edited by hand, so marks that the page couldn't have made are ignored.
 pub fn Entry.marks_on(self, core: Core) -> Marks {
