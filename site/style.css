@@ -101,6 +101,8 @@ canvas { display: block; width: 100%; user-select: none; -webkit-tap-highlight-c
 
 .editing { --gap: 0 }
 
+#doubt[aria-pressed="true"] { background: var(--mark); color: var(--night) }
+
 #tally {
   color: var(--muted-foreground);
 
@@ -184,6 +186,7 @@ main { padding-bottom: 1rem }
   .masthead { column-gap: 0 }
   .masthead h1 { width: 100% }
   .masthead .row { --gap: 0 }
+  .editing { flex-grow: 1; justify-content: space-between }
   .toolbar p { order: 1; flex: 1 1 11rem; min-height: 3rem; align-content: center }
   .toolbar p + * { order: 2 }
   .guide { grid-template-columns: 1fr }
@@ -205,5 +208,5 @@ main { padding-bottom: 1rem }
 
 /* A phone has no keys, but a narrow window may. */
 @media (width < 720px) and (pointer: coarse) {
-  .masthead .keys { display: none }
+  .lab .keys { display: none }
 }

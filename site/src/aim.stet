@@ -39,11 +39,44 @@ pub fn toggled(core: Core, marks: Marks, spot: F64, reach: F64) -> Marks {
     result.depths.has(mark) or mark_at(core, marks, spot, reach) == mark
   }
 
+  // A mark that's made is sure, and those that stay keep their doubt.
+  claim every mark in result.depths { result.is_doubtful(mark) == marks.is_doubtful(mark) }
+
   var changed = copy marks
   if mark_at(core, marks, spot, reach) is some(mark) {
     changed.remove(mark)
   } else if 0 <= depth_of(spot) < core.ash_depth() {
     changed.add(depth_of(spot))
+  }
+
+  changed
+}
+
+// What the same aim does with Doubt on, or by the D key.
+pub fn doubted(core: Core, marks: Marks, spot: F64, reach: F64) -> Marks {
+  spec plain = toggled(core, marks, spot, reach)
+
+  // No mark is lost, and just the one that would have been removed is switched.
+  claim every mark in marks.depths {
+    result.depths.has(mark)
+      and (result.is_doubtful(mark) == marks.is_doubtful(mark)) == plain.depths.has(mark)
+  }
+
+  // Just the mark that would have been made is made, and it's doubtful.
+  claim every depth: Int {
+    if not marks.depths.has(depth) {
+      result.depths.has(depth) == plain.depths.has(depth)
+        and result.is_doubtful(depth) == plain.depths.has(depth)
+    }
+  }
+
+  var changed = copy marks
+  aimed = depth_of(spot)
+  if mark_at(core, marks, spot, reach) is some(mark) {
+    changed.switch(mark)
+  } else if 0 <= aimed < core.ash_depth() and not marks.depths.has(aimed) {
+    changed.add(aimed)
+    changed.switch(aimed)
   }
 
   changed

@@ -60,3 +60,10 @@ test "real taps meet the conditions of the proof of a perfect count" (label: Lab
   rng.shuffle(edit taps)
   expect tapping_each_winter_is_perfect(core, taps)
 }
+
+test "doubt makes a doubtful mark where a tap would make one, and switches one that it would remove" {
+  marks = Marks.at([70, 170], doubts: [170])
+  after = [72.0, 168.0, 120.0, 560.0].map(spot => doubted(sample_core(), marks, spot, 5.0))
+  expect after.map(it => it.depths) == [[70, 170], [70, 170], [70, 120, 170], [70, 170]]
+  expect after.map(it => it.doubtful()) == [[70, 170], [], [120, 170], [170]]
+}

@@ -22,6 +22,9 @@ const unfinished_gap = 100
 
 pub var history = undo.History<Marks>.new()
 
+// Whether the Doubt button is on.
+pub var is_doubting = false
+
 // The marks as this tab last left them, which is where its history leads back from.
 var own_marks = Marks()
 
@@ -54,10 +57,11 @@ pub live marks = @entry.marks_on(@core)
 pub live is_dated = @entry.is_dated
 pub live dating: Dating? = if @is_dated { date_ash(@core, @marks) } else { none }
 
-task forget_history {
+task start_afresh {
   restart on @label, @is_dated
 
   @history.clear()
+  @is_doubting = false
 }
 
 // Undo mustn't erase another tab's work on this core, and its work on any other doesn't matter.
@@ -83,9 +87,12 @@ pub fn drill_at(site: Site) {
   router.push("?core={fresh.code()}")
 }
 
-// Removes the mark that a spot on the ice is on, and otherwise makes one there.
-pub fn toggle_mark(spot: F64, reach: F64) {
-  toggled = aim.toggled(@core, @marks, spot, reach)
+pub fn toggle_doubting() { @is_doubting = not @is_doubting }
+
+// Removes the mark that a spot on the ice is on, and otherwise makes one there. With doubt, it
+// switches that mark instead, or makes a doubtful one.
+pub fn toggle_mark(spot: F64, reach: F64, with_doubt: Bool) {
+  toggled = if with_doubt { aim.doubted(@core, @marks, spot, reach) } else { aim.toggled(@core, @marks, spot, reach) }
   if toggled != @marks {
     change_marks(it => it = toggled)
   } else if @core.ash_depth() <= aim.depth_of(spot) < @core.length() and not @is_dated {
@@ -93,7 +100,9 @@ pub fn toggle_mark(spot: F64, reach: F64) {
   }
 }
 
-pub fn remove_mark(mark: Int) { change_marks(it => it.remove(mark)) }
+pub fn tap_flag(mark: Int) {
+  if @is_doubting { change_marks(it => it.switch(mark)) } else { change_marks(it => it.remove(mark)) }
+}
 
 pub fn move_mark(from: Int, to: Int) { change_marks(it => it.move(from, to)) }
 

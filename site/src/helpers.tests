@@ -84,6 +84,11 @@ pub fn tap_at(tab: BrowserTab, x: F64, y: F64 = 150.0) {
   tab.finger_up()
 }
 
+pub fn saved_doubts(tab: BrowserTab) -> List<Int> {
+  saved = json.decode<Notebook>(tab.stored(:local, "notebook") else return [])
+  saved.entries.first()?.doubts else []
+}
+
 // The marks on the core that was worked on last, even if they're too close to tell apart by pixels.
 pub fn saved_marks(tab: BrowserTab) -> List<Int> {
   saved = json.decode<Notebook>(tab.stored(:local, "notebook") else return [])

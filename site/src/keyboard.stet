@@ -16,6 +16,7 @@ type Action =
   | stride_down
   | stride_up
   | mark
+  | doubt
   | zoom_in
   | zoom_out
   | undo
@@ -27,6 +28,7 @@ const commands: List<Command<Action>> = [
   Command { id: :stride_down, label: "Stride deeper", keys: "shift+right" },
   Command { id: :stride_up, label: "Stride toward the surface", keys: "shift+left" },
   Command { id: :mark, label: "Add or remove a mark there", keys: "space" },
+  Command { id: :doubt, label: "Add a doubtful mark there, or switch a mark's doubt", keys: "d" },
   Command { id: :zoom_in, label: "Zoom in", keys: "plus" },
   Command { id: :zoom_out, label: "Zoom out", keys: "-" },
   Command { id: :undo, label: "Undo", keys: "mod+z" },
@@ -51,7 +53,8 @@ pub fn press(event: KeyEvent, is_on_ice: Bool = false) {
     :step_up => nudge(-step)
     :stride_down => nudge(stride)
     :stride_up => nudge(-stride)
-    :mark => if not event.repeat { mark_at_hairline() }
+    :mark => if not event.repeat { mark_at_hairline(with_doubt: false) }
+    :doubt => if not event.repeat { mark_at_hairline(with_doubt: true) }
     :zoom_in => viewer.zoom(2.0)
     :zoom_out => viewer.zoom(0.5)
     :undo => desk.undo_change()
@@ -68,14 +71,17 @@ fn nudge(pixels: F64) {
   Window.focus("ice")
 }
 
-fn mark_at_hairline() {
-  desk.toggle_mark(viewer.visible_hairline() else return, reach / viewer.lens.scale)
+fn mark_at_hairline(with_doubt: Bool) {
+  desk.toggle_mark(viewer.visible_hairline() else return, reach / viewer.lens.scale, with_doubt)
 }
 
 pub view KeysDialog(on.close) {
   <dialog.Dialog aria-label="Keys" on.close={on.close()}>
     <h2>"Keys"</h2>
     <shortcuts.Sheet commands={commands}/>
+    <p class="muted">
+      "A doubtful mark counts ½ ± ½. D and Space do the same whether Doubt is on or off."
+    </p>
     <footer><button on.click={on.close()}>"Close"</button></footer>
   </dialog.Dialog>
 }

@@ -1,7 +1,9 @@
 import random
 import test_tabs { BrowserTab, css, open_tab }
 import ./colors
-import ./helpers { count_carelessly, drawn_marks, hex_at, table, text_of }
+import ./helpers {
+  count_carelessly, drawn_marks, hex_at, saved_doubts, saved_marks, table, text_of,
+}
 
 with test_tabs
 
@@ -96,4 +98,25 @@ test "the keys can be looked up in a narrow window" {
   tab.resize(640, 400)
   tab.press_in("Keys", "enter")
   expect tab.has_text(css("dialog"), "Move the hairline deeper")
+}
+
+test "D doubts and Space doesn't, whether Doubt is on or off, and a held D acts once" {
+  tab = open_tab("/")
+  if each(false, true) { tab.click("Doubt") }
+  for key in ["shift+right", "space", "shift+right", "d"] { tab.press(key) }
+  expect saved_marks(tab) == [40, 80] and saved_doubts(tab) == [80]
+  tab.press("shift+left")
+  tab.key_down("d")
+  tab.key_repeat("d")
+  tab.key_up("d")
+  expect saved_doubts(tab) == [40, 80]
+  tab.press("space")
+  expect saved_marks(tab) == [80] and saved_doubts(tab) == [80]
+}
+
+test "the briefing and Keys explain doubt" {
+  tab = open_tab("/")
+  expect tab.has_text(css(".headline"), "With Doubt on, a tap makes a doubtful mark, worth ½ ± ½")
+  tab.click("Keys")
+  expect tab.has_text(css("dialog"), "Add a doubtful mark there")
 }

@@ -136,9 +136,9 @@ fn tap(event: PointerEvent) {
   @taps = Taps()
   _ = @taps.is_double(event)
   if flag_under(event) is some(mark) {
-    desk.remove_mark(mark)
+    desk.tap_flag(mark)
   } else {
-    desk.toggle_mark(spot, reach(event))
+    desk.toggle_mark(spot, reach(event), with_doubt: desk.is_doubting)
   }
 }
 

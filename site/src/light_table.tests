@@ -3,8 +3,8 @@ import test_tabs { BrowserTab, css, open_tab, wait }
 import ./colors
 import ./core { drill }
 import ./helpers {
-  click_at, drawn_marks, first_core, hex_at, mark, open_phone, saved_marks, store_count, table,
-  tap_at, text_of, wipe_by, x_of,
+  click_at, drawn_marks, first_core, hex_at, mark, open_phone, saved_doubts, saved_marks,
+  store_count, table, tap_at, text_of, wipe_by, x_of,
 }
 import ./lens { Lens }
 import ./sites { Label, Site, last_core_number }
@@ -404,5 +404,51 @@ test "no button in a dialog lets a double press through to the ice, but a later 
     wait(pause)
     if is_by_finger { tap_at(tab, x + 6.0, y) } else { click_at(tab, x, y) }
     expect (saved_marks(tab) != [126]) == is_meant
+  }
+}
+
+test "Doubt makes and switches marks, which keep their doubt through a drag and a reload" {
+  set_time_limit(120s)
+  tool = each(Tool.mouse, Tool.finger)
+  tab = open_tab("/")
+  toggle_at(tab, tool, x_of(126))
+  expect tab.attribute("Doubt", "aria-pressed") == "false"
+  tab.click("Doubt")
+  expect tab.attribute("Doubt", "aria-pressed") == "true"
+  toggle_at(tab, tool, x_of(303))
+  expect text_of(tab, "#tally") == "1½ ± ½ winters marked, back to 2024 to 2025"
+  for _ in 0..2 { toggle_at(tab, tool, x_of(126)) }
+  expect text_of(tab, "#tally") == "1 ± 1 winters marked, back to 2024 to 2026"
+  tab.click("Undo")
+  expect text_of(tab, "#tally") == "1½ ± ½ winters marked, back to 2024 to 2025"
+  if tool == :mouse {
+    drag_flag(tab, x_of(303), [-12.0])
+  } else {
+    tab.finger_down(table, x_of(303), 20.0)
+    tab.finger_move(table, x_of(291), 20.0)
+    tab.finger_up()
+  }
+
+  tab.reload()
+  expect saved_marks(tab) == [126, 291] and saved_doubts(tab) == [291]
+  expect text_of(tab, "#tally") == "1½ ± ½ winters marked, back to 2024 to 2025"
+  expect tab.attribute("Doubt", "aria-pressed") == "false"
+  toggle_at(tab, tool, x_of(291))
+  expect saved_marks(tab) == [126] and saved_doubts(tab) == []
+}
+
+test "with Doubt on, a tap on a flag switches its mark, and each switch is a step of Undo" {
+  tab = open_tab("/")
+  mark(tab, [126])
+  tab.click("Doubt")
+  for doubts in [[126].list(), []] {
+    wait(1s)
+    click_at(tab, x_of(131), y: 20.0)
+    expect saved_marks(tab) == [126] and saved_doubts(tab) == doubts
+  }
+
+  for (button, doubts) in [("Undo", [126].list()), ("Undo", []), ("Redo", [126])] {
+    tab.click(button)
+    expect saved_marks(tab) == [126] and saved_doubts(tab) == doubts
   }
 }

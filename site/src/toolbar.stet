@@ -7,6 +7,7 @@ import ./desk
 import ./lens { full_scale }
 import ./report { SlipText }
 import ./viewer
+import ./wording { counted_year, figure }
 
 pub view Toolbar() {
   <div class="toolbar">
@@ -28,6 +29,14 @@ pub view Toolbar() {
 
 view Editing() {
   <div class="row editing">
+    <button
+      id="doubt"
+      class="ghost"
+      aria-pressed={desk.is_doubting}
+      on.click={desk.toggle_doubting()}
+    >
+      <Icon name={icons.circle_question_mark}/>"Doubt"
+    </button>
     <button class="ghost" disabled={not desk.history.can_undo()} on.click={desk.undo_change()}>
       <Icon name={icons.undo_2}/><span>"Undo"</span>
     </button>
@@ -46,6 +55,11 @@ view Tally() {
   <p id="tally" class="end" role="status">
     if @count == 0 {
       "No winters marked yet"
+    } else if desk.marks.margin() > 0 {
+      (winters, margin) = (desk.marks.count(), desk.marks.margin())
+      <strong>"{figure(winters)} ± {figure(margin)} winters"</strong>
+      " marked, back to "
+      <strong>"{counted_year(winters + margin)} to {counted_year(winters - margin)}"</strong>
     } else {
       <strong>{@count.with_noun("winter", "winters")}</strong>
       " marked, back to the summer of "

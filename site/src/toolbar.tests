@@ -1,6 +1,9 @@
 import json
-import test_tabs { BrowserTab, css, open_tab, wait }
-import ./helpers { drawn_marks, first_core, mark, open_phone, saved_marks, store_count, text_of }
+import test_tabs { BrowserTab, css, open_blank_tab, open_tab, wait }
+import ./helpers {
+  click_at, drawn_marks, first_core, mark, mark_first_core, open_phone, saved_doubts, saved_marks,
+  store_count, text_of, whole_x, wipe_by,
+}
 import ./notebook { Entry, Notebook }
 import ./sites { Label }
 
@@ -100,7 +103,7 @@ test "a mark that another tab adds during the question stops the wipe, and the p
   expect first.is_visible(refusal) and first.is_disabled("Undo")
 }
 
-type Meanwhile = add | remove | move | redate | wipe | mark_another_core
+type Meanwhile = add | remove | move | switch | redate | wipe | mark_another_core
 
 test "only the count that was asked about is wiped, whatever another tab does, heard or not" {
   set_time_limit(120s)
@@ -113,6 +116,7 @@ test "only the count that was asked about is wiped, whatever another tab does, h
       :add => [Entry { ..asked, marks: [126, 303, 431] }]
       :remove => [Entry { ..asked, marks: [126] }]
       :move => [Entry { ..asked, marks: [126, 304] }]
+      :switch => [Entry { ..asked, doubts: [303] }]
       :redate => [Entry { ..asked, is_dated: not asked.is_dated }]
       :wipe => []
       :mark_another_core => [other, asked]
@@ -191,4 +195,62 @@ test "Clear and its Undo work when nothing more can be saved" {
   expect drawn_marks(tab, [126, 303]) == []
   tab.click("Undo")
   expect drawn_marks(tab, [126, 303]) == [126, 303]
+}
+
+test "the tally gives the count, its margin and the range of years" {
+  tab = open_tab("/")
+  mark_first_core(tab, doubting: [641, 686])
+  expect text_of(tab, "#tally") == "23 ± 1 winters marked, back to 2002 to 2004"
+  mark_first_core(tab, doubting: [1045])
+  expect text_of(tab, "#tally") == "23½ ± ½ winters marked, back to 2002 to 2003"
+  mark_first_core(tab, skipping: [1498], doubting: [1045, 1114])
+  expect text_of(tab, "#tally") == "23 ± 1 winters marked, back to 2002 to 2004"
+  mark_first_core(tab, adding: [641, 1045], doubting: [1114])
+  expect text_of(tab, "#tally") == "25½ ± ½ winters marked, back to 2000 to 2001"
+}
+
+test "an old save opens sure, and another tab's switch is a changed count" {
+  first = open_blank_tab()
+  entry = `{"label":{"site":"halcyon","number":1},"marks":[126,303],"is_dated":false}`
+  first.store(:local, "notebook", "\{\"entries\":[{entry}]}")
+  first.visit("/")
+  expect text_of(first, "#tally") == "2 winters marked, back to the summer of 2024"
+  first.click("Doubt")
+  mark(first, [303])
+  expect saved_doubts(first) == [303]
+  first.click("Clear")
+  expect first.name_of(question) == "Wipe 2 marks on Halcyon Dome, core 1?"
+  second = open_tab("/")
+  second.click("Doubt")
+  mark(second, [303])
+  first.click("Wipe them")
+  expect drawn_marks(first, [126, 303]) == [126, 303] and saved_doubts(first) == []
+  expect first.is_visible(refusal) and first.is_disabled("Undo")
+}
+
+test "doubt comes back with a wiped count" {
+  (wiper, way_back) = each((Wiper.clear, "Undo"), (Wiper.count_again, "Bring them back"))
+  count = Entry { ..wiper.count(), doubts: [303] }
+  tab = open_tab("/")
+  store(tab, [count])
+  tab.click(wiper.button)
+  tab.click("Wipe them")
+  expect stored(tab) == []
+  tab.click(way_back)
+  expect stored(tab) == [count]
+}
+
+test "a dated count's doubts can't change, and the next count starts with Doubt off" {
+  tab = open_tab("/")
+  tab.click("Doubt")
+  count = Entry { ..Wiper.count_again.count(), doubts: [303] }
+  store(tab, [count])
+  for depth in [126, 303, 431] {
+    click_at(tab, whole_x(depth))
+    tab.press("d")
+    expect stored(tab) == [count]
+  }
+
+  wipe_by(tab, "Count it again")
+  expect tab.attribute("Doubt", "aria-pressed") == "false"
 }
