@@ -93,6 +93,12 @@ pub fn Surface.line(self, points: [(F64, F64)], color: Str, width: F64 = 1.0) {
   @pen.stroke()
 }
 
+pub fn Surface.dashes(self, points: [(F64, F64)], color: Str, width: F64) {
+  @pen.set_line_dash([7.0, 6.0])
+  @line(points, color, width)
+  @pen.set_line_dash([])
+}
+
 pub fn Surface.shape(self, points: [(F64, F64)], color: Str) {
   @trace(points)
   @pen.fill_style = color
@@ -127,7 +133,7 @@ pub fn Surface.tag(self, text: Str, x: F64, y: F64, width: F64, color: Str) {
   @pen.round_rect(x - width / 2.0, y - 10.0, width, 20.0, 4.0)
   @pen.fill_style = color
   @pen.fill()
-  @text(text, x, y + 1.0, colors.night)
+  @text(text, x, y + 1.0, colors.night, room: width - 4.0)
 }
 
 fn Surface.trace(self, points: [(F64, F64)]) {

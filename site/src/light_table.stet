@@ -160,9 +160,12 @@ fn flag_under(event: PointerEvent) -> Int? {
   spot = viewer.lens.depth_at(event.x)
 
   // A flag may hang over the points of other marks, which are nearer than its own.
-  flags = Marks.at(flagged(viewer.lens, desk.marks.depths))
-  is_above_points = event.y < lane_height - flag_lift
-  if is_above_points and flags.nearest(spot, reach(event)) is some(mark) { return mark }
+  if event.y < lane_height - flag_lift {
+    for flag in flagged(viewer.lens, desk.marks) {
+      if (F64(flag.depth) - spot).abs() <= flag.width / 2.0 / viewer.lens.scale { return flag.depth }
+    }
+  }
+
   desk.marks.nearest(spot, reach(event))
 }
 

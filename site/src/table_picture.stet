@@ -6,8 +6,9 @@ import ./desk
 import ./ice_picture { Tray, paint_ash, paint_bubbles, paint_ice, sharpness_of_trains }
 import ./instruments { paint_meter, paint_ruler, ruler_height }
 import ./marks { Marks }
-import ./marks_picture { Flag, paint_alignment, paint_ash_tag, paint_flags, paint_spotlight }
+import ./marks_picture { flags_of, paint_alignment, paint_ash_tag, paint_flags, paint_spotlight }
 import ./viewer
+import ./wording { counted_year }
 
 // A lane for labels runs along each side of the ice.
 pub const lane_height = 40.0
@@ -32,7 +33,7 @@ pub fn paint_table(surface: Surface, marks: Marks) {
     // The tag hangs lower now, to leave room for the true years.
     answer = "Ash: {year_at(dating.true_age)}"
     paint_ash_tag(surface, tray, desk.core.ash_depth(), answer, stem: 32.0)
-    paint_alignment(surface, tray, dating)
+    paint_alignment(surface, tray, desk.marks, dating)
     if viewer.chosen_slip is some(slip) { paint_spotlight(surface, tray, slip.depth) }
   } else {
     paint_count(surface, tray, marks)
@@ -42,7 +43,7 @@ pub fn paint_table(surface: Surface, marks: Marks) {
 fn paint_count(surface: Surface, tray: Tray, marks: Marks) {
   surface.text("↑ Surface", tray.x_of(0), tray.bottom + 12.0, colors.muted, align: :left)
   surface.text("Cloudiness", tray.x_of(0), tray.bottom + 34.0, colors.meter, align: :left)
-  guess = if marks.depths.is_empty() { "Ash" } else { "Ash: {year_at(marks.depths.size)}?" }
+  guess = if marks.depths.is_empty() { "Ash" } else { "Ash: {counted_year(marks.count())}?" }
   paint_ash_tag(surface, tray, desk.core.ash_depth(), guess, stem: 10.0)
-  paint_flags(surface, tray, marks.depths.map(depth => Flag { depth, color: colors.mark }))
+  paint_flags(surface, tray, flags_of(marks))
 }

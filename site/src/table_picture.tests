@@ -1,8 +1,10 @@
 // The light table is 390 pixels high, and each kind of label has a row of its own.
 import random
-import test_tabs { open_tab, wait }
+import test_tabs { BrowserTab, open_tab, wait }
 import ./canvas { FakeLettering, Lettering }
-import ./helpers { count_carelessly, mark, saved_marks, store_count, table, x_of }
+import ./helpers {
+  click_at, count_carelessly, hex_at, mark, mark_first_core, saved_marks, store_count, table, x_of,
+}
 
 with test_tabs, Lettering = FakeLettering {}
 
@@ -97,4 +99,41 @@ test "the ruler's figures follow the lens" {
   // That leaves 284 mm at the left edge.
   tab.click("Zoom in")
   expect Lettering.row("ice", ruler_row)[..3] == ["0.30 m at 32", "0.35 m at 132", "0.40 m at 232"]
+}
+
+test "a doubtful flag reads ?, and each sure one is 2026 less the count above it" {
+  tab = open_tab("/")
+  mark_first_core(tab, doubting: [641, 686])
+  expect Lettering.row("ice", flag_row)[3..7]
+    == ["2023 at 612", "? at 677", "? at 722", "2021 at 821"]
+  mark_first_core(tab, doubting: [1045])
+  expect Lettering.row("ice", flag_row)[8..12]
+    == ["2018 at 1042", "? at 1081", "2016½ at 1116", "2015½ at 1184"]
+  expect Lettering.row("ice", lower_row) == ["Ash: 2002½? at 1610"]
+}
+
+// How many of 13 pixels, down a line across the ice at x, have this color.
+fn share_of(tab: BrowserTab, color: Str, x: F64) -> Int {
+  List.filled_by(13, step => 120.5 + F64(step)).count(y => hex_at(tab, table, x, y) == color)
+}
+
+test "a doubtful mark is dashed, even as it's dragged, and a sure one is solid" {
+  tab = open_tab("/")
+  store_count(tab, [126, 303], doubts: [126])
+  expect [126, 303].map(depth => share_of(tab, colors.mark, x_of(depth))) == [7, 13]
+  tab.point_at(table, x_of(126), flag_row)
+  tab.pointer_down()
+  tab.point_at(table, x_of(431), flag_row)
+  expect [126, 303, 431].map(depth => share_of(tab, colors.mark, x_of(depth))) == [0, 13, 7]
+  expect Lettering.row("ice", flag_row) == ["2026 at 339", "? at 467"]
+}
+
+test "a flag is taken anywhere on its own width, even where another mark is nearer" {
+  // The flag at 1080 reads 2016½, and begins at 1055. The one at 1045 reads ?, and ends at 1054.
+  (pressed, taken) = each((1053, 1045), (1056, 1080), (1104, 1080), (1026, 1006))
+  tab = open_tab("/")
+  mark_first_core(tab, doubting: [1045])
+  before = saved_marks(tab).sorted()
+  click_at(tab, x_of(pressed), y: flag_row)
+  expect saved_marks(tab) == before.filter(depth => depth != taken)
 }
