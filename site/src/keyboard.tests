@@ -2,7 +2,7 @@ import random
 import test_tabs { BrowserTab, css, open_tab }
 import ./colors
 import ./helpers {
-  count_carelessly, drawn_marks, hex_at, saved_doubts, saved_marks, table, text_of,
+  count_carelessly, drawn_marks, hex_at, saved_doubts, saved_marks, store_count, table, text_of,
 }
 
 with test_tabs
@@ -119,4 +119,37 @@ test "the briefing and Keys explain doubt" {
   expect tab.has_text(css(".headline"), "With Doubt on, a tap makes a doubtful mark, worth ½ ± ½")
   tab.click("Keys")
   expect tab.has_text(css("dialog"), "Add a doubtful mark there")
+}
+
+test "Next doubt puts the hairline on each doubtful mark in turn, where D settles it" {
+  tab = open_tab("/")
+  expect tab.is_disabled("Next doubt")
+  store_count(tab, [126, 641, 1498], doubts: [641, 1498])
+
+  // The first is in the middle of the table, and the second is 142 mm from the core's end.
+  for (x, in_view) in [
+    (640.0, "0.00 m to 1.28 m"), (1102.0, "0.40 m to 1.64 m"), (640.0, "0.00 m to 1.28 m"),
+  ] {
+    tab.click("Next doubt")
+    expect has_hairline_at(tab, x) and tab.name_of(table) == "Ice core, {in_view}"
+  }
+
+  tab.press("d")
+  expect saved_doubts(tab) == [1498]
+  expect text_of(tab, "#tally") == "2½ ± ½ winters marked, back to 2023 to 2024"
+  tab.click("Next doubt")
+  expect has_hairline_at(tab, 1102.0)
+  tab.press("d")
+  expect saved_marks(tab) == [126, 641, 1498] and tab.is_disabled("Next doubt")
+}
+
+test "Next doubt isn't offered on a dated count, and starts from the top on the next" {
+  tab = open_tab("/")
+  store_count(tab, [641, 1498], doubts: [641, 1498])
+  tab.click("Next doubt")
+  tab.click("Date the ash")
+  expect not tab.is_visible("Next doubt")
+  store_count(tab, [641, 1498], doubts: [641, 1498])
+  tab.click("Next doubt")
+  expect has_hairline_at(tab, 640.0)
 }

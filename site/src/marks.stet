@@ -32,7 +32,19 @@ pub fn Marks.is_doubtful(self, depth: Int) -> Bool { @doubts.has(depth) }
 // The depths of the doubtful marks, in order.
 pub fn Marks.doubtful(self) -> List<Int> { @depths.filter(depth => @is_doubtful(depth)) }
 
-pub fn Marks.weight(self, mark: Int) -> Years { if @is_doubtful(mark) { half } else { 1 } }
+// The first doubtful mark that's deeper than `last`, or else the top one.
+pub fn Marks.next_doubt(self, last: Int?) -> Int? {
+  spec deeper = @doubtful().filter(mark => last is some(depth) and mark > depth)
+  claim result == if deeper.is_empty() { @doubtful().min() } else { deeper.min() }
+
+  doubtful = @doubtful()
+  depth = last else return doubtful.first()
+  doubtful.first_where(mark => mark > depth) else doubtful.first()
+}
+
+pub fn Marks.weight(self, mark: Int) -> Years {
+  if @is_doubtful(mark) { half } else { 1 }
+}
 
 pub fn Marks.count(self) -> Years { @depths.sum(mark => @weight(mark)) }
 

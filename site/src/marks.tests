@@ -36,3 +36,10 @@ test "doubt goes with its mark, and isn't left behind for another" {
   marks.add(30)
   expect marks.depths == [10, 25, 30] and marks.doubtful() == [25]
 }
+
+test "the next doubt is deeper than the last, even if that has gone, and goes round again" {
+  marks = Marks.at([0, 10, 20, 30], doubts: [0, 20])
+  lasts: List<Int?> = [none, 0, 5, 20, 25]
+  expect lasts.map(last => marks.next_doubt(last)) == [0, 20, 20, 0, 0]
+  expect Marks.at([10]).next_doubt(none) is none
+}

@@ -18,6 +18,9 @@ pub view Toolbar() {
       </button>
       if not dating.slips.is_empty() { <SlipStepper slips={dating.slips}/> }
     } else {
+      <button class="ghost" disabled={desk.marks.margin() == 0} on.click={viewer.show_next_doubt()}>
+        "Next doubt"<Icon name={icons.chevron_right}/>
+      </button>
       <Editing/>
       <Tally/>
       <button class="primary" disabled={desk.marks.depths.is_empty()} on.click={desk.hand_in()}>

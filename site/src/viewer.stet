@@ -13,6 +13,9 @@ pub var hairline: F64? = none
 
 pub var chosen_slip: Slip? = none
 
+// The depth at which Next doubt last stopped.
+var shown_doubt: Int? = none
+
 pub live lens = @moved?.resized(@width) else opening_lens()
 
 // A count begins at the surface, and a dated core is shown whole, with every slip in view.
@@ -25,7 +28,7 @@ task start_afresh {
   restart on desk.label, desk.is_dated
 
   glide_to.stop()
-  (@moved, @hairline, @chosen_slip) = (none, none, none)
+  (@moved, @hairline, @chosen_slip, @shown_doubt) = (none, none, none, none)
 }
 
 pub fn set_width(pixels: F64) { @width = pixels }
@@ -52,6 +55,14 @@ pub fn show_slip(slip: Slip) {
   layer = desk.core.layers[desk.core.age_at(slip.depth)]
   zoom(@width / (3.0 * F64(layer.thickness()) * @lens.scale))
   glide_to(F64(slip.depth))
+  Window.scroll_into_view("bench")
+}
+
+// It jumps there, since a tap or a key that came during a glide would be lost.
+pub fn show_next_doubt() {
+  mark = desk.marks.next_doubt(@shown_doubt) else return
+  (@shown_doubt, @hairline) = (mark, F64(mark))
+  look_through(@lens.centered_on(F64(mark)))
   Window.scroll_into_view("bench")
 }
 
