@@ -127,13 +127,20 @@ pub fn Surface.text(
   Lettering.write(@pen, @id, text, x, y, room)
 }
 
-// Dark words on a colored label, centered on a point.
-pub fn Surface.tag(self, text: Str, x: F64, y: F64, width: F64, color: Str) {
+// Dark words on a colored label, centered on a point. A hollow one has its colors swapped.
+pub fn Surface.tag(self, text: Str, x: F64, y: F64, width: F64, color: Str, is_hollow: Bool = false) {
+  (paper, ink) = if is_hollow { (colors.night, color) } else { (color, colors.night) }
   @pen.begin_path()
   @pen.round_rect(x - width / 2.0, y - 10.0, width, 20.0, 4.0)
-  @pen.fill_style = color
+  @pen.fill_style = paper
   @pen.fill()
-  @text(text, x, y + 1.0, colors.night, room: width - 4.0)
+  if is_hollow {
+    @pen.stroke_style = color
+    @pen.line_width = 1
+    @pen.stroke()
+  }
+
+  @text(text, x, y + 1.0, ink, room: width - 4.0)
 }
 
 fn Surface.trace(self, points: [(F64, F64)]) {

@@ -6,7 +6,7 @@ import ./desk
 import ./instruments { paint_ruler, ruler_height }
 import ./lens { Lens }
 import ./viewer
-import ./wording { signed }
+import ./wording { figure, signed }
 import ./years { Years }
 
 // The room above the highest error and below the lowest, in pixels.
@@ -21,10 +21,12 @@ fn Axes.y_of(self, error: Years) -> F64 {
 }
 
 pub view Chart(dating: Dating) {
+  margin = if dating.margin > 0 { ", where the margin is ± {figure(dating.margin)}" } else { "" }
+
   <Canvas
     id="chart"
     role="img"
-    aria-label="The dating error by depth, from 0 at the surface to {signed(dating.error())} at the ash"
+    aria-label="The dating error by depth, from 0 at the surface to {signed(dating.error())} at the ash{margin}"
     scene={(desk.label, copy dating.slips, viewer.chosen_slip)}
     on.paint={paint(value, dating)}
     on.pointerup={if event.button == 0 { show_nearest(event, dating.slips) }}
@@ -37,14 +39,15 @@ fn show_nearest(event: PointerEvent, slips: [Slip]) {
 }
 
 fn paint(surface: Surface, dating: Dating) {
-  errors = dating.slips.map(slip => slip.error)
+  levels = dating.slips.map(slip => slip.error) + [-dating.margin, dating.margin]
   axes = Axes {
     lens: Lens.whole(desk.core.length(), surface.width),
-    lowest: min(errors.min() else 0, -1).to_int(:floor),
-    highest: max(errors.max() else 0, 1).to_int(:ceiling),
+    lowest: min(levels.min() else 0, -1).to_int(:floor),
+    highest: max(levels.max() else 0, 1).to_int(:ceiling),
     bottom: surface.height - ruler_height - padding,
   }
 
+  if dating.margin > 0 { paint_margin(surface, axes, dating) }
   paint_grid(surface, axes)
   paint_ruler(surface, axes.lens)
   paint_steps(surface, axes, dating.slips)
@@ -52,7 +55,27 @@ fn paint(surface: Surface, dating: Dating) {
     (x, y) = (axes.x_of(slip.depth), axes.y_of(slip.error))
     if viewer.chosen_slip == slip { surface.dot(x, y, 8.0, colors.bright) }
     surface.dot(x, y, 5.0, if slip.cause.is_extra { colors.extra } else { colors.missed })
+    if slip.is_half { surface.dot(x, y, 3.0, colors.night) }
   }
+}
+
+// The margin widens by a half on each side of zero at every doubtful mark.
+fn paint_margin(surface: Surface, axes: Axes, dating: Dating) {
+  ash = desk.core.ash_depth()
+  for at, slip in dating.slips {
+    (left, right) = (axes.x_of(slip.depth), axes.x_of(dating.slips.get(at + 1)?.depth else ash))
+    (top, bottom) = (axes.y_of(slip.margin), axes.y_of(-slip.margin))
+    surface.box(left.round(), top, right.round(), bottom, colors.margin_wash)
+  }
+
+  legend = "Margin: ± {figure(dating.margin)}"
+  surface.text(
+    legend,
+    axes.x_of(ash) - 8.0,
+    axes.bottom + padding / 2.0,
+    colors.mark,
+    align: :right,
+  )
 }
 
 fn paint_grid(surface: Surface, axes: Axes) {

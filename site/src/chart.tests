@@ -1,7 +1,7 @@
 import json
 import test_tabs { BrowserTab, css, open_tab }
 import ./canvas { FakeLettering, Lettering }
-import ./helpers { count_carelessly, count_first_core, hex_at }
+import ./helpers { count_carelessly, count_first_core, hex_at, whole_x }
 import ./notebook { Entry, Notebook }
 import ./sites { Label }
 
@@ -59,4 +59,43 @@ test "the depths run under the chart, and thin out on a phone" {
   expect Lettering.row("chart", 186.0).last() == "5.50 m at 1159"
   tab.resize(390, 800)
   expect Lettering.row("chart", 186.0) == ["0.00 m at 36", "2.00 m at 144", "4.00 m at 251"]
+}
+
+// Those of the heights at which the chart is shaded as the margin is, which is faint and yellow.
+fn shaded_at(tab: BrowserTab, depth: Int, heights: [F64]) -> List<F64> {
+  heights.filter(y => {
+    color = tab.color_at(css("#chart"), whole_x(depth), y + 0.5)
+    color.a >= 48 and color.g > 160 and color.r > color.g > color.b
+  })
+}
+
+test "the margin so far is shaded on both sides of zero, from each doubtful mark to the ash" {
+  set_time_limit(120s)
+  tab = open_tab("/")
+  count_first_core(tab, doubting: [641, 686])
+
+  // +1 is 24 pixels down, +½ is at 54, −½ is at 114 and −1 is at 144.
+  heights = [22.0, 26.0, 51.0, 57.0, 112.0, 116.0, 142.0, 146.0]
+  expect shaded_at(tab, 638, heights[4..]) == [] and shaded_at(tab, 1600, heights) == []
+  expect shaded_at(tab, 644, heights[4..]) == [112.0]
+  expect shaded_at(tab, 663, heights) == [57.0, 112.0]
+  expect shaded_at(tab, 689, heights[4..]) == [112.0, 116.0, 142.0]
+  expect shaded_at(tab, 1590, heights) == heights[1..7]
+  expect Lettering.row("chart", 156.0).has("Margin: ± 1 at 1203")
+  expect tab.name_of(css("#chart")).ends_with("to 0 at the ash, where the margin is ± 1")
+}
+
+test "the axis has room for the whole margin, and for an error that ends in a half" {
+  count_first_core(open_tab("/"), adding: [641], doubting: [126, 1045, 1114])
+
+  // The error peaks at +1½, and the margin is ± 1½.
+  expect figures() == ["−2 at 144", "−1 at 114", "0 at 84", "+1 at 54", "+2 at 24"]
+}
+
+test "a half slip is a ring in the chart, and a whole one is a dot" {
+  tab = open_tab("/")
+  count_first_core(tab, skipping: [1498], doubting: [1045, 1114])
+  at = [(1045, 0.0, 54.0), (1045, 4.0, 54.0), (1498, 0.0, 84.0)]
+  expect at.map(((depth, aside, y)) => hex_at(tab, css("#chart"), whole_x(depth) + aside, y))
+    == [colors.night, colors.extra, colors.missed]
 }

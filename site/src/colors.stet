@@ -9,6 +9,7 @@ pub const bright = "#eaf6fb"
 pub const meter = "#6fc3e0"
 pub const meter_fill = "#6fc3e022"
 pub const mark = "#ffd166"
+pub const margin_wash = "#ffd16630"
 pub const ash = "#d9a273"
 pub const ash_grain = "#a8744c"
 pub const found = "#7fe0b4"

@@ -17,6 +17,7 @@ const doubtful_flag_width = 18.0
 pub const flag_lift = 12.0
 
 const slip_tag_width = 56.0
+const half_slip_tag_width = 70.0
 
 // A label at a depth. It's half if it belongs to a doubtful mark.
 pub data Flag { depth: Int, text: Text, width: F64, color: Text, is_half: Bool = false }
@@ -86,8 +87,8 @@ pub fn paint_alignment(surface: Surface, tray: Tray, marks: Marks, dating: Datin
     }
 
     match pairing {
-      :matched(_, winter) => underline(surface, tray, winter, color)
-      :missed(winter) | :half_missed(_, winter) => {
+      :matched(_, winter) | :half_missed(_, winter) => underline(surface, tray, winter, color)
+      :missed(winter) => {
         underline(surface, tray, winter, color)
         wash(surface, tray, winter)
       }
@@ -100,14 +101,16 @@ pub fn paint_alignment(surface: Surface, tray: Tray, marks: Marks, dating: Datin
   for (is_extra, y) in [(true, tray.top + 20.0), (false, tray.bottom - 20.0)] {
     tags = dating.slips.filter(slip => slip.cause.is_extra == is_extra).map(tag_of)
     for tag in spaced_out(tray.lens, tags) {
-      surface.tag(tag.text, tray.x_of(tag.depth), y, tag.width, tag.color)
+      surface.tag(tag.text, tray.x_of(tag.depth), y, tag.width, tag.color, is_hollow: tag.is_half)
     }
   }
 }
 
 fn tag_of(slip: Slip) -> Flag {
   (text, color) = if slip.cause.is_extra { ("extra", colors.extra) } else { ("missed", colors.missed) }
-  Flag { depth: slip.depth, text, width: slip_tag_width, color }
+  whole = Flag { depth: slip.depth, text, width: slip_tag_width, color }
+  if not slip.is_half { return whole }
+  Flag { ..whole, text: "½ {text}", width: half_slip_tag_width, is_half: true }
 }
 
 // Frames the slip that the person asked to see.

@@ -43,23 +43,26 @@ fn paint(surface: Surface) {
 
 // Marks go above the strip, and once the ash is dated, the true winters go below it.
 fn paint_ticks(surface: Surface, tray: Tray) {
-  above = tray.top - tick_height
   dating = desk.dating else {
-    for depth in desk.marks.depths { tick(surface, tray.x_of(depth), above, colors.mark) }
+    for depth in desk.marks.depths { tick_mark(surface, tray, depth, colors.mark) }
     return
   }
 
   for pairing in dating.pairings {
     color = colors.of(pairing)
-    if pairing.mark() is some(depth) { tick(surface, tray.x_of(depth), above, color) }
+    if pairing.mark() is some(depth) { tick_mark(surface, tray, depth, color) }
     if pairing.winter() is some(winter) {
-      tick(surface, tray.x_of(winter.midwinter()), tray.bottom, color)
+      tick(surface, tray.x_of(winter.midwinter()), tray.bottom, color, pairing.is_half())
     }
   }
 }
 
-fn tick(surface: Surface, x: F64, top: F64, color: Str) {
-  surface.upright(x, top, top + tick_height, color, width: 2.0)
+fn tick_mark(surface: Surface, tray: Tray, mark: Int, color: Str) {
+  tick(surface, tray.x_of(mark), tray.top - tick_height, color, desk.marks.is_doubtful(mark))
+}
+
+fn tick(surface: Surface, x: F64, top: F64, color: Str, is_half: Bool) {
+  surface.upright(x, top, top + if is_half { 3.0 } else { tick_height }, color, width: 2.0)
 }
 
 fn paint_frame(surface: Surface, tray: Tray) {

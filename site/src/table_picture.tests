@@ -1,9 +1,10 @@
 // The light table is 390 pixels high, and each kind of label has a row of its own.
 import random
-import test_tabs { BrowserTab, open_tab, wait }
+import test_tabs { BrowserTab, css, open_tab, wait }
 import ./canvas { FakeLettering, Lettering }
 import ./helpers {
-  click_at, count_carelessly, hex_at, mark, mark_first_core, saved_marks, store_count, table, x_of,
+  click_at, count_carelessly, count_first_core, hex_at, mark, mark_first_core, saved_marks,
+  store_count, table, whole_x, x_of,
 }
 
 with test_tabs, Lettering = FakeLettering {}
@@ -136,4 +137,17 @@ test "a flag is taken anywhere on its own width, even where another mark is near
   before = saved_marks(tab).sorted()
   click_at(tab, x_of(pressed), y: flag_row)
   expect saved_marks(tab) == before.filter(depth => depth != taken)
+}
+
+test "a half slip has a dashed mark, a hollow tag and a short tick, unlike a whole one" {
+  tab = open_tab("/")
+  count_first_core(tab, adding: [1045], skipping: [1498], doubting: [641, 686])
+  expect Lettering.row("ice", extra_row) == ["½ extra at 508", "extra at 806"]
+  expect Lettering.row("ice", missed_row) == ["½ missed at 541", "missed at 1139"]
+  expect [641, 1045].map(depth => hex_at(tab, table, whole_x(depth) + 9.0, extra_row))
+    == [colors.night, colors.extra]
+  expect [641, 1045].map(depth => share_of(tab, colors.extra, whole_x(depth))) == [7, 13]
+  expect share_of(tab, colors.missed, whole_x(686)) == 7
+  expect [8.5, 12.5].map(y => hex_at(tab, css("#overview"), whole_x(641), y) == colors.extra)
+    == [true, false]
 }
