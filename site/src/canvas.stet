@@ -128,7 +128,15 @@ pub fn Surface.text(
 }
 
 // Dark words on a colored label, centered on a point. A hollow one has its colors swapped.
-pub fn Surface.tag(self, text: Str, x: F64, y: F64, width: F64, color: Str, is_hollow: Bool = false) {
+pub fn Surface.tag(
+  self,
+  text: Str,
+  x: F64,
+  y: F64,
+  width: F64,
+  color: Str,
+  is_hollow: Bool = false,
+) {
   (paper, ink) = if is_hollow { (colors.night, color) } else { (color, colors.night) }
   @pen.begin_path()
   @pen.round_rect(x - width / 2.0, y - 10.0, width, 20.0, 4.0)

@@ -19,7 +19,7 @@ pub const missed = "#c3a6ff"
 pub const missed_wash = "#b08cff40"
 
 pub table of(pairing: Pairing) -> Str {
-  :matched(_, _) => found
-  :extra(_) or :half_extra(_) => extra
+  :matched(_, _)                   => found
+  :extra(_) or :half_extra(_)      => extra
   :missed(_) or :half_missed(_, _) => missed
 }

@@ -92,7 +92,12 @@ pub fn toggle_doubting() { @is_doubting = not @is_doubting }
 // Removes the mark that a spot on the ice is on, and otherwise makes one there. With doubt, it
 // switches that mark instead, or makes a doubtful one.
 pub fn toggle_mark(spot: F64, reach: F64, with_doubt: Bool) {
-  toggled = if with_doubt { aim.doubted(@core, @marks, spot, reach) } else { aim.toggled(@core, @marks, spot, reach) }
+  toggled = if with_doubt {
+    aim.doubted(@core, @marks, spot, reach)
+  } else {
+    aim.toggled(@core, @marks, spot, reach)
+  }
+
   if toggled != @marks {
     change_marks(it => it = toggled)
   } else if @core.ash_depth() <= aim.depth_of(spot) < @core.length() and not @is_dated {
@@ -101,7 +106,11 @@ pub fn toggle_mark(spot: F64, reach: F64, with_doubt: Bool) {
 }
 
 pub fn tap_flag(mark: Int) {
-  if @is_doubting { change_marks(it => it.switch(mark)) } else { change_marks(it => it.remove(mark)) }
+  if @is_doubting {
+    change_marks(it => it.switch(mark))
+  } else {
+    change_marks(it => it.remove(mark))
+  }
 }
 
 pub fn move_mark(from: Int, to: Int) { change_marks(it => it.move(from, to)) }

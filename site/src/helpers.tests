@@ -47,13 +47,23 @@ pub fn store_count(tab: BrowserTab, marks: [Int], doubts: [Int] = [], is_heard: 
 }
 
 // Stores a whole count. There's a doubtful mark at each of `doubting`, on a winter or not.
-pub fn mark_first_core(tab: BrowserTab, adding: [Int] = [], skipping: [Int] = [], doubting: [Int] = []) {
+pub fn mark_first_core(
+  tab: BrowserTab,
+  adding: [Int] = [],
+  skipping: [Int] = [],
+  doubting: [Int] = [],
+) {
   sure = first_winters.filter(depth => not skipping.has(depth) and not doubting.has(depth))
   store_count(tab, sure + adding + doubting, doubts: doubting)
 }
 
 // Hands in a whole count.
-pub fn count_first_core(tab: BrowserTab, adding: [Int] = [], skipping: [Int] = [], doubting: [Int] = []) {
+pub fn count_first_core(
+  tab: BrowserTab,
+  adding: [Int] = [],
+  skipping: [Int] = [],
+  doubting: [Int] = [],
+) {
   mark_first_core(tab, adding, skipping, doubting)
   tab.click("Date the ash")
 }

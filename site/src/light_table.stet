@@ -162,7 +162,9 @@ fn flag_under(event: PointerEvent) -> Int? {
   // A flag may hang over the points of other marks, which are nearer than its own.
   if event.y < lane_height - flag_lift {
     for flag in flagged(viewer.lens, desk.marks) {
-      if (F64(flag.depth) - spot).abs() <= flag.width / 2.0 / viewer.lens.scale { return flag.depth }
+      if (F64(flag.depth) - spot).abs() <= flag.width / 2.0 / viewer.lens.scale {
+        return flag.depth
+      }
     }
   }
 

@@ -58,7 +58,9 @@ pub fn paint_flags(surface: Surface, tray: Tray, flags: [Flag]) {
     }
 
     surface.shape([(x - 6.0, base), (x + 6.0, base), (x, base + 9.0)], flag.color)
-    if labeled.has(flag.depth) { surface.tag(flag.text, x, base - 9.0, flag.width, flag.color) }
+    if labeled.has(flag.depth) {
+      surface.tag(flag.text, x, base - 9.0, flag.width, flag.color)
+    }
   }
 }
 
@@ -107,7 +109,12 @@ pub fn paint_alignment(surface: Surface, tray: Tray, marks: Marks, dating: Datin
 }
 
 fn tag_of(slip: Slip) -> Flag {
-  (text, color) = if slip.cause.is_extra { ("extra", colors.extra) } else { ("missed", colors.missed) }
+  (text, color) = if slip.cause.is_extra {
+    ("extra", colors.extra)
+  } else {
+    ("missed", colors.missed)
+  }
+
   whole = Flag { depth: slip.depth, text, width: slip_tag_width, color }
   if not slip.is_half { return whole }
   Flag { ..whole, text: "½ {text}", width: half_slip_tag_width, is_half: true }
