@@ -158,6 +158,7 @@ pub fn tapping_each_winter_is_perfect(core: Core, taps: [Tap]) -> Bool {
     }
 
     invariant every at in 0..done { marks.depths.has(depth_of(taps[at].spot)) }
+    invariant every mark in marks.depths { not marks.is_doubtful(mark) }
 
     marks = toggled(core, marks, tap.spot, tap.reach)
   }

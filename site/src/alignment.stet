@@ -68,35 +68,67 @@ pub fn align(marks: Marks, winters: [Layer]) -> List<Pairing> {
   claim result.filter_map(pairing => pairing.winter()) == winters
   claim are_in_order(result)
   claim every pairing in result { is_fair(pairing, marks) }
-  claim every pairing in result {
-    if pairing is :matched(mark, winter) | :half_missed(mark, winter) {
-      is_best(mark, winter, marks)
-    }
-  }
+  claim every pairing in result { has_best_mark(pairing, marks) }
 
   depths = marks.depths
   var pairings = List<Pairing>()
   var next = 0
-  for winter in winters {
+  for age, winter in winters {
+    invariant 0 <= next <= depths.size
+    invariant pairings.filter_map(pairing => pairing.mark()) == depths[..next]
+    invariant pairings.filter_map(pairing => pairing.winter()) == winters[..age]
+    invariant are_in_order(pairings)
+    invariant every pairing in pairings { is_fair(pairing, marks) }
+    invariant every pairing in pairings { has_best_mark(pairing, marks) }
+    invariant every pairing in pairings { age > 0 and pairing.depth() < winters[age - 1].bottom }
+    invariant every pairing in pairings { next == depths.size or pairing.depth() < depths[next] }
+    invariant every at in 0..next { age > 0 and depths[at] < winters[age - 1].bottom }
+
     best = best_mark(marks, winter)
-    while next < depths.size and depths[next] < (best else winter.cold_top()) {
+    limit = best else winter.cold_top()
+    while next < depths.size and depths[next] < limit {
+      invariant 0 <= next <= depths.size
+      invariant pairings.filter_map(pairing => pairing.mark()) == depths[..next]
+      invariant pairings.filter_map(pairing => pairing.winter()) == winters[..age]
+      invariant are_in_order(pairings)
+      invariant every pairing in pairings { is_fair(pairing, marks) }
+      invariant every pairing in pairings { has_best_mark(pairing, marks) }
+      invariant every pairing in pairings { pairing.depth() < limit }
+      invariant every pairing in pairings { next == depths.size or pairing.depth() < depths[next] }
+      invariant every at in 0..next { depths[at] < limit }
+
       pairings.push(unmatched(marks, depths[next]))
       next += 1
     }
 
     if best is some(mark) {
+      prove next < depths.size and depths[next] == mark
       pairings.push(
         if marks.is_doubtful(mark) { :half_missed(mark, winter) } else { :matched(mark, winter) }
       )
       next += 1
     } else {
+      prove next == depths.size or depths[next] >= winter.bottom
       pairings.push(:missed(winter))
     }
   }
 
-  for mark in depths[next..] { pairings.push(unmatched(marks, mark)) }
+  for at in next..depths.size {
+    invariant pairings.filter_map(pairing => pairing.mark()) == depths[..at]
+    invariant pairings.filter_map(pairing => pairing.winter()) == winters
+    invariant are_in_order(pairings)
+    invariant every pairing in pairings { is_fair(pairing, marks) }
+    invariant every pairing in pairings { has_best_mark(pairing, marks) }
+    invariant every pairing in pairings { at == depths.size or pairing.depth() < depths[at] }
+
+    pairings.push(unmatched(marks, depths[at]))
+  }
 
   pairings
+}
+
+spec fn has_best_mark(pairing: Pairing, marks: Marks) -> Bool {
+  if pairing is :matched(mark, winter) | :half_missed(mark, winter) { is_best(mark, winter, marks) }
 }
 
 // Nobody gets credit for a mark in summer ice, or blame for a winter that they marked.
@@ -126,6 +158,12 @@ spec fn is_best(mark: Int, winter: Layer, marks: Marks) -> Bool {
 }
 
 fn best_mark(marks: Marks, winter: Layer) -> Int? {
+  claim if result is some(mark) {
+    marks.depths.has(mark) and winter.is_cold_at(mark) and is_best(mark, winter, marks)
+  } else {
+    every mark in marks.depths { not winter.is_cold_at(mark) }
+  }
+
   marks.depths
     .filter(mark => winter.is_cold_at(mark))
     .min_by(mark => (marks.is_doubtful(mark), (mark - winter.midwinter()).abs(), mark))

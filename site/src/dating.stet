@@ -70,10 +70,25 @@ pub fn date_ash(core: Core, marks: Marks) -> Dating {
   claim result.error() == result.extra() - result.missed()
   claim result.found() + result.missed() == Years(result.true_age)
 
+  // A half slip is half of a whole one, in either figure.
+  claim result.extra() * 2 == Years(
+    2 * result.pairings.count(pairing => pairing is :extra(_))
+      + result.pairings.count(pairing => pairing is :half_extra(_))
+  )
+  claim result.missed() * 2 == Years(
+    2 * result.pairings.count(pairing => pairing is :missed(_))
+      + result.pairings.count(pairing => pairing is :half_missed(_, _))
+  )
+
   // The chart ends at the error and the margin that are announced, and no slip is left off it.
   claim (result.slips.last()?.error else 0) == result.error()
   claim (result.slips.last()?.margin else 0) == result.margin
   claim result.slips.size == result.pairings.count(pairing => pairing is not :matched(_, _))
+
+  // A count that's called sound is never outside its margin, and no whole slip goes unlisted.
+  claim if result.standing() == :sound { result.is_within_margin() }
+  claim (result.standing() == :sound)
+    == every pairing in result.pairings { pairing is not :extra(_) | :missed(_) }
 
   // The slips go down toward the ash, and no two share a depth.
   claim are_by_depth(result.slips)
@@ -114,6 +129,60 @@ pub proof fn one_mark_on_each_winter_is_perfect(core: Core, marks: Marks) {
   }
 
   prove every pairing in dating.pairings { pairing is not :missed(_) }
+  sure_marks_make_no_halves(core, marks)
+  prove every pairing in dating.pairings { not pairing.is_half() }
+  prove dating.missed() == 0 and dating.extra() == 0
+  prove every pairing in dating.pairings { pairing is not :extra(_) }
+  prove every pairing in dating.pairings { pairing is :matched(_, _) }
+}
+
+// If every sure mark matches a winter, and every winter has a mark, the true age is within the
+// margin, and the count is called sound.
+pub proof fn the_margin_covers_an_honest_count(core: Core, marks: Marks) {
+  spec dating = date_ash(core, marks)
+
+  require every mark in marks.depths {
+    marks.is_doubtful(mark)
+      or any pairing in dating.pairings { pairing is :matched(matched, _) and matched == mark }
+  }
+
+  require every winter in core.layers[..core.ash_age] {
+    any mark in marks.depths { winter.is_cold_at(mark) }
+  }
+
+  claim dating.is_within_margin() and dating.standing() == :sound
+
+  prove every pairing in dating.pairings {
+    if pairing is :missed(winter) { core.layers[..core.ash_age].has(winter) }
+  }
+
+  prove every pairing in dating.pairings {
+    if pairing is :extra(mark) { marks.above(core.ash_depth()).depths.has(mark) }
+  }
+
+  prove every pairing in dating.pairings { pairing is not :missed(_) }
+  prove every pairing in dating.pairings {
+    if pairing is :extra(mark) { marks.depths.has(mark) and not marks.is_doubtful(mark) }
+  }
+
+  prove every one in dating.pairings {
+    every other in dating.pairings { one.depth() != other.depth() or one == other }
+  }
+
+  prove every pairing in dating.pairings { pairing is not :extra(_) }
+}
+
+// Without doubt there are no halves and no margin, and each mark counts one.
+pub proof fn sure_marks_make_no_halves(core: Core, marks: Marks) {
+  require marks.doubtful().is_empty()
+
+  spec dating = date_ash(core, marks)
+  claim dating.counted_age == Years(marks.depths.count(mark => mark < core.ash_depth()))
+  claim dating.margin == 0 and every slip in dating.slips { not slip.is_half }
+
+  prove every mark in marks.depths { not marks.is_doubtful(mark) }
+  prove every depth: Int { not marks.is_doubtful(depth) }
+  prove every pairing in dating.pairings { not pairing.is_half() }
 }
 
 spec fn are_by_depth(slips: [Slip]) -> Bool {
@@ -173,6 +242,8 @@ fn find_slips(core: Core, pairings: [Pairing]) -> List<Slip> {
   claim result.size == pairings.count(pairing => pairing is not :matched(_, _))
   claim (result.last()?.error else 0) == pairings.sum(extra_marks) - pairings.sum(missed_winters)
   claim (result.last()?.margin else 0) == half * pairings.count(pairing => pairing.is_half())
+  claim (every slip in result { slip.is_half })
+    == every pairing in pairings { pairing is not :extra(_) | :missed(_) }
   claim are_by_depth(result)
   claim every slip in result { is_true_to(slip, pairings) }
   claim every slip in result { slip.year == drilling_year - core.age_at(slip.depth) }
@@ -181,6 +252,10 @@ fn find_slips(core: Core, pairings: [Pairing]) -> List<Slip> {
   var slips = List<Slip>()
   var error = Years(0), margin = Years(0)
   for at, pairing in pairings {
+    invariant error == pairings[..at].sum(extra_marks) - pairings[..at].sum(missed_winters)
+    invariant margin == half * pairings[..at].count(pairing => pairing.is_half())
+    invariant (every slip in slips { slip.is_half })
+      == every above in pairings[..at] { above is not :extra(_) | :missed(_) }
     invariant are_by_depth(slips)
     invariant every slip in slips { is_true_to(slip, pairings) }
     invariant every slip in slips { at == pairings.size or slip.depth < pairings[at].depth() }
@@ -196,6 +271,7 @@ fn find_slips(core: Core, pairings: [Pairing]) -> List<Slip> {
     (depth, is_half) = (pairing.depth(), pairing.is_half())
     error += extra_marks(pairing) - missed_winters(pairing)
     if is_half { margin += half }
+    prove error == error_down_to(depth, pairings) and margin == margin_down_to(depth, pairings)
     slips.push(Slip { depth, year: year_at(core.age_at(depth)), cause, error, is_half, margin })
   }
 
@@ -236,6 +312,20 @@ proof fn pairings_balance(marks: Marks, pairings: [Pairing]) {
     == pairings.count(pairing => pairing.is_half())
   claim Years(pairings.filter_map(pairing => pairing.winter()).size)
     == found + pairings.sum(missed_winters)
+
+  claim if every pairing in pairings { pairing is not :extra(_) | :missed(_) } {
+    (pairings.sum(extra_marks) - pairings.sum(missed_winters)).abs()
+      <= half * pairings.count(pairing => pairing.is_half())
+  }
+
+  claim pairings.sum(extra_marks) * 2 == Years(
+    2 * pairings.count(pairing => pairing is :extra(_))
+      + pairings.count(pairing => pairing is :half_extra(_))
+  )
+  claim pairings.sum(missed_winters) * 2 == Years(
+    2 * pairings.count(pairing => pairing is :missed(_))
+      + pairings.count(pairing => pairing is :half_missed(_, _))
+  )
 
   if not pairings.is_empty() { pairings_balance(marks, pairings[..pairings.size - 1]) }
 }

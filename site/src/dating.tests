@@ -85,3 +85,19 @@ test "after each year, the running error and margin follow from the marks so far
     expect (last?.margin else 0) * 2 == Years(doubtful)
   }
 }
+
+test "doubting any winters, and adding doubtful marks anywhere, is sound" (
+  label: Label,
+  spots: List<u16>,
+) {
+  core = drill(label)
+  winters = core.layers[..core.ash_age].map(layer => layer.midwinter())
+  doubts = spots.map(spot => if spot % 2 == 0 {
+    winters[Int(spot) / 2 % winters.size]
+  } else {
+    Int(spot) % core.ash_depth()
+  })
+
+  dating = date_ash(core, Marks.at(winters + doubts, doubts))
+  expect dating.standing() == :sound and dating.error().abs() <= dating.margin
+}

@@ -74,11 +74,13 @@ pub fn Notebook.write(edit self, entry: Entry, over: Entry) -> Bool {
 
 // Every change goes through the notebook, so its tidying mustn't touch marks that the page made.
 pub proof fn marks_read_back(core: Core, marks: Marks, entry: Entry) {
-  require entry == Entry.undated(core.label, marks)
+  require entry.marks == marks.depths
   require every depth in marks.depths { 0 <= depth < core.ash_depth() }
   claim entry.marks_on(core).depths == marks.depths
-  claim every depth: Int {
-    entry.marks_on(core).is_doubtful(depth) == marks.is_doubtful(depth)
+  claim if entry.doubts == Entry.undated(core.label, marks).doubts {
+    every depth: Int {
+      entry.marks_on(core).is_doubtful(depth) == marks.is_doubtful(depth)
+    }
   }
 
   same_depths_are_equal(entry.marks_on(core).depths, marks.depths)
