@@ -75,11 +75,7 @@ pub fn align(marks: Marks, winters: [Layer]) -> List<Pairing> {
   var next = 0
   for age, winter in winters {
     invariant 0 <= next <= depths.size
-    invariant pairings.filter_map(pairing => pairing.mark()) == depths[..next]
-    invariant pairings.filter_map(pairing => pairing.winter()) == winters[..age]
-    invariant are_in_order(pairings)
-    invariant every pairing in pairings { is_fair(pairing, marks) }
-    invariant every pairing in pairings { has_best_mark(pairing, marks) }
+    invariant lines_up(pairings, depths[..next], winters[..age], marks)
     invariant every pairing in pairings { age > 0 and pairing.depth() < winters[age - 1].bottom }
     invariant every pairing in pairings { next == depths.size or pairing.depth() < depths[next] }
     invariant every at in 0..next { age > 0 and depths[at] < winters[age - 1].bottom }
@@ -88,11 +84,7 @@ pub fn align(marks: Marks, winters: [Layer]) -> List<Pairing> {
     limit = best else winter.cold_top()
     while next < depths.size and depths[next] < limit {
       invariant 0 <= next <= depths.size
-      invariant pairings.filter_map(pairing => pairing.mark()) == depths[..next]
-      invariant pairings.filter_map(pairing => pairing.winter()) == winters[..age]
-      invariant are_in_order(pairings)
-      invariant every pairing in pairings { is_fair(pairing, marks) }
-      invariant every pairing in pairings { has_best_mark(pairing, marks) }
+      invariant lines_up(pairings, depths[..next], winters[..age], marks)
       invariant every pairing in pairings { pairing.depth() < limit }
       invariant every pairing in pairings { next == depths.size or pairing.depth() < depths[next] }
       invariant every at in 0..next { depths[at] < limit }
@@ -114,17 +106,21 @@ pub fn align(marks: Marks, winters: [Layer]) -> List<Pairing> {
   }
 
   for at in next..depths.size {
-    invariant pairings.filter_map(pairing => pairing.mark()) == depths[..at]
-    invariant pairings.filter_map(pairing => pairing.winter()) == winters
-    invariant are_in_order(pairings)
-    invariant every pairing in pairings { is_fair(pairing, marks) }
-    invariant every pairing in pairings { has_best_mark(pairing, marks) }
+    invariant lines_up(pairings, depths[..at], winters, marks)
     invariant every pairing in pairings { at == depths.size or pairing.depth() < depths[at] }
 
     pairings.push(unmatched(marks, depths[at]))
   }
 
   pairings
+}
+
+// What `align` claims, of the marks and the winters that it has been through so far.
+spec fn lines_up(pairings: [Pairing], depths: [Int], winters: [Layer], marks: Marks) -> Bool {
+  pairings.filter_map(pairing => pairing.mark()) == depths
+    and pairings.filter_map(pairing => pairing.winter()) == winters
+    and are_in_order(pairings)
+    and every pairing in pairings { is_fair(pairing, marks) and has_best_mark(pairing, marks) }
 }
 
 spec fn has_best_mark(pairing: Pairing, marks: Marks) -> Bool {

@@ -156,11 +156,17 @@ pub proof fn the_margin_covers_an_honest_count(core: Core, marks: Marks) {
     if pairing is :missed(winter) { core.layers[..core.ash_age].has(winter) }
   }
 
-  prove every pairing in dating.pairings {
-    if pairing is :extra(mark) { marks.above(core.ash_depth()).depths.has(mark) }
+  spec counted = marks.above(core.ash_depth())
+  prove every winter in core.layers[..core.ash_age] { winter.bottom <= core.ash_depth() }
+  prove every winter in core.layers[..core.ash_age] {
+    any mark in counted.depths { winter.is_cold_at(mark) }
   }
 
   prove every pairing in dating.pairings { pairing is not :missed(_) }
+  prove every pairing in dating.pairings {
+    if pairing is :extra(mark) { counted.depths.has(mark) }
+  }
+
   prove every pairing in dating.pairings {
     if pairing is :extra(mark) { marks.depths.has(mark) and not marks.is_doubtful(mark) }
   }
