@@ -45,12 +45,14 @@
   flex-wrap: wrap;
   align-items: center;
   gap: 0.25rem 2.5rem;
-  min-height: 5.25rem;
+  min-height: 5.625rem;
   padding: 0.75rem var(--gutter);
 
   h2 { margin: 0; font-family: var(--font-heading); font-size: clamp(1.5rem, 2.6vw, 2.125rem); font-weight: 500 }
   p { flex: 1 1 20rem; margin: 0; max-width: 46rem; color: var(--muted-foreground); font-size: 0.9375rem }
 }
+
+.unbroken { white-space: nowrap }
 
 #verdict { display: block; color: var(--foreground) }
 
@@ -191,7 +193,7 @@ main { padding-bottom: 1rem }
   .toolbar p + * { order: 2 }
   .guide { grid-template-columns: 1fr }
   .guide canvas { height: 96px }
-  #ice { height: clamp(300px, 100svh - 440px, 400px) }
+  #ice { height: clamp(300px, 100svh - 480px, 400px) }
 
   /* A slip has its figures on one line and what happened on the next, and so do the headings. */
   #slips {

@@ -199,8 +199,7 @@ test "Date it anyway gives a reason only when it does nothing, even for a change
   expect tab.is_visible(not_dated) == is_changed and tab.is_visible(css("#verdict")) != is_changed
 }
 
-// "Count it again" appears under the finger, where the upper half of "Date the ash" was. It doesn't
-// ask its question, because Stet ignores a double press which lands on another button.
+// The toolbar changes under the finger, and its second press mustn't reach "Count it again".
 test "a double tap on Date the ash keeps the count, on a phone" {
   tab = open_phone()
   store_count(tab, first_winters)

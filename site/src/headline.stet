@@ -17,9 +17,11 @@ view Briefing() {
       "This core was drilled in the autumn of {drilling_year}, and a streak of ash lies "
       <strong class="ash">"{meters(F64(desk.core.ash_depth()))} down"</strong>
       ". Each winter left one cloudy band. Click or tap every winter from the surface to the ash, "
-      "and drag the ice to go deeper. Unsure? With "
+      "and drag the ice to go deeper. With "
       <strong>"Doubt"</strong>
-      " on, a tap makes a doubtful mark, worth ½ ± ½, or switches a mark between sure and doubtful."
+      " on, a tap makes a doubtful mark, worth "
+      <span class="unbroken">"½ ± ½"</span>
+      ", or switches a mark's doubt."
       <span class="keys">" So does the D key."</span>
     </p>
   </div>

@@ -80,7 +80,7 @@ pub view KeysDialog(on.close) {
     <h2>"Keys"</h2>
     <shortcuts.Sheet commands={commands}/>
     <p class="muted">
-      "A doubtful mark counts ½ ± ½. D and Space do the same whether Doubt is on or off."
+      "A doubtful mark counts ½ ± ½. The Doubt button changes what a tap does, but no key."
     </p>
     <footer><button on.click={on.close()}>"Close"</button></footer>
   </dialog.Dialog>

@@ -254,3 +254,9 @@ test "a dated count's doubts can't change, and the next count starts with Doubt 
   wipe_by(tab, "Count it again")
   expect tab.attribute("Doubt", "aria-pressed") == "false"
 }
+
+test "Doubt is beside Undo, and both are on a phone's first screen" {
+  tab = open_phone()
+  (doubt, undo) = (tab.bounding_box("Doubt"), tab.bounding_box("Undo"))
+  expect doubt.y == undo.y and doubt.x < undo.x and doubt.y + doubt.height <= 800.0
+}
