@@ -29,6 +29,7 @@ invented too: a real glacier takes hundreds of meters to thin as much as these d
 - A browser that's killed may lose its last minute of marks.
 - The plain address opens the core that was worked on last, in any tab. So a reload, or Back after
   one, can show a different core. A link from **Copy link** always opens the same one.
+- A tab that's still running the page from before Doubt makes every mark sure when it saves.
 
 ## The rules
 
@@ -40,15 +41,18 @@ The brief leaves a few things open, which are settled like this:
 - A mark is sure or doubtful. While Doubt is on, a tap that would make a mark makes a doubtful one,
   and a tap that would remove one switches it, as one step of Undo. D always does that at the
   hairline, and Space never does. Doubt is off after a reload, a change of core or a dating.
+- A doubtful mark's flag is narrower than a year's, and one with a half year is wider. A flag is left
+  out if it would overlap the one above it, but a doubtful mark is still dashed.
 - A mark keeps its doubt when it's dragged, saved or brought back. A switch changes the count, so a
   dated count refuses it. Marks that were saved before there was doubt are sure.
 - A sure mark counts 1 and a doubtful one ½, and the margin is ½ for each doubtful mark. A sure
   flag's year is 2026 less the count above it. Halves are never rounded.
 - Next doubt centers the first doubtful mark that's deeper than where it last stopped, or else the
-  top one, and leaves the magnification alone. It starts afresh whenever Doubt is turned off for you.
-- A doubtful mark is half a slip, at its own depth: half missed if it matches a winter, and otherwise
-  half extra. It's ½ in the sum and in the error so far, and half of its winter counts as found. But
-  it's one slip to look at, and one in the logbook's Slips.
+  top one, and leaves the magnification alone. It starts from the top after a reload, a change of
+  core or a dating.
+- A doubtful mark is half a slip, at its own depth: half missed if it matches a winter, which is then
+  half found, and otherwise half extra. It's ½ in the sum and in the error so far, but it's one slip
+  to look at, and one in the logbook's Slips. It has a hollow tag on the ice, and a ring in the chart.
 - A count with a margin is **Sound** if it has no whole slip. Otherwise it's **Within the margin by
   luck** if its error is no bigger than the margin, and **Outside the margin** if it's bigger. How
   far too old or young it is goes by the count itself, and not by the margin's edge.
@@ -93,20 +97,25 @@ The brief leaves a few things open, which are settled like this:
 
 | Rule | In site/src |
 |-|-|
-| Each mark matches at most one winter, and each winter at most one mark. Every other mark is extra, and every other winter is missed. | alignment.stet |
-| A mark only matches in the cold part of a year, and a winter with a mark there is never called missed. Of several, the nearest to its middle matches, and the upper one wins a tie. | alignment.stet |
-| The dating error, which is the marks above the ash less the winters above it, equals extra marks minus missed winters exactly. | dating.stet |
-| There's one slip for each extra mark and each missed winter, at its depth and with its layer's year, and they're in order of depth. At every slip, the running error is the extra marks less the missed winters so far, and it ends at the dating error. | dating.stet |
+| Each mark matches at most one winter, and each winter at most one mark. Every other mark is extra or half extra, and every other winter is missed. | alignment.stet |
+| A mark only matches in the cold part of a year, and a winter with a mark there is never called missed. Of several, a sure one matches before any doubtful one, then the nearest to its middle, and the upper one wins a tie. Just the doubtful marks are half missed or half extra. | alignment.stet |
+| Above the ash, a sure mark counts 1, and a doubtful one adds ½ to both the count and the margin. The dating error, which is that count less the winters above the ash, equals extra marks minus missed winters exactly, with each half slip as ½. | dating.stet |
+| If every sure mark matches a winter, and every winter above the ash has a mark, the true age is within the margin. | dating.stet |
+| A count is sound just when it has no whole slip, and the true age is then within its margin. Any other is lucky just when the true age is within its margin. | dating.stet |
+| With no doubtful marks, each mark above the ash counts 1, and there's no margin and no half slip. | dating.stet |
+| There's one slip for each extra mark and each missed winter, whole or half, at its depth and with its layer's year, and they're in order of depth. At every slip, the running error is the extra marks less the missed winters so far, and the running margin is ½ for each half slip so far. They end at the dating error and the count's margin. | dating.stet |
 | Each slip's cause is true of the ice at its depth, and a missed winter that's faint is always called faint. | dating.stet |
-| One mark anywhere on each winter above the ash, and no others, is a perfect count. | dating.stet |
+| One sure mark anywhere on each winter above the ash, and no others, is a perfect count. | dating.stet |
 | The layers run from the surface with no gaps, each is at least 12 mm thick, and its cold part is its lower six tenths, to the millimeter. At least five winters lie above the ash. | core.stet |
 | However the lens has been resized, panned or zoomed, nine doublings bring it to 2 pixels to a millimeter, and it can zoom in until then. There, centering on any winter shows it, and its year spans 24 pixels, to within a millionth of one. This covers windows from 160 to 100,000 pixels wide. | lens.stet |
-| Marks stay in order and distinct. Adding, removing or moving one leaves the rest alone, and one that's moved onto another stays where it was. | marks.stet |
+| Marks stay in order and distinct. Adding, removing or moving one leaves the rest alone, and one that's moved onto another stays where it was. None of those changes a mark's doubt, and a switch changes only one's. | marks.stet |
+| The next doubt after a depth is the nearest doubtful mark below it, or else the top one. | marks.stet |
 | A dragged mark ends between the surface and the ash. While the lens stays still, it moves as far as the pointer, to the nearest millimeter, until one of those stops it. It then never moves against the drag, and where its flag is held makes no difference. This covers a pointer within 100,000 pixels of the table's left edge. | grip.stet |
-| Starting with no marks, aiming once at the middle of each winter above the ash gives a perfect count, in any order and at any magnification. | aim.stet |
-| Aiming exactly at a mark removes it and no other. Aiming at the middle of one band, true or false, never removes the mark at the middle of another. | aim.stet |
+| Starting with no marks, and with Doubt off, aiming once at the middle of each winter above the ash gives a perfect count, in any order and at any magnification. | aim.stet |
+| With Doubt off, aiming exactly at a mark removes it and no other. Aiming at the middle of one band, true or false, never removes the mark at the middle of another. | aim.stet |
 | Wherever it's aimed, a tap on the ice removes at most one mark, which is within its reach. It makes none but at that depth, and none below the ash. Which mark it picks doesn't depend on which bands are winters. | aim.stet |
-| Writing one core's entry in the notebook keeps every other core's, and an entry gives back just those of its marks that lie between the surface and the ash. | notebook.stet |
+| With Doubt on, a tap on the ice loses no mark. It switches just the one that it would have removed, and makes just the one that it would have made, as doubtful. With Doubt off, it changes no mark's doubt, and makes only sure ones. | aim.stet |
+| Writing one core's entry in the notebook keeps every other core's, and an entry gives back just those of its marks that lie between the surface and the ash, each with the doubt that it was written with. | notebook.stet |
 | An entry is written if the one that it's meant to replace is unchanged, and no other count is ever replaced. | notebook.stet |
 | Clear and Count it again store nothing but the wipe itself and Bring them back. A count is only passed to the wipe after a yes to a question about that same count. | app.stet, desk.stet |
 | Given the cores that have been used, a new one is none of them, unless its site has no other. | sites.stet |
@@ -124,6 +133,11 @@ return. They stop short of the handlers that call them, and of all that's drawn.
   taps, and which flag is pressed. So it's only tested that the pace of tapping doesn't matter.
 - Telling a drag from a tap, and where a mark goes if the lens moves during its drag.
 - That a tap makes a mark when it, or any earlier mark, is off the middle of a band.
+- That a count with no doubtful marks gets the same figures, slips and verdict as before there was
+  doubt. A checksum pins those of 400 counts.
+- How halves are written, the words of the verdict and the logbook, and the tally's range of years.
+- That the Doubt button, D, Space and a tap on a flag each reach the right rule, that a dated count
+  refuses them, and where Next doubt starts from.
 - Just where in its cold part a winter's middle lies.
 - Reading the saved text, Undo and Redo, that each save or wipe names the count that the person saw,
   and that New core treats all those in the logbook as used.
@@ -142,7 +156,7 @@ return. They stop short of the handlers that call them, and of all that's drawn.
 
 | In site/src | Files |
 |-|-|
-| The rules, with no vars or views | sites, core, magnification, marks, aim, grip, alignment, dating, notebook, lens, wording |
+| The rules, with no vars or views | sites, core, magnification, years, marks, aim, grip, alignment, dating, notebook, lens, wording |
 | What the ice looks like | ice, specks |
 | The page's state | desk, viewer |
 | Painting | canvas, colors, instruments, and the three that end in _picture |
