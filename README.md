@@ -52,7 +52,7 @@ The brief leaves a few things open, which are settled like this:
   core or a dating.
 - A doubtful mark is half a slip, at its own depth: half missed if it matches a winter, which is then
   half found, and otherwise half extra. It's ½ in the sum and in the error so far, but it's one slip
-  to look at, and one in the logbook's Slips. It has a hollow tag on the ice, and a ring in the chart.
+  to look at, and one in the logbook's Slips. Its tag is hollow, and in the chart it's a ring.
 - A count with a margin is **Sound** if it has no whole slip. Otherwise it's **Within the margin by
   luck** if its error is no bigger than the margin, and **Outside the margin** if it's bigger. How
   far too old or young it is goes by the count itself, and not by the margin's edge.
