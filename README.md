@@ -38,6 +38,17 @@ The brief leaves a few things open, which are settled like this:
 - A mark can match a winter if it's in the cold part of that year, the lower six tenths of its
   layer. If several are, a sure one comes before any doubtful one. Then the nearest to the band's
   middle matches, and the upper one wins a tie.
+- A winter above the ash that has no mark in its cold part **forgives a near miss:** it can match a
+  mark in clear summer ice that's no more than 5 mm above or below that part. So a cold part from
+  1460 to 1483 mm forgives marks from 1455 to 1488 mm, however they were made. A mark in a summer
+  with a melt or bubbles is never forgiven, and nor is one in another winter's cold part.
+- A winter may have several near misses, and a mark in a thin summer may be near two winters. They're
+  paired, in order of depth, so that the most winters are matched. Then the most sure marks are, and
+  then the marks are nearest to their bands' middles in all. The upper mark or winter wins a tie.
+- A forgiven mark stays where it was put, and nothing shows that it will be forgiven until the
+  dating. If it's sure, it's a match like any other. If it's doubtful, its winter is half missed at
+  the mark's depth, with the winter's own year and cause. Counts that were dated earlier follow this
+  too. The line under a winter still spans just its cold part.
 - A mark is sure or doubtful. While Doubt is on, a tap that would make a mark makes a doubtful one,
   and a tap that would remove one switches it, as one step of Undo. D always does that at the
   hairline, and Space never does. Doubt is off after a reload, a change of core or a dating.
