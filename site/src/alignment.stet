@@ -1,5 +1,5 @@
 // Lines up someone's marks with the true winters.
-import ./core { Layer, are_stacked }
+import ./core { Core, Layer }
 import ./marks { Marks }
 import ./years { Years, half }
 
@@ -53,89 +53,108 @@ pub fn Pairing.depth(self) -> Int {
   }
 }
 
+// A depth in the year that it's about. A forgiven mark can lie in the year below its winter.
+pub fn Pairing.subject(self) -> Int { @winter()?.midwinter() else @depth() }
+
 pub spec fn are_in_order(pairings: [Pairing]) -> Bool {
   every lower in 0..pairings.size {
     every upper in 0..lower { pairings[upper].depth() < pairings[lower].depth() }
   }
 }
 
-// Each winter takes the best of the marks in the cold part of its year.
-pub fn align(marks: Marks, winters: [Layer]) -> List<Pairing> {
-  proved require are_stacked(winters)
-
+// Each winter above the ash is paired as `match_winters` says, and the marks left over are extra.
+pub fn align(core: Core, marks: Marks) -> List<Pairing> {
   // The pairings hold just the marks and the winters that were given, each of them once.
   claim result.filter_map(pairing => pairing.mark()) == marks.depths
-  claim result.filter_map(pairing => pairing.winter()) == winters
+  claim result.filter_map(pairing => pairing.winter()) == core.layers[..core.ash_age]
   claim are_in_order(result)
-  claim every pairing in result { is_fair(pairing, marks) }
+  claim every pairing in result { is_fair(pairing, core, marks) }
   claim every pairing in result { has_best_mark(pairing, marks) }
 
   depths = marks.depths
   var pairings = List<Pairing>()
   var next = 0
-  for age, winter in winters {
-    invariant 0 <= next <= depths.size
-    invariant lines_up(pairings, depths[..next], winters[..age], marks)
-    invariant every pairing in pairings { age > 0 and pairing.depth() < winters[age - 1].bottom }
-    invariant every pairing in pairings { next == depths.size or pairing.depth() < depths[next] }
-    invariant every at in 0..next { age > 0 and depths[at] < winters[age - 1].bottom }
-
-    best = best_mark(marks, winter)
-    limit = best else winter.cold_top()
-    while next < depths.size and depths[next] < limit {
-      invariant 0 <= next <= depths.size
-      invariant lines_up(pairings, depths[..next], winters[..age], marks)
-      invariant every pairing in pairings { pairing.depth() < limit }
-      invariant every pairing in pairings { next == depths.size or pairing.depth() < depths[next] }
-      invariant every at in 0..next { depths[at] < limit }
-
+  for chosen in match_winters(core, marks) {
+    while next < depths.size and depths[next] < chosen.depth() {
       pairings.push(unmatched(marks, depths[next]))
       next += 1
     }
 
-    if best is some(mark) {
-      prove next < depths.size and depths[next] == mark
-      pairings.push(
-        if marks.is_doubtful(mark) { :half_missed(mark, winter) } else { :matched(mark, winter) }
-      )
-      next += 1
-    } else {
-      prove next == depths.size or depths[next] >= winter.bottom
-      pairings.push(:missed(winter))
-    }
+    pairings.push(chosen)
+    if chosen.mark() is not none { next += 1 }
   }
 
-  for at in next..depths.size {
-    invariant lines_up(pairings, depths[..at], winters, marks)
-    invariant every pairing in pairings { at == depths.size or pairing.depth() < depths[at] }
-
-    pairings.push(unmatched(marks, depths[at]))
-  }
+  for at in next..depths.size { pairings.push(unmatched(marks, depths[at])) }
 
   pairings
 }
 
-// What `align` claims, of the marks and the winters that it has been through so far.
-spec fn lines_up(pairings: [Pairing], depths: [Int], winters: [Layer], marks: Marks) -> Bool {
-  pairings.filter_map(pairing => pairing.mark()) == depths
-    and pairings.filter_map(pairing => pairing.winter()) == winters
-    and are_in_order(pairings)
-    and every pairing in pairings { is_fair(pairing, marks) and has_best_mark(pairing, marks) }
+// Settles which mark each winter gets, if any. A mark in a thin summer can be a near miss of two
+// winters, so what's best for one winter may cost the next its only mark.
+fn match_winters(core: Core, marks: Marks) -> List<Pairing> {
+  // For each choice that the last winter had, this is the best way to pair the winters so far.
+  var plans: List<List<Pairing>> = [[]]
+  for winter in core.layers[..core.ash_age] {
+    plans = choices(core, marks, winter)
+      .map(choice => best_plan(plans.filter(plan => ends_above(plan, choice.depth()))) + [choice])
+  }
+
+  best_plan(plans)
 }
 
+// A tie goes to the first of these, which leaves a shared mark to the winter above.
+fn choices(core: Core, marks: Marks, winter: Layer) -> List<Pairing> {
+  if best_mark(marks, winter) is some(mark) { return [paired(marks, mark, winter)] }
+  near_misses = marks.depths.filter(mark => core.is_near_miss(mark, winter))
+  [Pairing.missed(winter)] + near_misses.map(mark => paired(marks, mark, winter))
+}
+
+fn ends_above(plan: [Pairing], depth: Int) -> Bool {
+  plan.is_empty() or plan[plan.size - 1].depth() < depth
+}
+
+fn best_plan(plans: [List<Pairing>]) -> List<Pairing> {
+  plans.min_by(plan => cost(plan)) else panic("the winter above can always keep to its own year")
+}
+
+// The fewest missed winters come first, then the fewest doubtful marks, and then the nearest marks.
+fn cost(plan: [Pairing]) -> (Int, Int, Int) {
+  (
+    plan.count(pairing => pairing is :missed(_)),
+    plan.count(pairing => pairing.is_half()),
+    plan.sum(pairing => pairing.distance_from_middle()),
+  )
+}
+
+fn Pairing.distance_from_middle(self) -> Int {
+  if @winter() is some(winter) { (@depth() - winter.midwinter()).abs() } else { 0 }
+}
+
+// A winter with a mark in its cold part gets the best of those, and forgives no other.
 spec fn has_best_mark(pairing: Pairing, marks: Marks) -> Bool {
-  if pairing is :matched(mark, winter) | :half_missed(mark, winter) { is_best(mark, winter, marks) }
+  if pairing is :matched(mark, winter) | :half_missed(mark, winter) {
+    if is_marked(winter, marks) { winter.is_cold_at(mark) and is_best(mark, winter, marks) }
+  }
 }
 
-// Nobody gets credit for a mark in summer ice, or blame for a winter that they marked.
-spec fn is_fair(pairing: Pairing, marks: Marks) -> Bool {
+// Nobody gets credit for a mark in summer ice unless it's a near miss, or blame for a winter that
+// they marked.
+spec fn is_fair(pairing: Pairing, core: Core, marks: Marks) -> Bool {
   match pairing {
-    :matched(mark, winter) => winter.is_cold_at(mark) and not marks.is_doubtful(mark)
-    :half_missed(mark, winter) => winter.is_cold_at(mark) and marks.is_doubtful(mark)
-    :missed(winter) => every mark in marks.depths { not winter.is_cold_at(mark) }
+    :matched(mark, winter) => is_aimed_at(mark, winter, core) and not marks.is_doubtful(mark)
+    :half_missed(mark, winter) => is_aimed_at(mark, winter, core) and marks.is_doubtful(mark)
+    :missed(winter) => not is_marked(winter, marks)
     :extra(mark) => not marks.is_doubtful(mark)
     :half_extra(mark) => marks.is_doubtful(mark)
   }
+}
+
+spec fn is_marked(winter: Layer, marks: Marks) -> Bool {
+  any mark in marks.depths { winter.is_cold_at(mark) }
+}
+
+spec fn is_aimed_at(mark: Int, winter: Layer, core: Core) -> Bool {
+  winter.is_cold_at(mark) or core.is_near_miss(mark, winter)
 }
 
 // It's sure if any mark on the winter is. No other of its kind is nearer to the winter's middle,
@@ -165,17 +184,20 @@ fn best_mark(marks: Marks, winter: Layer) -> Int? {
     .min_by(mark => (marks.is_doubtful(mark), (mark - winter.midwinter()).abs(), mark))
 }
 
+fn paired(marks: Marks, mark: Int, winter: Layer) -> Pairing {
+  if marks.is_doubtful(mark) { :half_missed(mark, winter) } else { :matched(mark, winter) }
+}
+
 fn unmatched(marks: Marks, mark: Int) -> Pairing {
   if marks.is_doubtful(mark) { :half_extra(mark) } else { :extra(mark) }
 }
 
 // Each mark matches at most one winter, and each winter at most one mark.
-pub proof fn nothing_is_matched_twice(marks: Marks, winters: [Layer], mark: Int, winter: Layer) {
-  require are_stacked(winters)
-  claim align(marks, winters).count(pairing => pairing.mark() == mark) <= 1
-  claim align(marks, winters).count(pairing => pairing.winter() == winter) <= 1
+pub proof fn nothing_is_matched_twice(core: Core, marks: Marks, mark: Int, winter: Layer) {
+  claim align(core, marks).count(pairing => pairing.mark() == mark) <= 1
+  claim align(core, marks).count(pairing => pairing.winter() == winter) <= 1
 
-  counts_agree(align(marks, winters), mark, winter)
+  counts_agree(align(core, marks), mark, winter)
 }
 
 proof fn counts_agree(pairings: [Pairing], mark: Int, winter: Layer) {

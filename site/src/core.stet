@@ -9,6 +9,9 @@ pub const drilling_year = 2026
 // The claim on Core holds this to what the lens can show.
 const thinnest_layer = 12
 
+// How far outside a winter's cold part a mark can be, and still be forgiven.
+const widest_miss = 5
+
 const fewest_layers = 9
 const surface_micrometers = 170_000
 
@@ -106,6 +109,16 @@ pub fn Core.age_at(self, depth: Int) -> Int {
   claim if 0 <= depth < @length() { @layers[result].top <= depth < @layers[result].bottom }
 
   min(@layers.partition_point(layer => layer.bottom <= depth), @layers.size - 1)
+}
+
+// Whether a mark here is in clear summer ice, just above or below this winter's cold part.
+pub fn Core.is_near_miss(self, depth: Int, winter: Layer) -> Bool {
+  winter.cold_top() - widest_miss <= depth < winter.bottom + widest_miss and @is_clear_at(depth)
+}
+
+fn Core.is_clear_at(self, depth: Int) -> Bool {
+  year = @layers[@age_at(depth)]
+  year.summer == :clear and year.top <= depth < year.cold_top()
 }
 
 // Adds thinner and thinner years, and stops at the first that would be too thin to see.

@@ -91,7 +91,23 @@ pub fn sample_core() -> Core {
     Layer { top: 440, bottom: 540 },
     Layer { top: 540, bottom: 640 },
   ]
-  Core { label: Label { site: :halcyon, number: 1 }, layers, ash_age: 6 }
+  core_of(layers)
+}
+
+// The ash is in the last of the layers.
+pub fn core_of(layers: List<Layer>) -> Core {
+  Core { label: Label { site: :halcyon, number: 1 }, layers, ash_age: layers.size - 1 }
+}
+
+test "a near miss is in clear summer ice, within 5 mm of the cold part" {
+  core = sample_core()
+  (age, expected) = each(
+    (0, [35, 36, 37, 38, 39]),
+    (2, [300, 301, 302, 303, 304]),
+    (4, [411, 412, 413, 414, 415, 440, 441, 442, 443, 444]),
+  )
+  depths = List.filled_by(700, at => at - 10)
+  expect depths.filter(depth => core.is_near_miss(depth, core.layers[age])) == expected
 }
 
 test "a depth belongs to the layer that starts there" {

@@ -61,7 +61,7 @@ spec fn Dating.is_within_margin(self) -> Bool {
 }
 
 pub fn date_ash(core: Core, marks: Marks) -> Dating {
-  claim result.pairings == align(marks.above(core.ash_depth()), core.layers[..core.ash_age])
+  claim result.pairings == align(core, marks.above(core.ash_depth()))
 
   spec sure = marks.depths.count(mark => mark < core.ash_depth() and not marks.is_doubtful(mark))
   spec doubtful = marks.depths.count(mark => mark < core.ash_depth() and marks.is_doubtful(mark))
@@ -94,14 +94,13 @@ pub fn date_ash(core: Core, marks: Marks) -> Dating {
   claim are_by_depth(result.slips)
   claim every slip in result.slips { slip.depth < core.ash_depth() }
   claim every slip in result.slips { is_true_to(slip, result.pairings) }
-  claim every slip in result.slips { slip.year == drilling_year - core.age_at(slip.depth) }
-  claim every slip in result.slips { is_borne_out(slip.cause, core, slip.depth) }
+  claim every slip in result.slips { is_explained(slip, result.pairings, core) }
 
   prove core.layers[..core.ash_age].count(layer => layer.midwinter() < core.ash_depth())
     == core.ash_age
 
   counted = marks.above(core.ash_depth())
-  pairings = align(counted, core.layers[..core.ash_age])
+  pairings = align(core, counted)
   proof pairings_balance(counted, pairings)
   slips = find_slips(core, pairings)
   Dating {
@@ -222,6 +221,16 @@ spec fn is_true_to(slip: Slip, pairings: [Pairing]) -> Bool {
     }
 }
 
+// A slip has the year and the cause of its winter, or if it has none, of the ice at its mark.
+spec fn is_explained(slip: Slip, pairings: [Pairing], core: Core) -> Bool {
+  any pairing in pairings {
+    depth = if pairing.winter() is some(winter) { winter.cold_top() } else { slip.depth }
+    pairing.depth() == slip.depth
+      and slip.year == drilling_year - core.age_at(depth)
+      and is_borne_out(slip.cause, core, depth)
+  }
+}
+
 // What has to be true of the ice for a slip at this depth to be given each cause.
 spec fn is_borne_out(cause: Cause, core: Core, depth: Int) -> Bool {
   year = core.layers[core.age_at(depth)]
@@ -240,9 +249,7 @@ spec fn is_borne_out(cause: Cause, core: Core, depth: Int) -> Bool {
 fn find_slips(core: Core, pairings: [Pairing]) -> List<Slip> {
   proved require are_in_order(pairings)
   proved require every pairing in pairings {
-    if pairing.winter() is some(winter) {
-      core.layers.has(winter) and winter.is_cold_at(pairing.depth())
-    }
+    if pairing.winter() is some(winter) { core.layers.has(winter) }
   }
 
   claim result.size == pairings.count(pairing => pairing is not :matched(_, _))
@@ -252,8 +259,7 @@ fn find_slips(core: Core, pairings: [Pairing]) -> List<Slip> {
     == every pairing in pairings { pairing is not :extra(_) | :missed(_) }
   claim are_by_depth(result)
   claim every slip in result { is_true_to(slip, pairings) }
-  claim every slip in result { slip.year == drilling_year - core.age_at(slip.depth) }
-  claim every slip in result { is_borne_out(slip.cause, core, slip.depth) }
+  claim every slip in result { is_explained(slip, pairings, core) }
 
   var slips = List<Slip>()
   var error = Years(0), margin = Years(0)
@@ -278,7 +284,8 @@ fn find_slips(core: Core, pairings: [Pairing]) -> List<Slip> {
     error += extra_marks(pairing) - missed_winters(pairing)
     if is_half { margin += half }
     prove error == error_down_to(depth, pairings) and margin == margin_down_to(depth, pairings)
-    slips.push(Slip { depth, year: year_at(core.age_at(depth)), cause, error, is_half, margin })
+    year = year_at(core.age_at(pairing.subject()))
+    slips.push(Slip { depth, year, cause, error, is_half, margin })
   }
 
   slips

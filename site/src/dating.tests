@@ -1,4 +1,4 @@
-import ./core { drill, sample_core }
+import ./core { core_of, drill, sample_core }
 import ./sites { Label }
 
 fn dated(depths: [Int]) -> Dating { date_ash(sample_core(), Marks.at(depths)) }
@@ -28,6 +28,9 @@ test "marks and winters below the ash don't count" {
   expect (dating.counted_age, dating.extra(), dating.missed(), dating.error()) == (1, 1, 6, -5)
 }
 
+// A winter's mark can be up to 5 mm below its year.
+fn end_of(layer: Layer) -> Int { layer.bottom + 5 }
+
 // This is what the chart means to a reader, and it's worked out without any matching.
 test "after each year, the running error is the marks so far less the winters so far" (
   label: Label,
@@ -39,8 +42,8 @@ test "after each year, the running error is the marks so far less the winters so
   marks = Marks.at(spots.map(spot => Int(spot) % core.layers[4].bottom))
   slips = date_ash(core, marks).slips
   for age, layer in core.layers[..core.ash_age] {
-    charted = slips.last_where(slip => slip.depth < layer.bottom)?.error else 0
-    expect charted == Years(marks.depths.count(mark => mark < layer.bottom) - (age + 1))
+    charted = slips.last_where(slip => slip.depth < end_of(layer))?.error else 0
+    expect charted == Years(marks.depths.count(mark => mark < end_of(layer)) - (age + 1))
   }
 }
 
@@ -78,8 +81,8 @@ test "after each year, the running error and margin follow from the marks so far
   marks = Marks.at(depths, doubts)
   slips = date_ash(core, marks).slips
   for age, layer in core.layers[..core.ash_age] {
-    last = slips.last_where(slip => slip.depth < layer.bottom)
-    so_far = marks.depths.filter(mark => mark < layer.bottom)
+    last = slips.last_where(slip => slip.depth < end_of(layer))
+    so_far = marks.depths.filter(mark => mark < end_of(layer))
     doubtful = so_far.count(mark => doubts.has(mark))
     expect (last?.error else 0) * 2 == Years(2 * so_far.size - doubtful - 2 * (age + 1))
     expect (last?.margin else 0) * 2 == Years(doubtful)
@@ -100,4 +103,23 @@ test "doubting any winters, and adding doubtful marks anywhere, is sound" (
 
   dating = date_ash(core, Marks.at(winters + doubts, doubts))
   expect dating.standing() == :sound and dating.error().abs() <= dating.margin
+}
+
+test "a forgiven doubt is half missed at its own depth, with its winter's year and cause" {
+  // The mark at 304 is in a crowded year and the one at 444 in a plain one, but not their winters.
+  marks = Marks.at([70, 170, 304, 370, 444, 510], doubts: [304, 444])
+  expect date_ash(sample_core(), marks).slips == [
+    Slip { depth: 304, year: 2024, cause: :faint, error: -0.5, is_half: true, margin: 0.5 },
+    Slip { depth: 444, year: 2022, cause: :crowded, error: -1, is_half: true, margin: 1 },
+  ]
+}
+
+test "the last winter forgives a mark above the ash, but none on it, and the next winter none" {
+  // The last winter ends at 74, the ash is at 77, and the next winter begins at 79.
+  layers = List.filled_by(5, age => Layer { top: 15 * age, bottom: 15 * age + 15 })
+  core = core_of(layers + [Layer { top: 75, bottom: 87 }])
+  expect date_ash(core, Marks.at([10, 25, 40, 55, 76])).slips.is_empty()
+  expect date_ash(core, Marks.at([10, 25, 40, 55, 77])).slips.map(slip => slip.depth) == [70]
+  expect date_ash(core, Marks.at([10, 25, 40, 55, 70, 76])).slips.map(slip => slip.cause)
+    == [:clear_ice]
 }

@@ -126,7 +126,7 @@ pub fn paint_spotlight(surface: Surface, tray: Tray, depth: Int) {
   surface.frame(x - 36.0, tray.top + 3.0, x + 36.0, tray.bottom - 3.0, colors.bright)
 }
 
-// The line spans the depths at which a mark would match the winter.
+// The line spans the winter's cold part, so a forgiven mark stands just beside it.
 fn underline(surface: Surface, tray: Tray, winter: Layer, color: Str) {
   (left, right) = (tray.x_of(winter.cold_top()), tray.x_of(winter.bottom))
   surface.box(left, tray.bottom, right, tray.bottom + 3.0, color)
