@@ -1,4 +1,5 @@
-import ./core { core_of, drill }
+import random
+import ./core { Summer, core_of, drill }
 import ./sites { Label }
 
 // Their cold parts are 40..100 and 140..200, and their middles are at 70 and 170.
@@ -143,4 +144,78 @@ test "a mark that's midway between two winters goes to the upper, and none reach
   core = core_of(List.filled_by(6, age => Layer { top: 12 * age, bottom: 12 * age + 12 }))
   expect align(core, Marks.at([14]))[..2] == [:matched(14, core.layers[0]), :missed(core.layers[1])]
   expect align(core, Marks.at([16, 20]))[..2] == [:missed(core.layers[0]), :extra(16)]
+}
+
+// Every way to give each winter at most one mark of its own, whether or not they're in order.
+fn all_ways(core: Core, depths: [Int]) -> List<List<Int?>> {
+  var ways: List<List<Int?>> = [[]]
+  for winter in core.layers[..core.ash_age] {
+    is_marked = depths.any(mark => winter.is_cold_at(mark))
+    var longer = List<List<Int?>>()
+    for way in ways {
+      if not is_marked { longer.push(way + [none]) }
+      for mark in depths {
+        may_match = if is_marked { winter.is_cold_at(mark) } else { is_beside(core, winter, mark) }
+        if may_match and not way.has(mark) { longer.push(way + [some(mark)]) }
+      }
+    }
+
+    ways = longer
+  }
+
+  ways
+}
+
+// The winters that it matches, the sure marks that it uses, and how near they are to their middles.
+fn merit_of(way: [Int?], core: Core, doubts: [Int]) -> (Int, Int, Int) {
+  var matched = 0, sure = 0, distance = 0
+  for age, choice in way {
+    mark = choice else continue
+    matched += 1
+    if not doubts.has(mark) { sure += 1 }
+    distance += (mark - core.layers[age].midwinter()).abs()
+  }
+
+  (matched, sure, -distance)
+}
+
+test "in thin years, no other way to pair the marks is better" (seed: Int) {
+  var rng = random.new(seed)
+  for _ in 0..20 {
+    var layers = List<Layer>()
+    for _ in 0..6 {
+      top = layers.last()?.bottom else 0
+      summer: Summer = if rng.chance(0.8) {
+        :clear
+      } else if rng.chance(0.5) {
+        :melt
+      } else {
+        :bubbles
+      }
+
+      layers.push(Layer { top, bottom: top + rng.between(12, 26), summer })
+    }
+
+    // Most of the marks are in summers, so that the winters compete for them.
+    core = core_of(layers)
+    marks = Marks.at(List.filled_by(rng.between(1, 9), _ => {
+      year = layers[rng.below(6)]
+      rng.between(year.top, year.cold_top())
+    }))
+
+    doubts = marks.depths.filter(_ => rng.chance(0.4))
+    pairings = align(core, Marks.at(marks.depths, doubts))
+    chosen = pairings.filter(pairing => pairing.winter() is not none).map(pairing => pairing.mark())
+    ways = all_ways(core, marks.depths)
+    expect ways.has(chosen) and pairings.filter_map(pairing => pairing.mark()) == marks.depths
+    expect ways.map(way => merit_of(way, core, doubts)).max() == merit_of(chosen, core, doubts)
+
+    // Nobody is charged twice for a near miss.
+    for pairing in pairings {
+      :missed(winter) = pairing else continue
+      expect pairings.all(
+        other => other.winter() is not none or not is_beside(core, winter, other.depth())
+      )
+    }
+  }
 }
