@@ -2,7 +2,10 @@ import json
 import test_tabs { BrowserTab, css, open_tab, wait }
 import ./colors
 import ./core { drill }
-import ./helpers { count_carelessly, count_first_core, hex_at, open_phone, table, text_of, whole_x }
+import ./helpers {
+  count_carelessly, count_first_core, first_winters, hex_at, mark_first_core, open_phone,
+  saved_marks, table, text_of, whole_x,
+}
 import ./notebook { Entry, Notebook }
 import ./sites { Label }
 
@@ -185,4 +188,88 @@ test "two sure marks on false bands are outside a margin of a half" {
     "1.11 m 2016 Half extra: a summer melt +2½",
     "Halcyon Dome, core 1 26 3 Outside the margin, and 2½ years too old (± ½)",
   ]
+}
+
+const perfect_account: List<Text> = [
+  "0 | 0 | 0",
+  "You said 2003. You found all 23 winters and nothing fooled you: a perfect count.",
+  "Halcyon Dome, core 1 23 0 Perfect",
+]
+
+test "a mark 5 mm above or below its winter is forgiven, and is drawn as a match where it was put" {
+  (winter, depth) = each((1472, 1455), (1398, 1416))
+  tab = open_tab("/")
+  mark_first_core(tab, adding: [depth], skipping: [winter])
+  expect hex_at(tab, css("#overview"), whole_x(depth), 10.0) == colors.mark
+  tab.click("Date the ash")
+  expect hex_at(tab, table, whole_x(depth), 100.0) == colors.found
+  expect hex_at(tab, table, whole_x(winter), 100.0) != colors.found
+  expect hex_at(tab, css("#overview"), whole_x(depth), 10.0) == colors.found
+  expect account(tab) == perfect_account
+}
+
+test "a mark 6 mm above or below its winter is extra, and the winter is missed" {
+  (winter, depth, first, second) = each(
+    (1472, 1454, "1.45 m 2009 Extra: clear summer ice +1", "1.47 m 2009 Missed: a plain winter 0"),
+    (1398, 1417, "1.40 m 2011 Missed: a plain winter −1", "1.42 m 2010 Extra: clear summer ice 0"),
+  )
+  tab = open_tab("/")
+  count_first_core(tab, adding: [depth], skipping: [winter])
+  expect account(tab) == [
+    "1 | 1 | 0",
+    "You said 2003, but only because your slips canceled out. You found 22 of the 23 winters.",
+    first,
+    second,
+    "Halcyon Dome, core 1 23 2 Right by luck",
+  ]
+}
+
+test "a forgiven doubt is half missed at its own depth, in its winter's year" {
+  tab = open_tab("/")
+  count_first_core(tab, skipping: [1398], doubting: [1416])
+
+  // The axis runs from +1 at 24 pixels down to -1 at 144, and the line only drops at the mark.
+  expect hex_at(tab, graph, whole_x(1405), 84.0) == colors.bright
+  expect hex_at(tab, graph, whole_x(1430), 114.0) == colors.bright
+  expect account(tab) == [
+    "0 | ½ | −½",
+    "You said 2003½ ± ½. Sound. You found 22½ of the 23 winters.",
+    "1.42 m 2011 Half missed: a plain winter −½",
+    "Halcyon Dome, core 1 23 1 Sound (± ½)",
+  ]
+}
+
+test "a mark in a summer with bubbles or a melt isn't forgiven" {
+  tab = open_tab("/")
+  count_first_core(tab, adding: [626, 1056], skipping: [576, 1080])
+  expect account(tab) == [
+    "2 | 2 | 0",
+    "You said 2003, but only because your slips canceled out. You found 21 of the 23 winters.",
+    "0.58 m 2023 Missed: a plain winter −1",
+    "0.63 m 2022 Extra: a train of bubbles 0",
+    "1.06 m 2017 Extra: a summer melt +1",
+    "1.08 m 2017 Missed: a faint winter 0",
+    "Halcyon Dome, core 1 23 4 Right by luck",
+  ]
+}
+
+test "a winter with a doubtful mark in its cold part doesn't forgive a sure one beside it" {
+  tab = open_tab("/")
+  count_first_core(tab, adding: [248], doubting: [303])
+  expect account(tab) == [
+    "1 | ½ | +½",
+    "You said 2002½ ± ½. Within the margin by luck. You found 22½ of the 23 winters.",
+    "0.25 m 2025 Extra: clear summer ice +1",
+    "0.30 m 2025 Half missed: a plain winter +½",
+    "Halcyon Dome, core 1 24 2 Within the margin by luck (± ½)",
+  ]
+}
+
+test "a count that was dated before forgiveness is forgiven too, and keeps its marks" {
+  marks = first_winters.map(depth => if depth == 1472 { 1455 } else { depth })
+  notebook = `{"entries": [{"label": {"site": "halcyon", "number": 1}, "marks": MARKS, "doubts": [], "is_dated": true}]}`
+  tab = open_tab("/")
+  tab.store(:local, "notebook", notebook.replace("MARKS", json.encode(marks)))
+  tab.reload()
+  expect account(tab) == perfect_account and saved_marks(tab) == marks
 }
