@@ -72,41 +72,126 @@ pub fn align(core: Core, marks: Marks) -> List<Pairing> {
   claim every pairing in result { has_best_mark(pairing, marks) }
 
   depths = marks.depths
+  plan = match_winters(core, marks)
   var pairings = List<Pairing>()
   var next = 0
-  for chosen in match_winters(core, marks) {
-    while next < depths.size and depths[next] < chosen.depth() {
+  for age, chosen in plan {
+    invariant 0 <= next <= depths.size
+    invariant lines_up(pairings, depths[..next], core.layers[..age], core, marks)
+    invariant every pairing in pairings { age > 0 and pairing.depth() <= plan[age - 1].depth() }
+    invariant every pairing in pairings { next == depths.size or pairing.depth() < depths[next] }
+    invariant every at in 0..next { age > 0 and depths[at] <= plan[age - 1].depth() }
+
+    limit = chosen.depth()
+    while next < depths.size and depths[next] < limit {
+      invariant 0 <= next <= depths.size
+      invariant lines_up(pairings, depths[..next], core.layers[..age], core, marks)
+      invariant every pairing in pairings { pairing.depth() < limit }
+      invariant every pairing in pairings { next == depths.size or pairing.depth() < depths[next] }
+      invariant every at in 0..next { depths[at] < limit }
+
       pairings.push(unmatched(marks, depths[next]))
       next += 1
     }
 
+    if chosen.mark() is some(mark) {
+      prove next < depths.size and depths[next] == mark
+      next += 1
+    }
+
+    prove next == depths.size or depths[next] > limit
     pairings.push(chosen)
-    if chosen.mark() is not none { next += 1 }
   }
 
-  for at in next..depths.size { pairings.push(unmatched(marks, depths[at])) }
+  for at in next..depths.size {
+    invariant lines_up(pairings, depths[..at], core.layers[..core.ash_age], core, marks)
+    invariant every pairing in pairings { at == depths.size or pairing.depth() < depths[at] }
+
+    pairings.push(unmatched(marks, depths[at]))
+  }
 
   pairings
+}
+
+// What `align` claims, of the marks and the winters that it has been through so far.
+spec fn lines_up(
+  pairings: [Pairing],
+  depths: [Int],
+  winters: [Layer],
+  core: Core,
+  marks: Marks,
+) -> Bool {
+  pairings.filter_map(pairing => pairing.mark()) == depths
+    and pairings.filter_map(pairing => pairing.winter()) == winters
+    and are_in_order(pairings)
+    and every pairing in pairings {
+      is_fair(pairing, core, marks) and has_best_mark(pairing, marks)
+    }
 }
 
 // Settles which mark each winter gets, if any. A mark in a thin summer can be a near miss of two
 // winters, so what's best for one winter may cost the next its only mark.
 fn match_winters(core: Core, marks: Marks) -> List<Pairing> {
+  claim is_plan(result, core.ash_age, core, marks)
+
   // For each choice that the last winter had, this is the best way to pair the winters so far.
   var plans: List<List<Pairing>> = [[]]
-  for winter in core.layers[..core.ash_age] {
-    plans = choices(core, marks, winter)
-      .map(choice => best_plan(plans.filter(plan => ends_above(plan, choice.depth()))) + [choice])
+  for age, winter in core.layers[..core.ash_age] {
+    invariant every plan in plans { is_plan(plan, age, core, marks) }
+
+    // The winter above can always keep to its own year, so each choice has a plan to follow.
+    invariant any plan in plans { ends_above(plan, core.layers[age].top) }
+
+    options = choices(core, marks, winter)
+    prove every choice in options { winter.top <= choice.depth() }
+    prove any choice in options { choice.depth() < winter.bottom }
+    plans = extended(plans, options)
   }
 
   best_plan(plans)
 }
 
+// A plan pairs each of the top winters in a way that the rules allow, and goes down the core.
+spec fn is_plan(plan: [Pairing], winters: Int, core: Core, marks: Marks) -> Bool {
+  plan.size == winters <= core.ash_age
+    and (every age, pairing in plan { is_choice(pairing, core.layers[age], core, marks) })
+    and every age in 1..plan.size { plan[age - 1].depth() < plan[age].depth() }
+}
+
+spec fn is_choice(pairing: Pairing, winter: Layer, core: Core, marks: Marks) -> Bool {
+  pairing.winter() == winter
+    and is_fair(pairing, core, marks)
+    and has_best_mark(pairing, marks)
+    and if pairing.mark() is some(mark) { marks.depths.has(mark) }
+}
+
 // A tie goes to the first of these, which leaves a shared mark to the winter above.
 fn choices(core: Core, marks: Marks, winter: Layer) -> List<Pairing> {
+  claim every pairing: Pairing {
+    result.has(pairing) == is_choice(pairing, winter, core, marks)
+  }
+
   if best_mark(marks, winter) is some(mark) { return [paired(marks, mark, winter)] }
   near_misses = marks.depths.filter(mark => core.is_near_miss(mark, winter))
   [Pairing.missed(winter)] + near_misses.map(mark => paired(marks, mark, winter))
+}
+
+// Adds each choice to the best of the plans that end above it.
+fn extended(plans: [List<Pairing>], options: [Pairing]) -> List<List<Pairing>> {
+  proved require every choice in options {
+    any plan in plans { ends_above(plan, choice.depth()) }
+  }
+
+  claim result.size == options.size
+  claim every at, choice in options {
+    any plan in plans {
+      ends_above(plan, choice.depth()) and result[at] == plan + [choice]
+    }
+  }
+
+  options.map(
+    choice => best_plan(plans.filter(plan => ends_above(plan, choice.depth()))) + [choice]
+  )
 }
 
 fn ends_above(plan: [Pairing], depth: Int) -> Bool {
@@ -114,7 +199,9 @@ fn ends_above(plan: [Pairing], depth: Int) -> Bool {
 }
 
 fn best_plan(plans: [List<Pairing>]) -> List<Pairing> {
-  plans.min_by(plan => cost(plan)) else panic("the winter above can always keep to its own year")
+  proved require not plans.is_empty()
+
+  plans.min_by(plan => cost(plan)) else panic("there's a plan")
 }
 
 // The fewest missed winters come first, then the fewest doubtful marks, and then the nearest marks.

@@ -113,6 +113,11 @@ pub fn Core.age_at(self, depth: Int) -> Int {
 
 // Whether a mark here is in clear summer ice, just above or below this winter's cold part.
 pub fn Core.is_near_miss(self, depth: Int, winter: Layer) -> Bool {
+  claim result
+    == ((any year in @layers {
+      year.summer == :clear and year.top <= depth < year.bottom and not year.is_cold_at(depth)
+    }) and any offset in -5..=5 { winter.is_cold_at(depth + offset) })
+
   winter.cold_top() - widest_miss <= depth < winter.bottom + widest_miss and @is_clear_at(depth)
 }
 
