@@ -70,6 +70,7 @@ pub fn align(core: Core, marks: Marks) -> List<Pairing> {
   claim are_in_order(result)
   claim every pairing in result { is_fair(pairing, core, marks) }
   claim every pairing in result { has_best_mark(pairing, marks) }
+  claim with_winters(result) == match_winters(core, marks)
 
   depths = marks.depths
   plan = match_winters(core, marks)
@@ -78,6 +79,7 @@ pub fn align(core: Core, marks: Marks) -> List<Pairing> {
   for age, chosen in plan {
     invariant 0 <= next <= depths.size
     invariant lines_up(pairings, depths[..next], core.layers[..age], core, marks)
+    invariant with_winters(pairings) == plan[..age]
     invariant every pairing in pairings { age > 0 and pairing.depth() <= plan[age - 1].depth() }
     invariant every pairing in pairings { next == depths.size or pairing.depth() < depths[next] }
     invariant every at in 0..next { age > 0 and depths[at] <= plan[age - 1].depth() }
@@ -86,6 +88,7 @@ pub fn align(core: Core, marks: Marks) -> List<Pairing> {
     while next < depths.size and depths[next] < limit {
       invariant 0 <= next <= depths.size
       invariant lines_up(pairings, depths[..next], core.layers[..age], core, marks)
+      invariant with_winters(pairings) == plan[..age]
       invariant every pairing in pairings { pairing.depth() < limit }
       invariant every pairing in pairings { next == depths.size or pairing.depth() < depths[next] }
       invariant every at in 0..next { depths[at] < limit }
@@ -105,12 +108,17 @@ pub fn align(core: Core, marks: Marks) -> List<Pairing> {
 
   for at in next..depths.size {
     invariant lines_up(pairings, depths[..at], core.layers[..core.ash_age], core, marks)
+    invariant with_winters(pairings) == plan
     invariant every pairing in pairings { at == depths.size or pairing.depth() < depths[at] }
 
     pairings.push(unmatched(marks, depths[at]))
   }
 
   pairings
+}
+
+spec fn with_winters(pairings: [Pairing]) -> [Pairing] {
+  pairings.filter(pairing => pairing.winter() is not none)
 }
 
 // What `align` claims, of the marks and the winters that it has been through so far.
@@ -133,6 +141,9 @@ spec fn lines_up(
 // winters, so what's best for one winter may cost the next its only mark.
 fn match_winters(core: Core, marks: Marks) -> List<Pairing> {
   claim is_plan(result, core.ash_age, core, marks)
+  claim every rival: List<Pairing> {
+    if is_plan(rival, core.ash_age, core, marks) { faults(result) <= faults(rival) }
+  }
 
   // For each choice that the last winter had, this is the best way to pair the winters so far.
   var plans: List<List<Pairing>> = [[]]
@@ -141,11 +152,24 @@ fn match_winters(core: Core, marks: Marks) -> List<Pairing> {
 
     // The winter above can always keep to its own year, so each choice has a plan to follow.
     invariant any plan in plans { ends_above(plan, core.layers[age].top) }
+    invariant every rival: List<Pairing> {
+      if is_plan(rival, age, core, marks) { is_equaled(rival, plans) }
+    }
 
     options = choices(core, marks, winter)
     prove every choice in options { winter.top <= choice.depth() }
     prove any choice in options { choice.depth() < winter.bottom }
-    plans = extended(plans, options)
+    longer = extended(plans, options)
+    prove every rival: List<Pairing> {
+      if is_plan(rival, age + 1, core, marks) { is_equaled(rival, longer) }
+    } by {
+      prove is_plan(rival[..age], age, core, marks)
+      prove is_equaled(rival[..age], plans)
+      prove options.has(rival[age]) and ends_above(rival[..age], rival[age].depth())
+      no_rival_gains(rival, plans, longer)
+    }
+
+    plans = longer
   }
 
   best_plan(plans)
@@ -189,9 +213,44 @@ fn extended(plans: [List<Pairing>], options: [Pairing]) -> List<List<Pairing>> {
     }
   }
 
+  claim every choice in options { has_best_ending(result, plans, choice) }
+
   options.map(
     choice => best_plan(plans.filter(plan => ends_above(plan, choice.depth()))) + [choice]
   )
+}
+
+spec fn has_best_ending(longer: [List<Pairing>], plans: [List<Pairing>], choice: Pairing) -> Bool {
+  any best in plans {
+    longer.has(best + [choice]) and every plan in plans {
+      if ends_above(plan, choice.depth()) { faults(best) <= faults(plan) }
+    }
+  }
+}
+
+// One of the plans ends as the rival does, and costs no more.
+spec fn is_equaled(rival: [Pairing], plans: [List<Pairing>]) -> Bool {
+  any plan in plans {
+    plan.last() == rival.last() and faults(plan) <= faults(rival)
+  }
+}
+
+// A choice adds the same cost to any plan, so a rival that was behind stays behind.
+proof fn no_rival_gains(rival: [Pairing], plans: [List<Pairing>], longer: [List<Pairing>]) {
+  require not rival.is_empty()
+
+  spec start = rival[..rival.size - 1]
+  spec choice = rival[rival.size - 1]
+
+  require is_equaled(start, plans) and ends_above(start, choice.depth())
+  require has_best_ending(longer, plans, choice)
+
+  claim is_equaled(rival, longer)
+
+  prove rival == start + [choice]
+  prove every plan in plans {
+    if faults(plan) <= faults(start) { faults(plan + [choice]) <= faults(rival) }
+  }
 }
 
 fn ends_above(plan: [Pairing], depth: Int) -> Bool {
@@ -201,14 +260,29 @@ fn ends_above(plan: [Pairing], depth: Int) -> Bool {
 fn best_plan(plans: [List<Pairing>]) -> List<Pairing> {
   proved require not plans.is_empty()
 
+  claim plans.has(result) and every plan in plans { faults(result) <= faults(plan) }
+
   plans.min_by(plan => cost(plan)) else panic("there's a plan")
 }
 
 // The fewest missed winters come first, then the fewest doubtful marks, and then the nearest marks.
-fn cost(plan: [Pairing]) -> (Int, Int, Int) {
+spec fn faults(plan: [Pairing]) -> (Int, Int, Int) {
   (
     plan.count(pairing => pairing is :missed(_)),
-    plan.count(pairing => pairing.is_half()),
+    plan.count(pairing => pairing is :half_missed(_, _)),
+    plan.sum(pairing => match pairing {
+      :matched(mark, winter) | :half_missed(mark, winter) => (mark - winter.midwinter()).abs()
+      else => 0
+    }),
+  )
+}
+
+fn cost(plan: [Pairing]) -> (Int, Int, Int) {
+  claim result == faults(plan)
+
+  (
+    plan.count(pairing => pairing is :missed(_)),
+    plan.count(pairing => pairing is :half_missed(_, _)),
     plan.sum(pairing => pairing.distance_from_middle()),
   )
 }
@@ -294,4 +368,25 @@ proof fn counts_agree(pairings: [Pairing], mark: Int, winter: Layer) {
     == pairings.filter_map(pairing => pairing.winter()).count(other => other == winter)
 
   if not pairings.is_empty() { counts_agree(pairings[..pairings.size - 1], mark, winter) }
+}
+
+// However thin the years are, no winter takes the one mark that was aimed at another.
+pub proof fn no_aimed_winter_is_missed(core: Core, marks: Marks) {
+  require marks.depths.size == core.ash_age
+  require every age, mark in marks.depths { is_aimed_at(mark, core.layers[age], core) }
+  claim every pairing in align(core, marks) { pairing is not :missed(_) }
+
+  spec meant =
+    range_list(0, core.ash_age).map(age => paired(marks, marks.depths[age], core.layers[age]))
+  prove every age, mark in marks.depths {
+    every other, winter in core.layers {
+      if winter.is_cold_at(mark) { other == age }
+    }
+  }
+
+  prove every age, pairing in meant { is_choice(pairing, core.layers[age], core, marks) }
+  prove is_plan(meant, core.ash_age, core, marks)
+  prove faults(meant).0 == 0
+  prove faults(match_winters(core, marks)).0 == 0
+  prove every pairing in with_winters(align(core, marks)) { pairing is not :missed(_) }
 }

@@ -1,6 +1,9 @@
 // Dates the ash from someone's marks, and accounts for each year by which they're out.
 import fields
-import ./alignment { Pairing, align, are_in_order, extra_marks, missed_winters, winters_found }
+import ./alignment {
+  Pairing, align, are_in_order, extra_marks, missed_winters, no_aimed_winter_is_missed,
+  nothing_is_matched_twice, winters_found,
+}
 import ./core { Core, Layer, drilling_year, year_at }
 import ./marks { Marks }
 import ./years { Years, half }
@@ -112,10 +115,14 @@ pub fn date_ash(core: Core, marks: Marks) -> Dating {
   }
 }
 
-// One sure mark anywhere on each winter above the ash, and no others, is a perfect count.
+// One sure mark on or just beside each winter above the ash, and no others, is a perfect count.
 pub proof fn one_mark_on_each_winter_is_perfect(core: Core, marks: Marks) {
   require marks.depths.size == core.ash_age and marks.doubtful().is_empty()
-  require every age, mark in marks.depths { core.layers[age].is_cold_at(mark) }
+  require every age, mark in marks.depths {
+    core.layers[age].is_cold_at(mark)
+      or (core.is_near_miss(mark, core.layers[age]) and mark < core.ash_depth())
+  }
+
   claim date_ash(core, marks).slips.is_empty() and date_ash(core, marks).error() == 0
 
   spec dating = date_ash(core, marks)
@@ -123,10 +130,7 @@ pub proof fn one_mark_on_each_winter_is_perfect(core: Core, marks: Marks) {
   prove marks.above(core.ash_depth()).depths == marks.depths
   prove dating.true_age == core.ash_age
   prove dating.error() == 0
-  prove every pairing in dating.pairings {
-    if pairing is :missed(winter) { core.layers[..core.ash_age].has(winter) }
-  }
-
+  no_aimed_winter_is_missed(core, marks.above(core.ash_depth()))
   prove every pairing in dating.pairings { pairing is not :missed(_) }
   sure_marks_make_no_halves(core, marks)
   prove every pairing in dating.pairings { not pairing.is_half() }
@@ -135,8 +139,8 @@ pub proof fn one_mark_on_each_winter_is_perfect(core: Core, marks: Marks) {
   prove every pairing in dating.pairings { pairing is :matched(_, _) }
 }
 
-// If every sure mark matches a winter, and every winter has a mark, the true age is within the
-// margin, and the count is called sound.
+// If every sure mark matches a winter, and every winter has a mark or forgives one, the true age is
+// within the margin, and the count is called sound.
 pub proof fn the_margin_covers_an_honest_count(core: Core, marks: Marks) {
   spec dating = date_ash(core, marks)
 
@@ -146,7 +150,7 @@ pub proof fn the_margin_covers_an_honest_count(core: Core, marks: Marks) {
   }
 
   require every winter in core.layers[..core.ash_age] {
-    any mark in marks.depths { winter.is_cold_at(mark) }
+    (any mark in marks.depths { winter.is_cold_at(mark) }) or is_found(winter, dating.pairings)
   }
 
   claim dating.is_within_margin() and dating.standing() == :sound
@@ -158,7 +162,13 @@ pub proof fn the_margin_covers_an_honest_count(core: Core, marks: Marks) {
   spec counted = marks.above(core.ash_depth())
   prove every winter in core.layers[..core.ash_age] { winter.bottom <= core.ash_depth() }
   prove every winter in core.layers[..core.ash_age] {
-    any mark in counted.depths { winter.is_cold_at(mark) }
+    (any mark in counted.depths { winter.is_cold_at(mark) }) or is_found(winter, dating.pairings)
+  }
+
+  prove every pairing in dating.pairings {
+    if pairing is :missed(winter) { not is_found(winter, dating.pairings) }
+  } by {
+    nothing_is_matched_twice(core, counted, 0, pairing.winter() else core.layers[0])
   }
 
   prove every pairing in dating.pairings { pairing is not :missed(_) }
@@ -175,6 +185,10 @@ pub proof fn the_margin_covers_an_honest_count(core: Core, marks: Marks) {
   }
 
   prove every pairing in dating.pairings { pairing is not :extra(_) }
+}
+
+spec fn is_found(winter: Layer, pairings: [Pairing]) -> Bool {
+  any pairing in pairings { pairing.winter() == winter and pairing.mark() is not none }
 }
 
 // Without doubt there are no halves and no margin, and each mark counts one.
