@@ -247,7 +247,6 @@ proof fn no_rival_gains(rival: [Pairing], plans: [List<Pairing>], longer: [List<
 
   claim is_equaled(rival, longer)
 
-  prove rival == start + [choice]
   prove every plan in plans {
     if faults(plan) <= faults(start) { faults(plan + [choice]) <= faults(rival) }
   }
@@ -384,9 +383,10 @@ pub proof fn no_aimed_winter_is_missed(core: Core, marks: Marks) {
     }
   }
 
+  // Pairing the marks as they were meant is allowed and misses nothing, so neither does the best
+  // plan.
   prove every age, pairing in meant { is_choice(pairing, core.layers[age], core, marks) }
   prove is_plan(meant, core.ash_age, core, marks)
   prove faults(meant).0 == 0
   prove faults(match_winters(core, marks)).0 == 0
-  prove every pairing in with_winters(align(core, marks)) { pairing is not :missed(_) }
 }

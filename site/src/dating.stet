@@ -180,6 +180,7 @@ pub proof fn the_margin_covers_an_honest_count(core: Core, marks: Marks) {
     if pairing is :extra(mark) { marks.depths.has(mark) and not marks.is_doubtful(mark) }
   }
 
+  // A mark has only one pairing, so one that's matched isn't extra too.
   prove every one in dating.pairings {
     every other in dating.pairings { one.depth() != other.depth() or one == other }
   }
