@@ -42,9 +42,10 @@ The brief leaves a few things open, which are settled like this:
   mark in clear summer ice that's no more than 5 mm above or below that part. So a cold part from
   1460 to 1483 mm forgives marks from 1455 to 1488 mm, however they were made. A mark in a summer
   with a melt or bubbles is never forgiven, and nor is one in another winter's cold part.
-- A winter may have several near misses, and a mark in a thin summer may be near two winters. They're
-  paired, in order of depth, so that the most winters are matched. Then the most sure marks are, and
-  then the marks are nearest to their bands' middles in all. The upper mark or winter wins a tie.
+- A winter may have several near misses, and a mark in a thin summer may be near two winters. They
+  are paired in order of depth, in the way that matches the most winters, then uses the most sure
+  marks, and then has its marks nearest to their bands' middles in all. The upper mark or winter
+  wins a tie.
 - A forgiven mark stays where it was put, and nothing shows that it will be forgiven until the
   dating. If it's sure, it's a match like any other. If it's doubtful, its winter is half missed at
   the mark's depth, with the winter's own year and cause. Counts that were dated earlier follow this
@@ -109,14 +110,15 @@ The brief leaves a few things open, which are settled like this:
 | Rule | In site/src |
 |-|-|
 | Each mark matches at most one winter, and each winter at most one mark. Every other mark is extra or half extra, and every other winter is missed. | alignment.stet |
-| A mark only matches in the cold part of a year, and a winter with a mark there is never called missed. Of several, a sure one matches before any doubtful one, then the nearest to its middle, and the upper one wins a tie. Just the doubtful marks are half missed or half extra. | alignment.stet |
+| A winter with a mark in its cold part is matched by a mark there, whatever is beside it. Of several, a sure one matches before any doubtful one, then the nearest to its middle, and the upper one wins a tie. Just the doubtful marks are half missed or half extra. | alignment.stet |
+| Any other winter above the ash can only match a mark in clear summer ice within 5 mm of its cold part. No other way of pairing those in order of depth matches more winters, or as many with more sure marks, or failing that has its marks nearer to their bands' middles in all. | alignment.stet, core.stet |
 | Above the ash, a sure mark counts 1, and a doubtful one adds ½ to both the count and the margin. The dating error, which is that count less the winters above the ash, equals extra marks minus missed winters exactly, with each half slip as ½. | dating.stet |
-| If every sure mark matches a winter, and every winter above the ash has a mark, the true age is within the margin. | dating.stet |
+| If every sure mark matches a winter, and every winter above the ash has a mark in its cold part or forgives one, the true age is within the margin. | dating.stet |
 | A count is sound just when it has no whole slip, and the true age is then within its margin. Any other is lucky just when the true age is within its margin. | dating.stet |
 | With no doubtful marks, each mark above the ash counts 1, and there's no margin and no half slip. | dating.stet |
-| There's one slip for each extra mark and each missed winter, whole or half, at its depth and with its layer's year, and they're in order of depth. At every slip, the running error is the extra marks less the missed winters so far, and the running margin is ½ for each half slip so far. They end at the dating error and the count's margin. | dating.stet |
-| Each slip's cause is true of the ice at its depth, and a missed winter that's faint is always called faint. | dating.stet |
-| One sure mark anywhere on each winter above the ash, and no others, is a perfect count. | dating.stet |
+| There's one slip for each extra mark and each missed winter, whole or half, at its depth, and they're in order of depth. At every slip, the running error is the extra marks less the missed winters so far, and the running margin is ½ for each half slip so far. They end at the dating error and the count's margin. | dating.stet |
+| An extra mark's year and cause are true of the ice at its depth. A missed or half missed winter's are true of that winter, and one that's faint is always called faint. | dating.stet |
+| One sure mark for each winter above the ash, and no others, is a perfect count. Each can be anywhere in its winter's cold part, or in clear summer ice above the ash within 5 mm of it. | dating.stet |
 | The layers run from the surface with no gaps, each is at least 12 mm thick, and its cold part is its lower six tenths, to the millimeter. At least five winters lie above the ash. | core.stet |
 | However the lens has been resized, panned or zoomed, nine doublings bring it to 2 pixels to a millimeter, and it can zoom in until then. There, centering on any winter shows it, and its year spans 24 pixels, to within a millionth of one. This covers windows from 160 to 100,000 pixels wide. | lens.stet |
 | Marks stay in order and distinct. Adding, removing or moving one leaves the rest alone, and one that's moved onto another stays where it was. None of those changes a mark's doubt, and a switch changes only one's. | marks.stet |
@@ -144,8 +146,11 @@ return. They stop short of the handlers that call them, and of all that's drawn.
   taps, and which flag is pressed. So it's only tested that the pace of tapping doesn't matter.
 - Telling a drag from a tap, and where a mark goes if the lens moves during its drag.
 - That a tap makes a mark when it, or any earlier mark, is off the middle of a band.
-- That a count with no doubtful marks gets the same figures, slips and verdict as before there was
-  doubt. A checksum pins those of 400 counts.
+- That a count with no forgiven mark gets the same slips and verdict as before there was
+  forgiveness, and one with no doubtful marks either, as before there was doubt. Checksums pin those
+  of 400 counts each.
+- Who wins a tie between near misses, that pairing them out of order would do no better, and that a
+  missed winter never has an extra mark that it could forgive.
 - How halves are written, the words of the verdict and the logbook, and the tally's range of years.
 - That the Doubt button, D, Space and a tap on a flag each reach the right rule, that a dated count
   refuses them, and where Next doubt starts from.
