@@ -109,33 +109,41 @@ The brief leaves a few things open, which are settled like this:
 
 | Rule | In site/src |
 |-|-|
-| Each mark matches at most one winter, and each winter at most one mark. Every other mark is extra or half extra, and every other winter is missed. | alignment.stet |
-| A winter with a mark in its cold part is matched by a mark there, whatever is beside it. Of several, a sure one matches before any doubtful one, then the nearest to its middle, and the upper one wins a tie. Just the doubtful marks are half missed or half extra. | alignment.stet |
-| Any other winter above the ash can only match a mark in clear summer ice within 5 mm of its cold part. No other way of pairing those in order of depth matches more winters, or as many with more sure marks, or failing that has its marks nearer to their bands' middles in all. | alignment.stet, core.stet |
-| Above the ash, a sure mark counts 1, and a doubtful one adds ½ to both the count and the margin. The dating error, which is that count less the winters above the ash, equals extra marks minus missed winters exactly, with each half slip as ½. | dating.stet |
+| Each mark matches at most one winter, and each winter at most one mark. Every other mark is extra, and every other winter above the ash is missed. A doubtful mark is always half a slip, and a sure one never is. | alignment.stet |
+| A winter above the ash with a mark in its cold part is matched by a mark there. Of several, a sure one comes first, then the nearest to its middle, and then the upper. | alignment.stet |
+| Any other winter can only match a near miss, which is a mark in clear summer ice within 5 mm of its cold part. | alignment.stet, core.stet |
+| Near misses are paired in order of depth, so as to match the most winters, then use the most sure marks, and then be nearest to their bands' middles in all. | alignment.stet |
+| Above the ash, a sure mark counts 1, and a doubtful one adds ½ to both the count and the margin. With no doubtful marks, there's no margin. | dating.stet |
+| The dating error is the count less the winters above the ash. It equals extra marks minus missed winters exactly, with each half slip as ½. | dating.stet |
 | If every sure mark matches a winter, and every winter above the ash has a mark in its cold part or forgives one, the true age is within the margin. | dating.stet |
 | A count is sound just when it has no whole slip, and the true age is then within its margin. Any other is lucky just when the true age is within its margin. | dating.stet |
-| With no doubtful marks, each mark above the ash counts 1, and there's no margin and no half slip. | dating.stet |
-| There's one slip for each extra mark and each missed winter, whole or half, at its depth, and they're in order of depth. At every slip, the running error is the extra marks less the missed winters so far, and the running margin is ½ for each half slip so far. They end at the dating error and the count's margin. | dating.stet |
-| An extra mark's year and cause are true of the ice at its depth. A missed or half missed winter's are true of that winter, and one that's faint is always called faint. | dating.stet |
-| One sure mark for each winter above the ash, and no others, is a perfect count. Each can be anywhere in its winter's cold part, or in clear summer ice above the ash within 5 mm of it. | dating.stet |
-| The layers run from the surface with no gaps, each is at least 12 mm thick, and its cold part is its lower six tenths, to the millimeter. At least five winters lie above the ash. | core.stet |
-| However the lens has been resized, panned or zoomed, nine doublings bring it to 2 pixels to a millimeter, and it can zoom in until then. There, centering on any winter shows it, and its year spans 24 pixels, to within a millionth of one. This covers windows from 160 to 100,000 pixels wide. | lens.stet |
-| Marks stay in order and distinct. Adding, removing or moving one leaves the rest alone, and one that's moved onto another stays where it was. None of those changes a mark's doubt, and a switch changes only one's. | marks.stet |
+| Each extra mark and each missed winter, whole or half, is one slip, and the slips are in order of depth. | dating.stet |
+| At each slip, the error so far is the extra marks less the missed winters down to there, and the margin so far is ½ for each half slip. The last slip has the whole count's error and margin. | dating.stet |
+| An extra mark has the year and cause of the ice at its depth. A missed or half missed winter has its own, and one that's faint is always called faint. | dating.stet |
+| One sure mark for each winter above the ash, and no others, is a perfect count. Each can be anywhere in its winter's cold part, or be a near miss above the ash. | dating.stet |
+| The layers run from the surface with no gaps. Each is at least 12 mm thick, and its cold part is its lower six tenths, to the millimeter. At least five winters lie above the ash. | core.stet |
+| From any view, zooming in nine times reaches full magnification. There, any winter can be brought into view, and its year is at least 24 pixels wide, but for rounding. This covers windows from 160 to 100,000 pixels wide. | lens.stet |
+| No two marks share a depth. Adding, removing or moving one leaves the rest alone, and one that's dropped on another stays where it was. Only a switch changes a mark's doubt, and only that mark's. | marks.stet |
 | The next doubt after a depth is the nearest doubtful mark below it, or else the top one. | marks.stet |
-| A dragged mark ends between the surface and the ash. While the lens stays still, it moves as far as the pointer, to the nearest millimeter, until one of those stops it. It then never moves against the drag, and where its flag is held makes no difference. This covers a pointer within 100,000 pixels of the table's left edge. | grip.stet |
-| Starting with no marks, and with Doubt off, aiming once at the middle of each winter above the ash gives a perfect count, in any order and at any magnification. | aim.stet |
-| With Doubt off, aiming exactly at a mark removes it and no other. Aiming at the middle of one band, true or false, never removes the mark at the middle of another. | aim.stet |
-| Wherever it's aimed, a tap on the ice removes at most one mark, which is within its reach. It makes none but at that depth, and none below the ash. Which mark it picks doesn't depend on which bands are winters. | aim.stet |
-| With Doubt on, a tap on the ice loses no mark. It switches just the one that it would have removed, and makes just the one that it would have made, as doubtful. With Doubt off, it changes no mark's doubt, and makes only sure ones. | aim.stet |
-| Writing one core's entry in the notebook keeps every other core's, and an entry gives back just those of its marks that lie between the surface and the ash, each with the doubt that it was written with. | notebook.stet |
-| An entry is written if the one that it's meant to replace is unchanged, and no other count is ever replaced. | notebook.stet |
-| Clear and Count it again store nothing but the wipe itself and Bring them back. A count is only passed to the wipe after a yes to a question about that same count. | app.stet, desk.stet |
+| A dragged mark ends between the surface and the ash. Unless one of those stops it or the ice moves, it goes the same way and as far as the pointer, to the nearest millimeter, wherever its flag is held. This covers a pointer within 100,000 pixels of the ice's left edge. | grip.stet |
+| Starting with no marks, and with Doubt off, tapping the exact middle of each winter above the ash once gives a perfect count, in any order and at any magnification. | aim.stet |
+| With Doubt off, a tap exactly on a mark removes it and no other. A tap on the exact middle of one band, true or false, never removes a mark from the exact middle of another. | aim.stet |
+| A tap on the ice removes at most one mark, which is within its reach. It only makes one where it lands, and never below the ash. Which mark it picks doesn't give away which bands are winters. | aim.stet |
+| With Doubt on, a tap on the ice loses no mark. It switches the one that it would have removed, or makes a doubtful one where it would have made a sure one. With Doubt off, it changes no mark's doubt, and makes only sure ones. | aim.stet |
+| Saving one core's count leaves every other core's alone. A saved count gives back just its marks between the surface and the ash, each with its doubt. | notebook.stet |
+| A save goes ahead just when the count that it's meant to replace hasn't changed. | notebook.stet |
+| Clear and Count it again only wipe a count after a yes to a question about that count. They save nothing else, unless it's by Bring them back. | app.stet, desk.stet |
 | Given the cores that have been used, a new one is none of them, unless its site has no other. | sites.stet |
 | The code in a link reads back as the same site and number. | sites.stet |
 
-Apart from the one about wiping, the proofs are about plain functions, and only cover calls that
-return. They stop short of the handlers that call them, and of all that's drawn.
+**Where the proofs stop:**
+
+- They cover the rules, and not what's drawn. Apart from the question before a wipe, they don't show
+  that a button, a key or a gesture reaches the right rule. Nor do they rule out a crash or a hang.
+- "Exact middle" means to the millimeter. If a mark is off its band's middle, a tap on the next band
+  may remove it and make none. That can happen to a mark that would have been forgiven.
+- The rules about saving cover the counts that the page has read and hands to the browser. They don't
+  show that the browser keeps them, and an entry that can't be read is left out of the next save.
 
 **Only tested:**
 
@@ -144,8 +152,8 @@ return. They stop short of the handlers that call them, and of all that's drawn.
   old link and an old save in the browser.
 - How far a mark reaches, turning a pointer's place into a depth, telling a double tap from two
   taps, and which flag is pressed. So it's only tested that the pace of tapping doesn't matter.
-- Telling a drag from a tap, and where a mark goes if the lens moves during its drag.
-- That a tap makes a mark when it, or any earlier mark, is off the middle of a band.
+- Telling a drag from a tap, and where a mark goes if the ice moves during its drag.
+- Whether a tap makes a mark when it, or any earlier mark, is off the middle of a band.
 - That a count with no forgiven mark gets the same slips and verdict as before there was
   forgiveness, and one with no doubtful marks either, as before there was doubt. Checksums pin those
   of 400 counts each.
@@ -159,7 +167,7 @@ return. They stop short of the handlers that call them, and of all that's drawn.
   and that New core treats all those in the logbook as used.
 - The words of the question before a wipe, its keys, double presses on it, and that Keep them leaves
   Undo and the report alone.
-- That the buttons, keys and gestures give the lens sensible numbers, and that each winter is
+- That the buttons, keys and gestures scroll and magnify by sensible amounts, and that each winter is
   cloudier than the ice beside it. Both are tried on samples of the cores.
 - The years on the flags and under the ice, the ash's tag, the rulers and the chart's axes. Tests
   read back their words and places, and look for the real pen's ink on a flag and on the axis.
