@@ -1,10 +1,10 @@
 import json
 import random
-import test_tabs { css, open_blank_tab, open_tab, wait }
+import test_tabs { BrowserTab, css, open_blank_tab, open_tab, wait }
 import ./core { drill }
 import ./helpers {
   count_carelessly, drawn_marks, first_winters, mark, open_phone, saved_marks, store_count, table,
-  text_of, wipe_by,
+  text_of, wipe_by, x_of,
 }
 
 with test_tabs
@@ -247,6 +247,52 @@ test "Bring them back, pressed while Clear's question is open, follows its answe
   was_asked = tab.is_visible("Replace them")
   if was_asked { tab.click("Replace them") }
   expect text_of(tab, ".sum dd") == "4 | 2 | +2" and was_asked != is_wiped
+}
+
+const old_count = Entry { label: first_label, marks: [120, 303, 430], is_dated: true }
+
+fn bring_back_while_asked_about_dating() -> BrowserTab {
+  tab = open_tab("/")
+  mark(tab, old_count.marks)
+  for button in ["Date the ash", "Date it anyway"] { tab.click(button) }
+  wipe_by(tab, "Count it again")
+  mark(tab, [120])
+  for button in ["Date the ash", "Bring them back"] { tab.click(button) }
+  tab
+}
+
+test "Replace them replaces a count that was dated while Bring them back waited" {
+  (answer, kept) = each(("Replace them", 3), ("Keep them", 1))
+  tab = bring_back_while_asked_about_dating()
+  tab.click("Date it anyway")
+  wait(1s)
+  tab.click(answer)
+  expect not tab.is_visible(css(".toast"))
+  tab.reload()
+  expect saved_marks(tab) == old_count.marks[..kept] and tab.is_visible(css("#verdict"))
+}
+
+test "another tab's mark still stops a Replace them that had to wait its turn" {
+  tab = bring_back_while_asked_about_dating()
+  tab.click("Keep counting")
+  mark(open_tab("/"), [576])
+  tab.click("Replace them")
+  expect tab.is_visible(not_replaced)
+  expect saved_marks(tab) == [120, 576] and not tab.is_visible(css("#verdict"))
+}
+
+test "a flag that's let go behind a question doesn't spoil its answer" {
+  tab = open_tab("/")
+  count_carelessly(tab)
+  wipe_by(tab, "Count it again")
+  mark(tab, [126])
+  tab.point_at(table, x_of(126), 20.0)
+  tab.pointer_down()
+  tab.point_at(table, x_of(200), 20.0)
+  tab.press_in("Bring them back", "enter")
+  tab.pointer_up()
+  tab.click("Replace them")
+  expect text_of(tab, ".sum dd") == "4 | 2 | +2" and not tab.is_visible(not_replaced)
 }
 
 test "agreeing to replace some marks doesn't replace those that another tab adds meanwhile" {
