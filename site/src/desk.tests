@@ -3,8 +3,8 @@ import random
 import test_tabs { BrowserTab, css, open_blank_tab, open_tab, wait }
 import ./core { drill }
 import ./helpers {
-  count_carelessly, drawn_marks, first_winters, mark, open_phone, saved_marks, store_count, table,
-  text_of, wipe_by, x_of,
+  count_carelessly, drawn_marks, first_winters, mark, open_phone, saved_marks, store, store_count,
+  table, text_of, wipe_by, x_of,
 }
 
 with test_tabs
@@ -293,6 +293,87 @@ test "a flag that's let go behind a question doesn't spoil its answer" {
   tab.pointer_up()
   tab.click("Replace them")
   expect text_of(tab, ".sum dd") == "4 | 2 | +2" and not tab.is_visible(not_replaced)
+}
+
+// What someone can ask for, and the question that it leads to.
+table Wish   | button: Str       | question: Str | yes: Str         | no: Str {
+  date       | "Date the ash"    | "Date"        | "Date it anyway" | "Keep counting"
+  clear      | "Clear"           | "Wipe"        | "Wipe them"      | "Keep them"
+  recount    | "Count it again"  | "Wipe"        | "Wipe them"      | "Keep them"
+  bring_back | "Bring them back" | "Replace"     | "Replace them"   | "Keep them"
+}
+
+const oldest_notice = css(".toast:last-of-type button", showing: "Bring them back")
+
+fn stored_count(tab: BrowserTab) -> Entry {
+  json.decode<Notebook>(tab.stored(:local, "notebook") else `{}`).entry(first_label)
+}
+
+// Each wish is pressed before any is answered, and they should go as if they'd come one at a time.
+test "with one tab, every answer does what its question says, however the questions overlap" {
+  set_time_limit(240s)
+  first = each(Wish.all)
+  wishes = [first, :bring_back, :bring_back]
+  tab = open_tab("/")
+  for answers in 0..8 {
+    var wiped = List<Entry>()
+    for turn, wish in wishes {
+      if wish != :bring_back { continue }
+      wiped.push(Entry { label: first_label, marks: [200 + turn], is_dated: true })
+      store(tab, wiped[wiped.size - 1..])
+      wipe_by(tab, "Count it again")
+    }
+
+    var count = Entry { label: first_label, marks: [126, 303], is_dated: first == :recount }
+    store(tab, [count])
+    for wish in wishes {
+      tab.click(if wish == :bring_back { oldest_notice } else { wish.button })
+    }
+
+    for turn, wish in wishes {
+      granted = match wish {
+        :date => Entry { ..count, is_dated: true }
+        :clear | :recount => Entry { label: first_label }
+        :bring_back => wiped.remove(0)
+      }
+
+      if count.is_blank() {
+        count = granted
+        continue
+      }
+
+      expect tab.name_of(css("dialog")).starts_with(wish.question) and stored_count(tab) == count
+      is_yes = (answers >> turn) & 1 == 1
+      wait(1s)
+      tab.click(if is_yes { wish.yes } else { wish.no })
+      if is_yes { count = granted }
+    }
+
+    expect stored_count(tab) == count and not tab.is_visible(css("dialog"))
+    expect not tab.has_text(css("body"), "another tab")
+    tab.reload()
+  }
+}
+
+test "a count on another core comes back at once, unless it has to wait its turn to ask" {
+  is_marked_since = each(false, true)
+  since = Entry { label: first_label, marks: [576] }
+  other = Entry { label: Label { site: :thaw, number: 412 }, marks: [200] }
+  tab = open_tab("/")
+  store(tab, [other, old_count])
+  wipe_by(tab, "Count it again")
+  for button in ["Logbook", "Thaw Saddle, core 412", "Date the ash"] { tab.click(button) }
+  if is_marked_since { store(tab, [other, since]) }
+  tab.click("Bring them back")
+  if is_marked_since {
+    // Another tab's work is no reason to refuse, if it came before the question did.
+    store(tab, [other, Entry { ..since, marks: [576, 686] }])
+    tab.click("Date it anyway")
+    wait(1s)
+    tab.click("Replace them")
+  }
+
+  expect stored_count(tab) == old_count
 }
 
 test "agreeing to replace some marks doesn't replace those that another tab adds meanwhile" {

@@ -40,10 +40,13 @@ pub fn drawn_marks(tab: BrowserTab, depths: [Int]) -> List<Int> {
 
 pub const first_winters = first_core.layers[..first_core.ash_age].map(layer => layer.midwinter())
 
+pub fn store(tab: BrowserTab, entries: [Entry], is_heard: Bool = true) {
+  tab.store(:local, "notebook", json.encode(Notebook { entries }), is_heard: is_heard)
+}
+
 // Puts marks on the first core as another tab would, which is quicker than clicking.
 pub fn store_count(tab: BrowserTab, marks: [Int], doubts: [Int] = [], is_heard: Bool = true) {
-  saved = Notebook { entries: [Entry { label: first_core.label, marks, doubts }] }
-  tab.store(:local, "notebook", json.encode(saved), is_heard: is_heard)
+  store(tab, [Entry { label: first_core.label, marks, doubts }], is_heard: is_heard)
 }
 
 // Stores a whole count. There's a doubtful mark at each of `doubting`, on a winter or not.

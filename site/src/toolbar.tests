@@ -2,7 +2,7 @@ import json
 import test_tabs { BrowserTab, css, open_blank_tab, open_tab, wait }
 import ./helpers {
   click_at, drawn_marks, first_core, mark, mark_first_core, open_phone, saved_doubts, saved_marks,
-  store_count, text_of, whole_x, wipe_by,
+  store, store_count, text_of, whole_x, wipe_by,
 }
 import ./notebook { Entry, Notebook }
 import ./sites { Label }
@@ -20,10 +20,6 @@ table Wiper   | button: Str      | is_dated: Bool {
 // A count that the button can be pressed on.
 fn Wiper.count(self) -> Entry {
   Entry { label: first_core.label, marks: [126, 303], is_dated: @is_dated }
-}
-
-fn store(tab: BrowserTab, entries: [Entry], is_heard: Bool = true) {
-  tab.store(:local, "notebook", json.encode(Notebook { entries }), is_heard: is_heard)
 }
 
 fn stored(tab: BrowserTab) -> List<Entry> {
