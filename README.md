@@ -98,8 +98,12 @@ The brief leaves a few things open, which are settled like this:
   and the page says why, as it does for Date it anyway and Replace them. One that was changed and
   then put back is still the same count.
 - Undo brings back what Clear wiped, until a reload or a change of core. After Count it again, Bring
-  them back is offered for ten seconds. If that's pressed during a question about wiping the same
-  core, it waits for the answer.
+  them back is offered for ten seconds.
+- **Questions take turns.** If Bring them back is pressed during one, it waits for the answer, and
+  then asks about the count that's there, dated or not. It only goes ahead at once if the question
+  is about another core, and its own has no count to replace.
+- A tab doesn't change a count while it's asking about it. So a flag that's let go behind the
+  question goes back to where it was.
 - A save replaces only the count that the person saw. So bringing back a wiped count asks first if
   there are new marks, and a click in a tab that's out of date just brings it up to date.
 - A tab loses its Undo when another changes the marks on the same core.
@@ -165,6 +169,8 @@ The brief leaves a few things open, which are settled like this:
 - Just where in its cold part a winter's middle lies.
 - Reading the saved text, Undo and Redo, that each save or wipe names the count that the person saw,
   and that New core treats all those in the logbook as used.
+- That with one tab open, every answer does what its question says and no other tab is blamed. Each
+  kind of question is overlapped with two notices' Bring them back, for every run of answers.
 - The words of the question before a wipe, its keys, double presses on it, and that Keep them leaves
   Undo and the report alone.
 - That the buttons, keys and gestures scroll and magnify by sensible amounts, and that each winter is

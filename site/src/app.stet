@@ -19,6 +19,9 @@ claim before desk.wipe(count) {
   desk.agrees_to_lose(count) returned true and dialog.confirm returned true
 }
 
+// Every question is put by `ask`, so that the page knows when one is open.
+claim never uses dialog.confirm except [desk.ask]
+
 // Nothing is stored but by `save`, which only replaces the count that it's told to.
 claim never uses Storage.set except [desk.save]
 

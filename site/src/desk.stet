@@ -28,7 +28,7 @@ pub var is_doubting = false
 // The marks as this tab last left them, which is where its history leads back from.
 var own_marks = Marks()
 
-// The core whose marks the person is being asked about wiping.
+// The core that the open question is about. This tab leaves its count alone until the answer.
 var in_question: Label? = none
 
 live saved = storage.slot(
@@ -122,7 +122,8 @@ pub fn redo_change() { save_marks(it => @history.redo(edit it)) }
 fn change_marks(change: fn(edit Marks)) { save_marks(it => @history.change(edit it, change)) }
 
 fn save_marks(change: fn(edit Marks)) {
-  if @is_dated { return }
+  // A flag that was being dragged can still be let go behind a question.
+  if @is_dated or @in_question == @label { return }
   var changed = copy @marks
   change(edit changed)
   save(Entry.undated(@label, changed), over: @entry)
@@ -145,13 +146,28 @@ fn save_or_explain(changed: Entry, over: Entry, otherwise: Str) -> ignorable Boo
   is_saved
 }
 
+fn ask(
+  about: Label,
+  title: Str,
+  detail: Str = "",
+  accept: Str,
+  decline: Str,
+  is_destructive: Bool = false,
+) -> Bool {
+  @in_question = about
+  is_agreed = await dialog.confirm(title, detail, accept, decline, is_destructive)
+  @in_question = none
+  is_agreed
+}
+
 pub action hand_in() {
   skip if running
 
   asked_about = @entry
   gap = @core.ash_depth() - (@marks.depths.last() else return)
   if gap > unfinished_gap {
-    is_sure = await dialog.confirm(
+    is_sure = await ask(
+      asked_about.label,
       "Date the ash already?",
       detail: "Your marks stop {meters(F64(gap))} above it. Any winters in between will be missed.",
       accept: "Date it anyway",
@@ -188,12 +204,7 @@ pub action count_again() {
 }
 
 // Returns whether the count was wiped.
-fn wipe_if_agreed(count: Entry) -> Bool {
-  @in_question = count.label
-  is_agreed = await agrees_to_lose(count)
-  @in_question = none
-  is_agreed and wipe(count)
-}
+fn wipe_if_agreed(count: Entry) -> Bool { await agrees_to_lose(count) and wipe(count) }
 
 fn wipe(count: Entry) -> Bool {
   save_or_explain(Entry { label: count.label }, over: count, otherwise: "nothing was wiped")
@@ -201,7 +212,8 @@ fn wipe(count: Entry) -> Bool {
 
 fn agrees_to_lose(count: Entry) -> Bool {
   at_stake = count.marks_on(drill(count.label)).depths.size
-  await dialog.confirm(
+  await ask(
+    count.label,
     "Wipe {at_stake.with_noun("mark", "marks")} on {count.label.title()}?",
     accept: "Wipe them",
     decline: "Keep them",
@@ -211,10 +223,14 @@ fn agrees_to_lose(count: Entry) -> Bool {
 
 fn bring_back(wiped: Entry) {
   // A notice can be pressed during a question, whose answer decides what there is to replace.
-  await until @in_question != wiped.label
+  // There's no need to wait if that's about another core, and this one has nothing to ask about.
+  await until @in_question is none
+    or (@in_question != wiped.label and @saved.value.entry(wiped.label).is_blank())
+
   newer = @saved.value.entry(wiped.label)
   if not newer.is_blank() {
-    is_sure = await dialog.confirm(
+    is_sure = await ask(
+      wiped.label,
       "Replace your new marks?",
       detail: "The old count would wipe those that you've made since on {wiped.label.title()}.",
       accept: "Replace them",

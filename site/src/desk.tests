@@ -376,6 +376,19 @@ test "a count on another core comes back at once, unless it has to wait its turn
   expect stored_count(tab) == old_count
 }
 
+test "Back declines the open question, and Bring them back still gets its turn" {
+  tab = open_tab("/?core=thaw-412")
+  store(tab, [old_count])
+  for button in ["Logbook", "Halcyon Dome, core 1"] { tab.click(button) }
+  wipe_by(tab, "Count it again")
+  mark(tab, [120])
+  for button in ["Date the ash", "Bring them back"] { tab.click(button) }
+  tab.back()
+  expect stored_count(tab) == Entry { label: first_label, marks: [120] }
+  tab.click("Replace them")
+  expect stored_count(tab) == old_count
+}
+
 test "agreeing to replace some marks doesn't replace those that another tab adds meanwhile" {
   tab = open_tab("/")
   count_carelessly(tab)
