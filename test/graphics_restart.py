@@ -24,6 +24,7 @@ DATED = {
     "doubts": [935],
     "is_dated": True,
 }
+OTHER = {"label": {"site": "thaw", "number": 412}, "marks": [200]}
 
 
 def wait_until(what, condition, seconds=60):
@@ -101,10 +102,11 @@ class Tab:
     def expect(self, picture, what):
         wait_until(what, lambda: self.picture() == picture, seconds=5)
 
-    def restart_graphics(self):
+    def restart_graphics(self, meanwhile=lambda: None):
         self.run("""window.isRestored = false
           document.querySelector('#ice').oncontextrestored = () => isRestored = true""")
         self.call("Browser.crashGpuProcess")
+        meanwhile()
         wait_until("the browser recovered", lambda: self.run("isRestored"))
 
 
@@ -140,14 +142,41 @@ def test_a_count_in_progress(address):
 
 
 def test_a_dated_count(address):
-    other = {"label": {"site": "thaw", "number": 412}, "marks": [200]}
-    with open_tab(address, [DATED, other]) as tab:
+    with open_tab(address, [DATED, OTHER]) as tab:
         before = tab.picture()
         tab.restart_graphics()
         tab.expect(before, "the chart and the rest came back")
         tab.press("Logbook", "Thaw Saddle, core 412")
         tab.back()
         tab.expect(before, "the bands came back after another core")
+
+
+# Whatever the page drew or kept before a restart, or during one, it draws the same after it.
+def test_every_magnification_of_two_cores(address):
+    def tour():
+        pictures = []
+        for title in ["Thaw Saddle, core 412", "Halcyon Dome, core 1"]:
+            tab.press("Logbook", title, *["Zoom out"] * 3)
+            for _ in range(4):
+                pictures.append(tab.picture())
+                tab.press("Zoom in")
+        return pictures
+
+    def go_to_another_tab_and_back():
+        other = tab.call("Target.createTarget", url="about:blank")
+        time.sleep(2)
+        tab.call("Target.closeTarget", **other)
+        tab.call("Target.activateTarget", targetId=tab.id)
+
+    with open_tab(address, [DATED, OTHER]) as tab:
+        before = tour()
+        assert len(set(before)) >= 6, "The tour should show different pictures."
+        for meanwhile in [go_to_another_tab_and_back, lambda: tab.press("Zoom out", "Zoom in")]:
+            tab.press("Zoom out", "Zoom in")
+            last_seen = tab.picture()
+            tab.restart_graphics(meanwhile)
+            tab.expect(last_seen, "every canvas came back by itself")
+            assert tour() == before, "A picture isn't what it was before the restart."
 
 
 class Files(http.server.SimpleHTTPRequestHandler):
@@ -158,5 +187,5 @@ class Files(http.server.SimpleHTTPRequestHandler):
 files = functools.partial(Files, directory=os.environ["SITE"])
 with http.server.ThreadingHTTPServer(("127.0.0.1", 0), files) as server:
     threading.Thread(target=server.serve_forever, daemon=True).start()
-    for test in [test_a_count_in_progress, test_a_dated_count]:
+    for test in [test_a_count_in_progress, test_a_dated_count, test_every_magnification_of_two_cores]:
         test(f"http://127.0.0.1:{server.server_port}/")
