@@ -22,7 +22,7 @@ invented too: a real glacier takes hundreds of meters to thin as much as these d
 
     stet run --watch                 # serves the page, and needs Node 22.15 or later
     stet prove --thorough
-    stet test --thorough --scripts   # needs Chromium
+    stet test --thorough --scripts   # needs Chromium and Python 3
 
 ## Limits
 
@@ -90,6 +90,7 @@ The brief leaves a few things open, which are settled like this:
   pixels to a millimeter.
 - A train of bubbles is only a haze up to 50% magnification, which is the most that a core opens at.
   Its specks come out between there and 80%. The field guide always shows them.
+- After the browser's graphics restart, every picture comes back by itself, just as it was.
 - On a phone, each slip in the list takes two lines, under one set of headings.
 - **Clear and Count it again always ask first,** naming the core and how many marks would go. Escape
   keeps them, as does Enter pressed straight away, and keeping them changes nothing. A double click
@@ -177,6 +178,8 @@ The brief leaves a few things open, which are settled like this:
   cloudier than the ice beside it. Both are tried on samples of the cores.
 - The years on the flags and under the ice, the ash's tag, the rulers and the chart's axes. Tests
   read back their words and places, and look for the real pen's ink on a flag and on the axis.
+- That the pictures come back. test/graphics_restart.py ends Chromium's graphics process, and
+  compares every canvas before and after, on two cores and at each step of magnification.
 - All else that the page shows and does. Page tests read back its figures and lists and the pixels
   of its canvases, and try the mouse, touch, the keys, links, saving and three tabs at once.
 

@@ -62,13 +62,13 @@ class Tab:
                 return reply["result"]
 
     def run(self, script):
-        reply = self.call("Runtime.evaluate", expression=script, returnByValue=True, awaitPromise=True)
+        reply = self.call("Runtime.evaluate", expression=script, awaitPromise=True)
         assert "exceptionDetails" not in reply, reply
         return reply["result"].get("value")
 
     def visit(self, address):
         self.call("Page.navigate", url=address)
-        wait_until("the page opened", lambda: self.run("document.querySelector('#ice')?.width > 300"))
+        wait_until("it opened", lambda: self.run("document.querySelector('#ice')?.width > 300"))
 
         # Only the canvases are compared, since a button may fade or take the focus.
         self.run("""document.adoptedStyleSheets = [new CSSStyleSheet()]
@@ -78,11 +78,11 @@ class Tab:
     def press(self, *labels):
         for label in labels:
             self.run(f"""[...document.querySelectorAll('button, a')]
-              .find(it => (it.ariaLabel ?? it.textContent.trim()) == {json.dumps(label)}).click()""")
+              .find(it => (it.ariaLabel ?? it.textContent.trim()) == '{label}').click()""")
             self.let_it_draw()
 
     def back(self):
-        self.run("new Promise(done => { addEventListener('popstate', () => done()); history.back() })")
+        self.run("new Promise(done => { addEventListener('popstate', done); history.back() })")
 
     def mark(self, depth):
         y = self.run("document.querySelector('#ice').getBoundingClientRect().y") + 150
@@ -99,8 +99,21 @@ class Tab:
         self.let_it_draw()
         return self.call("Page.captureScreenshot")["data"]
 
+    # From one painting to the next, the GPU may round any color by 1 in 255, and smooth a few
+    # pixels on the rim of a bubble differently.
+    def look_alike(self, first, second):
+        both = json.dumps([first, second])
+        return first == second or self.run(f"""Promise.all({both}.map(async png => {{
+          const bytes = Uint8Array.from(atob(png), letter => letter.charCodeAt(0))
+          const image = await createImageBitmap(new Blob([bytes]))
+          const canvas = new OffscreenCanvas(image.width, image.height)
+          const pen = canvas.getContext('2d', {{ willReadFrequently: true }})
+          pen.drawImage(image, 0, 0)
+          return pen.getImageData(0, 0, image.width, image.height).data
+        }})).then(([a, b]) => a.filter((level, at) => Math.abs(level - b[at]) > 1).length <= 60)""")
+
     def expect(self, picture, what):
-        wait_until(what, lambda: self.picture() == picture, seconds=5)
+        wait_until(what, lambda: self.look_alike(self.picture(), picture), seconds=5)
 
     def restart_graphics(self, meanwhile=lambda: None):
         self.run("""window.isRestored = false
@@ -152,7 +165,7 @@ def test_a_dated_count(address):
 
 
 # Whatever the page drew or kept before a restart, or during one, it draws the same after it.
-def test_every_magnification_of_two_cores(address):
+def test_every_magnification(address):
     def tour():
         pictures = []
         for title in ["Thaw Saddle, core 412", "Halcyon Dome, core 1"]:
@@ -176,7 +189,7 @@ def test_every_magnification_of_two_cores(address):
             last_seen = tab.picture()
             tab.restart_graphics(meanwhile)
             tab.expect(last_seen, "every canvas came back by itself")
-            assert tour() == before, "A picture isn't what it was before the restart."
+            assert all(map(tab.look_alike, tour(), before)), "A picture isn't what it was before."
 
 
 class Files(http.server.SimpleHTTPRequestHandler):
@@ -187,5 +200,5 @@ class Files(http.server.SimpleHTTPRequestHandler):
 files = functools.partial(Files, directory=os.environ["SITE"])
 with http.server.ThreadingHTTPServer(("127.0.0.1", 0), files) as server:
     threading.Thread(target=server.serve_forever, daemon=True).start()
-    for test in [test_a_count_in_progress, test_a_dated_count, test_every_magnification_of_two_cores]:
+    for test in [test_a_count_in_progress, test_a_dated_count, test_every_magnification]:
         test(f"http://127.0.0.1:{server.server_port}/")

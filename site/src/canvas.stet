@@ -38,18 +38,21 @@ pub PenLettering is Lettering {
   }
 }
 
-// It's painted afresh whenever its size or its `scene` changes.
+// It's painted afresh whenever its size or its `scene` changes, and when the browser gives it back
+// blank after its graphics have restarted.
 pub view Canvas<T: Equal + Copy + Owned>(scene: T, on.paint: Surface, ...canvas) {
   var mounted: HTMLCanvasElement? = none
   var size = (0, 0)
+  var times_restored = 0
 
   fn watch(canvas: HTMLCanvasElement) {
     @mounted = canvas
     ResizeObserver(_ => @size = (canvas.client_width, canvas.client_height)).observe(canvas)
+    canvas.on_contextrestored(_ => @times_restored += 1)
   }
 
   task repaint {
-    restart on scene, @size
+    restart on scene, @size, @times_restored
 
     canvas = @mounted else return
     on.paint(wipe(canvas, F64(@size.0), F64(@size.1)) else return)

@@ -100,7 +100,10 @@ fn picture_of(tile: Tile, ice: Ice) -> OffscreenCanvas {
   if @tiles.get(tile) is some(kept) { return kept }
   if @tiles.size >= most_tiles { @tiles = Map() }
   picture = OffscreenCanvas(tile_width, tile_height)
-  pen = picture.get_context("2d") else panic("a new canvas has a 2D context")
+
+  // This keeps the tile in ordinary memory. On the GPU, a restart of the graphics would wipe it.
+  pen = picture.get_context("2d", will_read_frequently: true)
+    else panic("a new canvas has a 2D context")
   pen.put_image_data(ImageData(Uint8ClampedArray(shade(tile, ice)), tile_width), 0, 0)
   @tiles[tile] = picture
   picture
