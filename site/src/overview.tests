@@ -23,6 +23,36 @@ test "a swipe up from the strip scrolls the page, and leaves the ice where it is
   expect tab.name_of(table) == at_the_surface
 }
 
+// A finger often rolls to one side as it lands, and seldom goes straight.
+test "no swipe that's more up or down than sideways moves the ice, even for a moment" {
+  set_time_limit(120s)
+  (rise, roll) = (each(-150.0, -30.0, 150.0), each(0.0, 12.0))
+  tab = open_long_core()
+  for slant in [0.0, -0.8, 0.4] {
+    tab.scroll_by(css("h1"), 0.0, -1000.0)
+    tab.finger_down(strip, 200.0, 27.0)
+    expect tab.name_of(table) == at_the_surface
+    tab.finger_move(strip, 200.0 + roll, 27.0)
+    expect tab.name_of(table) == at_the_surface
+    tab.finger_move(strip, 200.0 + roll, 27.0 + 14.0 * rise / rise.abs())
+    tab.finger_move(strip, 200.0 + slant * rise, 27.0 + rise)
+    expect tab.name_of(table) == at_the_surface
+    tab.finger_up()
+    expect tab.name_of(table) == at_the_surface
+  }
+}
+
+test "nor does a swipe by two fingers, or a touch that's interrupted" {
+  tab = open_long_core()
+  fingers = [(1, 100.0), (2, 300.0)]
+  for (finger, x) in fingers { tab.finger_down(strip, x, 27.0, finger) }
+  for (finger, x) in fingers { tab.finger_move(strip, x, -100.0, finger) }
+  for (finger, _) in fingers { tab.finger_up(finger) }
+  tab.finger_down(strip, 330.0, 27.0)
+  tab.cancel_touch()
+  expect tab.name_of(table) == at_the_surface
+}
+
 test "a tap on the strip centers the ice there" {
   tab = open_long_core()
   tab.finger_down(strip, 330.0, 27.0)
