@@ -82,6 +82,9 @@ The brief leaves a few things open, which are settled like this:
 - A quick second click or tap is ignored if it's on the first, by that same rule. So a double tap
   makes one mark, or removes one. One that began off the ice, as in a dialog, does neither.
 - A tap on ice that's still coasting only stops it.
+- On the strip, a finger or a pen moves the ice once it has gone over 15 pixels sideways, and
+  farther that way than up or down. One that lifts within 15 pixels is a tap, and centers the ice
+  there. A swipe up or down only scrolls the page. The mouse moves the ice as it's pressed.
 - Only what's above the ash counts, and a mark below it is refused.
 - The error is the counted age less the true one, so a positive error makes the ash too old.
 - A missed winter that's faint is called "a faint winter", **even if it's squeezed too.** Any other

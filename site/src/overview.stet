@@ -8,23 +8,53 @@ import ./viewer
 
 const tick_height = 7.0
 
-pub view Overview() {
-  var is_held = false
+// In pixels. A finger can stray this far before the browser decides whether it's scrolling.
+const slack = 15.0
 
+// Where in the window a pointer was pressed. Until it's dragging, it may be a tap or a scroll.
+data Press { id: Int, x: F64, y: F64, is_dragging: Bool }
+
+var held: Press? = none
+
+pub view Overview() {
   <Canvas
     id="overview"
     role="img"
     aria-label="The whole core"
     scene={(desk.label, viewer.lens, desk.marks, desk.is_dated)}
     on.paint={paint(value)}
-    on.pointerdown={
-      @is_held = event.button == 0
-      if @is_held { jump(event) }
-    }
-    on.pointermove={if @is_held { jump(event) }}
-    on.pointerup={@is_held = false}
-    on.pointercancel={@is_held = false}
+    on.pointerdown={press(event)}
+    on.pointermove={move(event)}
+    on.pointerup={lift(event)}
+    on.pointercancel={@held = none}
   />
+}
+
+fn press(event: PointerEvent) {
+  if event.button != 0 { return }
+  can_scroll = event.touch or event.pen
+  @held = Press { id: event.id, x: event.client_x, y: event.client_y, is_dragging: not can_scroll }
+  move(event)
+}
+
+fn move(event: PointerEvent) {
+  if edit @held is some(held) and held.id == event.id {
+    (across, down) = held.distances_to(event)
+    if across > max(down, slack) { held.is_dragging = true }
+    if held.is_dragging { jump(event) }
+  }
+}
+
+fn lift(event: PointerEvent) {
+  if @held is some(held) and held.id == event.id {
+    (across, down) = held.distances_to(event)
+    if not held.is_dragging and max(across, down) <= slack { jump(event) }
+    @held = none
+  }
+}
+
+fn Press.distances_to(self, event: PointerEvent) -> (F64, F64) {
+  ((event.client_x - @x).abs(), (event.client_y - @y).abs())
 }
 
 fn jump(event: PointerEvent) {

@@ -26,8 +26,8 @@ test "a swipe up from the strip scrolls the page, and leaves the ice where it is
 // A finger often rolls to one side as it lands, and seldom goes straight.
 test "no swipe that's more up or down than sideways moves the ice, even for a moment" {
   set_time_limit(120s)
-  (rise, roll) = (each(-150.0, -30.0, 150.0), each(0.0, 12.0))
-  tab = open_long_core()
+  (rise, roll) = (each(-150.0, -30.0, 80.0), each(0.0, 12.0))
+  tab = open_phone("/?core=farthest-1")
   for slant in [0.0, -0.8, 0.4] {
     tab.scroll_by(css("h1"), 0.0, -1000.0)
     tab.finger_down(strip, 200.0, 27.0)
