@@ -256,3 +256,18 @@ test "Doubt is beside Undo, and both are on a phone's first screen" {
   (doubt, undo) = (tab.bounding_box("Doubt"), tab.bounding_box("Undo"))
   expect doubt.y == undo.y and doubt.x < undo.x and doubt.y + doubt.height <= 800.0
 }
+
+test "taps on one spot go through all 22 slips and round again" {
+  set_time_limit(120s)
+  tab = open_phone()
+  tab.resize(each(768, 320, 720, 820, 844), 1024)
+  store(tab, [Entry { label: first_core.label, marks: [126, 303, 330, 431, 641], is_dated: true }])
+  expect text_of(tab, "#slip-caption") == "22 slips to look at"
+  button = tab.bounding_box("Next slip")
+  for taps in 0..23 {
+    page = tab.bounding_box(css(".lab"))
+    tab.finger_down(css(".lab"), button.x + button.width / 2.0, button.y + 15.0 - page.y)
+    tab.finger_up()
+    expect text_of(tab, "#slip-caption").starts_with("{taps % 22 + 1} of 22 · ")
+  }
+}
