@@ -1,8 +1,8 @@
 import json
-import test_tabs { BrowserTab, css, open_blank_tab, open_tab, wait }
+import test_tabs { BoundingBox, BrowserTab, css, open_blank_tab, open_tab, wait }
 import ./helpers {
-  click_at, drawn_marks, first_core, mark, mark_first_core, open_phone, saved_doubts, saved_marks,
-  store, store_count, text_of, whole_x, wipe_by,
+  click_at, count_first_core, drawn_marks, first_core, mark, mark_first_core, open_phone,
+  saved_doubts, saved_marks, store, store_count, text_of, whole_x, wipe_by,
 }
 import ./notebook { Entry, Notebook }
 import ./sites { Label }
@@ -270,4 +270,63 @@ test "taps on one spot go through all 22 slips and round again" {
     tab.finger_up()
     expect text_of(tab, "#slip-caption").starts_with("{taps % 22 + 1} of 22 · ")
   }
+}
+
+const slip_buttons = css(`[aria-label="Previous slip"], .toolbar .primary`)
+
+// Where the buttons are on the page at each width, at which the caption has to be whole and clear.
+fn slip_buttons_by_width(tab: BrowserTab) -> List<BoundingBox> {
+  var places = List<BoundingBox>()
+  for width in 320..1250 by 31 {
+    tab.resize(width, 1100)
+    (buttons, caption) = (tab.bounding_boxes(slip_buttons), tab.bounding_box(css("#slip-caption")))
+    expect not buttons.any(button => button.overlaps(caption))
+    expect not tab.overflows_horizontally(css("html, .toolbar, #slip-caption"))
+    top = tab.bounding_box(css(".lab")).y
+    places.append(buttons.map(button => BoundingBox { ..button, y: button.y - top }))
+  }
+
+  places
+}
+
+test "the slip buttons keep their places at any width, from the shortest caption to the longest" {
+  set_time_limit(240s)
+  tab = if each(true, false) { open_phone() } else { open_tab("/") }
+  tab.set_reduced_motion(true)
+  count_first_core(tab, adding: [1045], doubting: [935])
+  at_first = slip_buttons_by_width(tab)
+  for caption in [
+    "1 of 2 · Half missed: a winter squeezed against another",
+    "2 of 2 · Extra: a summer melt",
+  ] {
+    tab.click("Next slip")
+    expect text_of(tab, "#slip-caption") == caption and slip_buttons_by_width(tab) == at_first
+  }
+}
+
+test "the slip buttons keep their places wherever the page is scrolled to" {
+  set_time_limit(120s)
+  (width, height) = each((320, 568), (844, 390), (1280, 800))
+  tab = open_phone()
+  tab.resize(width, height)
+  count_first_core(tab, adding: [1045], doubting: [935])
+  for y in [F64(height) - 48.0, 100.0] {
+    for button in ["Next slip", "Previous slip"] {
+      tab.scroll_by(button, 0.0, (tab.bounding_box(button).y - y).round())
+      before = tab.bounding_boxes(slip_buttons)
+      tab.tap(button)
+      wait(1s)
+      expect tab.bounding_boxes(slip_buttons) == before
+    }
+  }
+}
+
+test "a slip that's chosen in the list or the chart brings the ice back into view" {
+  tab = open_tab("/")
+  count_first_core(tab, adding: [1045], doubting: [935])
+  tab.resize(1280, 600)
+  tab.scroll_by(css("#chart"), 0.0, 500.0)
+  expect tab.bounding_box(css("#ice")).y < 0.0
+  if each(true, false) { tab.click("1.04 m") } else { tab.click(css("#chart")) }
+  expect tab.bounding_box(css("#ice")).y >= 0.0
 }
