@@ -94,6 +94,9 @@ The brief leaves a few things open, which are settled like this:
 - A train of bubbles is only a haze up to 50% magnification, which is the most that a core opens at.
   Its specks come out between there and 80%. The field guide always shows them.
 - After the browser's graphics restart, every picture comes back by itself, just as it was.
+- Previous slip and Next slip keep their places, in any window from 320 pixels wide. Their caption
+  has room for the longest, and they never scroll the page. A slip that's chosen in the list or the
+  chart does scroll the ice into view.
 - On a phone, each slip in the list takes two lines, under one set of headings.
 - **Clear and Count it again always ask first,** naming the core and how many marks would go. Escape
   keeps them, as does Enter pressed straight away, and keeping them changes nothing. A double click

@@ -99,7 +99,22 @@ canvas { display: block; width: 100%; user-select: none; -webkit-tap-highlight-c
 
 .zoom > div { position: static; display: flex; flex-direction: row }
 
-#magnification { min-width: 2.5rem; text-align: start }
+/* Its width is fixed, so that magnifying moves nothing else. */
+#magnification { width: 2.5rem; text-align: start }
+
+.stepper { display: flex; flex: 1 1 27rem; flex-wrap: wrap; align-items: center; gap: inherit }
+
+/* The captions lie on top of one another. */
+.captions {
+  display: grid;
+  flex: 1 1 11rem;
+  align-items: center;
+  font-variant-numeric: tabular-nums;
+  text-align: end;
+
+  p { grid-area: 1 / 1 }
+  .unseen { visibility: hidden }
+}
 
 .editing { --gap: 0 }
 
@@ -189,8 +204,9 @@ main { padding-bottom: 1rem }
   .masthead h1 { width: 100% }
   .masthead .row { --gap: 0 }
   .editing { flex-grow: 1; justify-content: space-between }
-  .toolbar p { order: 1; flex: 1 1 11rem; min-height: 3rem; align-content: center }
-  .toolbar p + * { order: 2 }
+  #tally { order: 1; flex: 1 1 11rem; min-height: 3rem; align-content: center }
+  #tally + * { order: 2 }
+  .captions { text-align: start }
   .guide { grid-template-columns: 1fr }
   .guide canvas { height: 96px }
   #ice { height: clamp(300px, 100svh - 480px, 400px) }

@@ -2,7 +2,7 @@
 import icons { Icon }
 import extra/zoomable/buttons
 import ./core { year_at }
-import ./dating { Slip }
+import ./dating { Cause, Slip }
 import ./desk
 import ./lens { full_scale }
 import ./report { SlipText }
@@ -90,20 +90,37 @@ view SlipStepper(slips: List<Slip>) {
   live previous = ((@position else 0) - 1).floor_mod(slips.size)
   live next = ((@position else -1) + 1).floor_mod(slips.size)
 
-  <p id="slip-caption" class="end" role="status">
-    if @position is some(at) {
-      <span class="muted">"{at + 1} of {slips.size} · "</span>
-      <SlipText slip={slips[at]}/>
-    } else {
-      <span class="muted">"{slips.size.with_noun("slip", "slips")} to look at"</span>
-    }
-  </p>
-  <div class="row">
-    <button class="icon" aria-label="Previous slip" on.click={viewer.show_slip(slips[@previous])}>
-      <Icon name={icons.chevron_left}/>
-    </button>
-    <button class="primary" on.click={viewer.show_slip(slips[@next])}>
-      "Next slip"<Icon name={icons.chevron_right}/>
-    </button>
+  <div class="stepper">
+    <div class="captions">
+      <p id="slip-caption" role="status">
+        if @position is some(at) {
+          <Caption number={at + 1} total={slips.size} slip={slips[at]}/>
+        } else {
+          <span class="muted">"{slips.size.with_noun("slip", "slips")} to look at"</span>
+        }
+      </p>
+      // These unseen ones hold room for the longest caption, so that the buttons never move.
+      for cause in Cause.all {
+        longest = Slip { depth: 0, year: 0, cause, error: 0, is_half: true }
+        <p class="unseen"><Caption number={slips.size} total={slips.size} slip={longest}/></p>
+      }
+    </div>
+    <div class="row">
+      <button
+        class="icon"
+        aria-label="Previous slip"
+        on.click={viewer.choose_slip(slips[@previous])}
+      >
+        <Icon name={icons.chevron_left}/>
+      </button>
+      <button class="primary" on.click={viewer.choose_slip(slips[@next])}>
+        "Next slip"<Icon name={icons.chevron_right}/>
+      </button>
+    </div>
   </div>
+}
+
+view Caption(number: Int, total: Int, slip: Slip) {
+  <span class="muted">"{number} of {total} · "</span>
+  <SlipText slip={slip}/>
 }

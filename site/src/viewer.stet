@@ -50,11 +50,16 @@ pub fn zoom(factor: F64) {
 }
 
 // Magnifies as far as it can while the years on each side stay in view.
-pub fn show_slip(slip: Slip) {
+pub fn choose_slip(slip: Slip) {
   @chosen_slip = slip
   layer = desk.core.layers[desk.core.age_at(slip.depth)]
   zoom(@width / (3.0 * F64(layer.thickness()) * @lens.scale))
   glide_to(F64(slip.depth))
+}
+
+// This scrolls the page too, so it's not for a button that will be pressed again.
+pub fn show_slip(slip: Slip) {
+  choose_slip(slip)
   Window.scroll_into_view("bench")
 }
 
