@@ -3,8 +3,8 @@ import test_tabs { BrowserTab, css, open_tab, wait }
 import ./colors
 import ./core { drill }
 import ./helpers {
-  count_carelessly, count_first_core, first_winters, hex_at, mark_first_core, open_phone,
-  saved_marks, table, text_of, whole_x,
+  count_carelessly, count_first_core, first_core, first_winters, hex_at, mark_first_core,
+  open_phone, saved_marks, store, table, text_of, whole_x,
 }
 import ./notebook { Entry, Notebook }
 import ./sites { Label }
@@ -99,6 +99,16 @@ test "on a phone, each slip takes two lines, with nothing cut off" {
   expect tab.has_text(css("#slips"), "Half missed: a winter squeezed against another")
   rows = tab.bounding_boxes(css("#slips tbody tr:has(button)"))
   expect rows.size == 16 and rows.all(row => row.height < 60.0)
+  expect not tab.overflows_horizontally(css("html, #slips, #slips td"))
+}
+
+test "on a tablet, the error so far shows with no sideways scrolling" {
+  tab = open_phone()
+  tab.resize(each(1133, 1100, 720), 744)
+  count = Entry { label: first_core.label, marks: [126, 303, 935], doubts: [935], is_dated: true }
+  store(tab, [count])
+  expect tab.texts(css("#slips tbody tr:has(button)"))
+    .has("0.94 m 2019 Half missed: a winter squeezed against another −5½")
   expect not tab.overflows_horizontally(css("html, #slips, #slips td"))
 }
 
