@@ -97,7 +97,9 @@ The brief leaves a few things open, which are settled like this:
 - Previous slip and Next slip keep their places, in any window from 320 pixels wide. Their caption
   has room for the longest, and they never scroll the page. A slip that's chosen in the list or the
   chart does scroll the ice into view.
-- On a phone, each slip in the list takes two lines, under one set of headings.
+- The list of slips and the logbook show every column whole, in any window from 320 pixels wide, and
+  their words wrap if need be. On a phone, a slip's cause goes below its figures, under one set of
+  headings.
 - **Clear and Count it again always ask first,** naming the core and how many marks would go. Escape
   keeps them, as does Enter pressed straight away, and keeping them changes nothing. A double click
   or tap never answers its own question.

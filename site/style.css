@@ -64,10 +64,14 @@
 /* The three figures read as a sum: extra marks − missed winters = dating error. */
 .sum {
   display: flex;
-  gap: 1.75rem;
+  flex-wrap: wrap;
+  justify-content: end;
+  gap: 0 1.75rem;
   margin: 0;
 
-  div { position: relative; display: flex; flex-direction: column-reverse; text-align: center }
+  /* The labels wrap first, so the sum only takes two lines if the figures themselves don't fit. */
+  div { flex: 1 1 min-content; max-width: max-content }
+  div { position: relative; display: flex; flex-direction: column-reverse; justify-content: start; text-align: center }
   dt { color: var(--muted-foreground); font-size: 0.8125rem; font-weight: 400 }
   dd { margin: 0; font-size: 2rem; font-weight: 600; line-height: 2.25rem }
   div::before { position: absolute; inset: 0 auto auto -1.3rem; font-size: 1.5rem; line-height: 2.25rem }
@@ -138,6 +142,9 @@ main { padding-bottom: 1rem }
 }
 
 #chart { height: 198px; cursor: pointer }
+
+/* A table's long words wrap, so that it never has to be scrolled sideways. */
+#slips td:nth-child(3), #logbook td:last-child { white-space: normal }
 
 .guide {
   display: grid;
@@ -221,6 +228,7 @@ main { padding-bottom: 1rem }
     :is(th, td):first-child { justify-self: start }
     :is(th, td):nth-child(3) { grid-area: 2 / 1 / auto / -1 }
     button { font-size: inherit }
+    th span { white-space: normal }
   }
 }
 
