@@ -29,6 +29,12 @@ invented too: a real glacier takes hundreds of meters to thin as much as these d
 - A browser that's killed may lose its last minute of marks.
 - The plain address opens the core that was worked on last, in any tab. So a reload, or Back after
   one, can show a different core. A link from **Copy link** always opens the same one.
+- A saved entry that's damaged is dropped without a word, unless nothing at all can be read.
+- A tap on the next band may remove a mark that's off its own band's middle.
+- A doubtful flag reaches as far as a year's flag does, so a tap just beside it is a tap on it.
+- A very short window, such as a phone on its side, may need scrolling between the ice and its
+  buttons.
+- The D key needs a keyboard layout that has that letter.
 - A tab that's still running the page from before Doubt makes every mark sure when it saves.
 
 ## The rules
@@ -188,6 +194,8 @@ The brief leaves a few things open, which are settled like this:
   read back their words and places, and look for the real pen's ink on a flag and on the axis.
 - That the pictures come back. test/graphics_restart.py ends Chromium's graphics process, and
   compares every canvas before and after, on two cores and at each step of magnification.
+- Telling a swipe on the strip from a tap or a drag, by finger. No test uses a pen.
+- That the slip buttons stay put and no table is cut off, at a sample of widths from 320 pixels up.
 - All else that the page shows and does. Page tests read back its figures and lists and the pixels
   of its canvases, and try the mouse, touch, the keys, links, saving and three tabs at once.
 
