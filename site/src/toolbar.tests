@@ -310,13 +310,14 @@ test "the slip buttons keep their places wherever the page is scrolled to" {
   tab = open_phone()
   tab.resize(width, height)
   count_first_core(tab, adding: [1045], doubting: [935])
+  wait(1s)
   for y in [F64(height) - 48.0, 100.0] {
     for button in ["Next slip", "Previous slip"] {
       tab.scroll_by(button, 0.0, (tab.bounding_box(button).y - y).round())
-      before = tab.bounding_boxes(slip_buttons)
+      (places, caption) = (tab.bounding_boxes(slip_buttons), text_of(tab, "#slip-caption"))
       tab.tap(button)
       wait(1s)
-      expect tab.bounding_boxes(slip_buttons) == before
+      expect text_of(tab, "#slip-caption") != caption and tab.bounding_boxes(slip_buttons) == places
     }
   }
 }
