@@ -35,7 +35,7 @@ invented too: a real glacier takes hundreds of meters to thin as much as these d
 - A very short window, such as a phone on its side, may need scrolling between the ice and its
   buttons.
 - The D key needs a keyboard layout that has that letter.
-- A tab that's still running the page from before Doubt makes every mark sure when it saves.
+- A slanted swipe that starts on the ice itself may shift it a little before the page scrolls.
 
 ## The rules
 
