@@ -222,6 +222,17 @@ test "a count that was wiped by mistake can be brought back" {
   expect text_of(tab, ".sum dd") == "4 | 2 | +2"
 }
 
+test "Bring them back is offered for ten seconds" {
+  tab = open_tab("/")
+  store(tab, [Entry { label: first_label, marks: [126, 303], is_dated: true }])
+  wipe_by(tab, "Count it again")
+  wait(9s)
+  expect tab.is_visible("Bring them back")
+  wait(2s)
+  expect not tab.is_visible("Bring them back")
+  expect text_of(tab, "#tally") == "No winters marked yet"
+}
+
 test "bringing back a wiped count doesn't wipe the new one unasked" {
   tab = open_tab("/")
   count_carelessly(tab)

@@ -36,6 +36,18 @@ test "a double click on a mark removes it, and doesn't put it back" {
   expect saved_marks(tab) == [303]
 }
 
+test "of five quick clicks on one spot, the first, the third and the fifth count" {
+  is_doubting = each(false, true)
+  tab = open_tab("/")
+  if is_doubting { tab.click("Doubt") }
+  for is_as_first_made in [true, true, false, false, true] {
+    mark(tab, [303])
+    expect saved_marks(tab) == if is_as_first_made or is_doubting { [303].list() } else { [] }
+    expect saved_doubts(tab) == if is_as_first_made and is_doubting { [303].list() } else { [] }
+    wait(100ms)
+  }
+}
+
 test "a drag, a right click and a click above the surface leave no mark" {
   tab = open_tab("/")
   click_at(tab, 20.0)
@@ -53,6 +65,27 @@ test "a mark below the ash is refused, with the reason" {
   click_at(tab, x_of(1595) - 396.0)
   expect tab.has_text(css(".toast"), "older than the ash")
   expect text_of(tab, "#tally") == "No winters marked yet"
+}
+
+test "a doubtful mark is refused at the ash and made just above it, by a click or by D" {
+  is_by_key = each(false, true)
+  tab = open_tab("/")
+  tab.scroll_by(table, 0.0, 396.0)
+  if not is_by_key { tab.click("Doubt") }
+  for (depth, tally) in [
+    (1595, "No winters marked yet"),
+    (1594, "½ ± ½ winters marked, back to 2025 to 2026"),
+  ] {
+    x = x_of(depth) - 396.0
+    tab.point_at(table, x, 150.0)
+    if is_by_key { tab.press_in(table, "d") } else { click_at(tab, x) }
+    expect text_of(tab, "#tally") == tally
+    expect tab.is_visible("That ice is older than the ash. Only mark the winters above it.")
+      == (depth == 1595)
+    wait(11s)
+  }
+
+  expect saved_doubts(tab) == [1594]
 }
 
 test "a mark is dragged by its flag, in one step that can be undone" {

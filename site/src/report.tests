@@ -88,6 +88,22 @@ test "a perfect count has nothing to list" {
   expect tab.has_text(css(".part"), "There are none.") and not tab.is_visible("Next slip")
 }
 
+test "Previous slip starts from the last one" {
+  tab = open_tab("/")
+  store(tab, [Entry { label: first_core.label, marks: [126, 303, 330, 431, 641], is_dated: true }])
+  tab.click("Previous slip")
+  expect text_of(tab, "#slip-caption") == "22 of 22 · Missed: a plain winter"
+}
+
+test "the list has page buttons once it has more than 25 slips" {
+  strays = each(25, 26)
+  tab = open_tab("/")
+  count_first_core(tab, adding: List.filled_by(strays, at => at + 1))
+  expect tab.count(css("#slips tbody tr:has(button)")) == 25
+  expect tab.has_text(css(".part"), "1–25 of {strays}") == (strays == 26)
+  expect tab.is_visible("Next page") == (strays == 26)
+}
+
 test "on a phone, each slip takes two lines, with nothing cut off" {
   set_time_limit(120s)
   tab = open_phone("/?core=farthest-77")
@@ -118,6 +134,23 @@ fn account(tab: BrowserTab) -> List<Text> {
   on_page = [text_of(tab, ".sum dd"), text_of(tab, "#verdict")] + slips
   tab.click("Logbook")
   on_page + tab.texts(css("dialog tbody tr"))
+}
+
+test "one missed winter is one slip, which both slip buttons stay on" {
+  tab = open_tab("/")
+  count_first_core(tab, skipping: [686])
+  expect text_of(tab, "#slip-caption") == "1 slip to look at"
+  for button in ["Previous slip", "Next slip"] {
+    tab.click(button)
+    expect text_of(tab, "#slip-caption") == "1 of 1 · Missed: a faint winter"
+  }
+
+  expect account(tab) == [
+    "0 | 1 | −1",
+    "You said 2004, which makes it 1 year too young. You found 22 of the 23 winters.",
+    "0.69 m 2022 Missed: a faint winter −1",
+    "Halcyon Dome, core 1 22 1 1 year too young",
+  ]
 }
 
 test "doubting both a false band and a faint winter is sound, and Next slip visits both" {
