@@ -10,6 +10,7 @@ import ./light_table { LightTable, hear_lift_elsewhere }
 import ./masthead { Masthead }
 import ./overview { Overview }
 import ./report { Report }
+import ./saving
 import ./toolbar { Toolbar }
 
 with Lettering = PenLettering {}
@@ -23,7 +24,7 @@ claim before desk.wipe(count) {
 claim never uses dialog.confirm except [desk.ask]
 
 // Nothing is stored but by `save`, which only replaces the count that it's told to.
-claim never uses Storage.set except [desk.save]
+claim never uses Storage.set except [saving.save]
 
 view Page() {
   <div

@@ -1,15 +1,15 @@
 // The core that's being counted, and the marks that have been made on it.
 import router
-import storage
-import extra/undo
 import widgets/dialog
 import widgets/toasts
 import ./aim
 import ./core { drill }
 import ./dating { Dating, date_ash }
+import ./history
 import ./ice { Ice }
 import ./marks { Marks }
-import ./notebook { Entry, Notebook }
+import ./notebook { Entry }
+import ./saving { save, save_or_explain }
 import ./sites { Label, Site, last_core_number }
 import ./specks
 import ./wording { meters }
@@ -20,28 +20,14 @@ const first_label = Label { site: :halcyon, number: 1 }
 // Marks that stop farther than this above the ash suggest a count that isn't finished.
 const unfinished_gap = 100
 
-pub var history = undo.History<Marks>.new()
-
 // Whether the Doubt button is on.
 pub var is_doubting = false
-
-// The marks as this tab last left them, which is where its history leads back from.
-var own_marks = Marks()
 
 // The core that the open question is about. This tab leaves its count alone until the answer.
 var in_question: Label? = none
 
-live saved = storage.slot(
-  "notebook",
-  Notebook {},
-  from_text: Notebook.read,
-  on.outside_change: hear_another_tab(),
-)
-
-pub live entries = @saved.value.entries
-
 // With no core in its address, the page opens the one that was worked on last.
-var opening_label = @entries.first()?.label else first_label
+var opening_label = saving.entries.first()?.label else first_label
 
 pub live label = Label.parse(router.query("core") else "") else @opening_label
 pub live core = drill(@label)
@@ -50,7 +36,7 @@ pub live readings = @ice.readings()
 pub live bubbles = specks.bubbles(@ice)
 pub live ash = specks.ash(@ice)
 
-live entry = @saved.value.entry(@label)
+live entry = saving.entry(@label)
 pub live marks = @entry.marks_on(@core)
 
 // Once a count is handed in and dated, its marks can't be changed.
@@ -60,13 +46,7 @@ pub live dating: Dating? = if @is_dated { date_ash(@core, @marks) } else { none 
 task start_afresh {
   restart on @label, @is_dated
 
-  @history.clear()
   @is_doubting = false
-}
-
-// Undo mustn't erase another tab's work on this core, and its work on any other doesn't matter.
-fn hear_another_tab() {
-  if @marks != @own_marks { @history.clear() }
 }
 
 task explain_a_bad_link {
@@ -76,14 +56,14 @@ task explain_a_bad_link {
 }
 
 task explain_an_empty_logbook {
-  if @saved.is_unreadable {
+  if saving.is_unreadable {
     toasts.show("Your saved counts couldn't be read.", kind: :warning)
   }
 }
 
 pub fn drill_at(site: Site) {
   drawn = Label { site, number: 1 + Random.below(last_core_number) }
-  fresh = drawn.or_unused(@entries.map(counted => counted.label) + [@label])
+  fresh = drawn.or_unused(saving.entries.map(counted => counted.label) + [@label])
   router.push("?core={fresh.code()}")
 }
 
@@ -115,35 +95,20 @@ pub fn tap_flag(mark: Int) {
 
 pub fn move_mark(from: Int, to: Int) { change_marks(it => it.move(from, to)) }
 
-pub fn undo_change() { save_marks(it => @history.undo(edit it)) }
+pub fn undo_change() { save_step(:undo) }
 
-pub fn redo_change() { save_marks(it => @history.redo(edit it)) }
+pub fn redo_change() { save_step(:redo) }
 
-fn change_marks(change: fn(edit Marks)) { save_marks(it => @history.change(edit it, change)) }
-
-fn save_marks(change: fn(edit Marks)) {
-  // A flag that was being dragged can still be let go behind a question.
-  if @is_dated or @in_question == @label { return }
+fn change_marks(change: fn(edit Marks)) {
   var changed = copy @marks
   change(edit changed)
-  save(Entry.undated(@label, changed), over: @entry)
-
-  // This comes last, since a save may hear of another tab's work just before it writes.
-  @own_marks = changed
+  save_step(:change_to(changed))
 }
 
-fn save(changed: Entry, over: Entry) -> ignorable Bool {
-  @saved.change(it => it.write(changed, over))
-}
-
-// Saves what the person has agreed to, or says why not. `otherwise` is how that sentence ends.
-fn save_or_explain(changed: Entry, over: Entry, otherwise: Str) -> ignorable Bool {
-  is_saved = save(changed, over)
-  if not is_saved {
-    toasts.show("The count was changed in another tab, so {otherwise}.", kind: :warning)
-  }
-
-  is_saved
+fn save_step(step: history.Step) {
+  // A flag that was being dragged can still be let go behind a question.
+  if @is_dated or @in_question == @label { return }
+  history.take_step(step, from: @marks, save: it => save(Entry.undated(@label, it), over: @entry))
 }
 
 fn ask(
@@ -186,10 +151,10 @@ pub action clear_marks() {
   claim never uses Storage.set except [wipe]
 
   cleared = @marks
-  if await wipe_if_agreed(@entry) {
-    @history.record(cleared)
-    @own_marks = Marks()
-  }
+  if not await wipe_if_agreed(@entry) { return }
+
+  // The wipe has saved this step already.
+  history.take_step(:change_to(Marks()), from: cleared, save: _ => {})
 }
 
 pub action count_again() {
@@ -225,9 +190,9 @@ fn bring_back(wiped: Entry) {
   // A notice can be pressed during a question, whose answer decides what there is to replace.
   // There's no need to wait if that's about another core, and this one has nothing to ask about.
   await until @in_question is none
-    or (@in_question != wiped.label and @saved.value.entry(wiped.label).is_blank())
+    or (@in_question != wiped.label and saving.entry(wiped.label).is_blank())
 
-  newer = @saved.value.entry(wiped.label)
+  newer = saving.entry(wiped.label)
   if not newer.is_blank() {
     is_sure = await ask(
       wiped.label,

@@ -4,8 +4,8 @@ import extra/data_table
 import widgets/dialog
 import ./core { drill }
 import ./dating { date_ash }
-import ./desk
 import ./notebook { Entry }
+import ./saving
 import ./wording { describe_error, describe_standing, figure }
 
 // A count that hasn't been handed in has no `slips`, since they would give its answer away.
@@ -31,7 +31,7 @@ fn line_for(entry: Entry) -> Line {
 }
 
 pub view Logbook(on.close) {
-  live lines = desk.entries.map(line_for)
+  live lines = saving.entries.map(line_for)
   live columns = [
     data_table.column("title", "Core"),
     data_table.column("marks", "Marks"),

@@ -4,6 +4,7 @@ import extra/zoomable/buttons
 import ./core { year_at }
 import ./dating { Cause, Slip }
 import ./desk
+import ./history
 import ./lens { full_scale }
 import ./report { SlipText }
 import ./viewer
@@ -40,10 +41,10 @@ view Editing() {
     >
       <Icon name={icons.circle_question_mark}/>"Doubt"
     </button>
-    <button class="ghost" disabled={not desk.history.can_undo()} on.click={desk.undo_change()}>
+    <button class="ghost" disabled={not history.can_undo} on.click={desk.undo_change()}>
       <Icon name={icons.undo_2}/><span>"Undo"</span>
     </button>
-    <button class="ghost" disabled={not desk.history.can_redo()} on.click={desk.redo_change()}>
+    <button class="ghost" disabled={not history.can_redo} on.click={desk.redo_change()}>
       <Icon name={icons.redo_2}/><span>"Redo"</span>
     </button>
     <button class="ghost" disabled={desk.marks.depths.is_empty()} on.click={desk.clear_marks()}>
