@@ -9,6 +9,7 @@ import ./keyboard
 import ./light_table { LightTable, hear_lift_elsewhere }
 import ./masthead { Masthead }
 import ./overview { Overview }
+import ./questions
 import ./report { Report }
 import ./saving
 import ./toolbar { Toolbar }
@@ -16,12 +17,12 @@ import ./toolbar { Toolbar }
 with Lettering = PenLettering {}
 
 // A count is only wiped once the person has said yes to a question about that very count.
-claim before desk.wipe(count) {
-  desk.agrees_to_lose(count) returned true and dialog.confirm returned true
+claim before questions.wipe(count) {
+  questions.agrees_to_lose(count) returned true and dialog.confirm returned true
 }
 
 // Every question is put by `ask`, so that the page knows when one is open.
-claim never uses dialog.confirm except [desk.ask]
+claim never uses dialog.confirm except [questions.ask]
 
 // Nothing is stored but by `save`, which only replaces the count that it's told to.
 claim never uses Storage.set except [saving.save]

@@ -6,7 +6,7 @@ import ./helpers {
   count_carelessly, drawn_marks, first_winters, mark, open_phone, saved_marks, store, store_count,
   table, text_of, wipe_by, x_of,
 }
-import ./notebook { Notebook }
+import ./notebook { Entry, Notebook }
 
 with test_tabs
 

@@ -2,7 +2,7 @@
 // is.
 import widgets/dialog
 import widgets/shortcuts { Command, Listener }
-import ./desk
+import ./editing
 import ./viewer
 
 // In pixels. The step is small enough to land on the thinnest winter.
@@ -57,8 +57,8 @@ pub fn press(event: KeyEvent, is_on_ice: Bool = false) {
     :doubt => if not event.repeat { mark_at_hairline(with_doubt: true) }
     :zoom_in => viewer.zoom(2.0)
     :zoom_out => viewer.zoom(0.5)
-    :undo => desk.undo_change()
-    :redo => desk.redo_change()
+    :undo => editing.undo_change()
+    :redo => editing.redo_change()
   }
 }
 
@@ -72,7 +72,7 @@ fn nudge(pixels: F64) {
 }
 
 fn mark_at_hairline(with_doubt: Bool) {
-  desk.toggle_mark(viewer.visible_hairline() else return, reach / viewer.lens.scale, with_doubt)
+  editing.toggle_mark(viewer.visible_hairline() else return, reach / viewer.lens.scale, with_doubt)
 }
 
 pub view KeysDialog(on.close) {

@@ -3,6 +3,7 @@ import extra/gestures { Flick, Motion, Pointers, Taps }
 import ./aim { depth_of }
 import ./canvas { Canvas }
 import ./desk
+import ./editing
 import ./grip { Grip }
 import ./keyboard
 import ./marks { Marks }
@@ -108,7 +109,7 @@ fn lift(event: PointerEvent) {
   if @pointers.lift(event) {
     tap(event)
   } else if dropped is some(drag) {
-    desk.move_mark(drag.grip.mark, drag.depth())
+    editing.move_mark(drag.grip.mark, drag.depth())
   } else if @pointers.count() == 0 and speed is some((across, _)) {
     viewer.glide_to(viewer.lens.middle() - across * coast_milliseconds / viewer.lens.scale)
   }
@@ -136,9 +137,9 @@ fn tap(event: PointerEvent) {
   @taps = Taps()
   _ = @taps.is_double(event)
   if flag_under(event) is some(mark) {
-    desk.tap_flag(mark)
+    editing.tap_flag(mark)
   } else {
-    desk.toggle_mark(spot, reach(event), with_doubt: desk.is_doubting)
+    editing.toggle_mark(spot, reach(event), with_doubt: editing.is_doubting)
   }
 }
 

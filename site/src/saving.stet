@@ -1,4 +1,5 @@
-// Keeps the notebook in the browser, where every tab shares it. `save` is the only way to change it.
+// Keeps the notebook in the browser, where every tab shares it. `save` is the only way to change
+// it.
 import storage
 import widgets/toasts
 import ./history

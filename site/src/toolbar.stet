@@ -4,8 +4,10 @@ import extra/zoomable/buttons
 import ./core { year_at }
 import ./dating { Cause, Slip }
 import ./desk
+import ./editing
 import ./history
 import ./lens { full_scale }
+import ./questions
 import ./report { SlipText }
 import ./viewer
 import ./wording { counted_year, figure }
@@ -14,7 +16,7 @@ pub view Toolbar() {
   <div class="toolbar">
     <Zoom/>
     if desk.dating is some(dating) {
-      <button class="ghost" on.click={desk.count_again()}>
+      <button class="ghost" on.click={questions.count_again()}>
         <Icon name={icons.rotate_ccw}/>"Count it again"
       </button>
       if not dating.slips.is_empty() { <SlipStepper slips={dating.slips}/> }
@@ -24,7 +26,11 @@ pub view Toolbar() {
       </button>
       <Editing/>
       <Tally/>
-      <button class="primary" disabled={desk.marks.depths.is_empty()} on.click={desk.hand_in()}>
+      <button
+        class="primary"
+        disabled={desk.marks.depths.is_empty()}
+        on.click={questions.hand_in()}
+      >
         "Date the ash"
       </button>
     }
@@ -36,18 +42,18 @@ view Editing() {
     <button
       id="doubt"
       class="ghost"
-      aria-pressed={desk.is_doubting}
-      on.click={desk.toggle_doubting()}
+      aria-pressed={editing.is_doubting}
+      on.click={editing.toggle_doubting()}
     >
       <Icon name={icons.circle_question_mark}/>"Doubt"
     </button>
-    <button class="ghost" disabled={not history.can_undo} on.click={desk.undo_change()}>
+    <button class="ghost" disabled={not history.can_undo} on.click={editing.undo_change()}>
       <Icon name={icons.undo_2}/><span>"Undo"</span>
     </button>
-    <button class="ghost" disabled={not history.can_redo} on.click={desk.redo_change()}>
+    <button class="ghost" disabled={not history.can_redo} on.click={editing.redo_change()}>
       <Icon name={icons.redo_2}/><span>"Redo"</span>
     </button>
-    <button class="ghost" disabled={desk.marks.depths.is_empty()} on.click={desk.clear_marks()}>
+    <button class="ghost" disabled={desk.marks.depths.is_empty()} on.click={editing.clear_marks()}>
       <Icon name={icons.eraser}/><span>"Clear"</span>
     </button>
   </div>
