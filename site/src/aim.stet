@@ -12,8 +12,21 @@ pub fn depth_of(spot: F64) -> Int {
   spot.round().to_int_clamped()
 }
 
-// Removes the mark that a spot is on, and otherwise makes one there, if it's above the ash.
+// What a spot on the ice offers: a mark, a depth at which one can be made, or a reason for neither.
+pub type Target = mark(Int) | free_ice(Int) | older_than_the_ash | nothing
+
 // `reach` is how far, in millimeters, the finger, the mouse or the hairline may miss by.
+pub fn target_at(core: Core, marks: Marks, spot: F64, reach: F64) -> Target {
+  if mark_at(core, marks, spot, reach) is some(mark) { return :mark(mark) }
+  depth = depth_of(spot)
+  if depth < 0 or depth >= core.length() { return :nothing }
+  if depth >= core.ash_depth() { return :older_than_the_ash }
+
+  // A reach of under half a millimeter can miss the mark that the spot rounds to.
+  if marks.depths.has(depth) { :nothing } else { :free_ice(depth) }
+}
+
+// Removes the mark that a spot is on, and otherwise makes one there, if it's above the ash.
 pub fn toggled(core: Core, marks: Marks, spot: F64, reach: F64) -> Marks {
   spec aimed = depth_of(spot)
   spec is_countable = 0 <= aimed < core.ash_depth()
@@ -43,10 +56,10 @@ pub fn toggled(core: Core, marks: Marks, spot: F64, reach: F64) -> Marks {
   claim every mark in result.depths { result.is_doubtful(mark) == marks.is_doubtful(mark) }
 
   var changed = copy marks
-  if mark_at(core, marks, spot, reach) is some(mark) {
-    changed.remove(mark)
-  } else if 0 <= depth_of(spot) < core.ash_depth() {
-    changed.add(depth_of(spot))
+  match target_at(core, marks, spot, reach) {
+    :mark(mark) => changed.remove(mark)
+    :free_ice(depth) => changed.add(depth)
+    :older_than_the_ash | :nothing => {}
   }
 
   changed
@@ -71,12 +84,13 @@ pub fn doubted(core: Core, marks: Marks, spot: F64, reach: F64) -> Marks {
   }
 
   var changed = copy marks
-  aimed = depth_of(spot)
-  if mark_at(core, marks, spot, reach) is some(mark) {
-    changed.switch(mark)
-  } else if 0 <= aimed < core.ash_depth() and not marks.depths.has(aimed) {
-    changed.add(aimed)
-    changed.switch(aimed)
+  match target_at(core, marks, spot, reach) {
+    :mark(mark) => changed.switch(mark)
+    :free_ice(depth) => {
+      changed.add(depth)
+      changed.switch(depth)
+    }
+    :older_than_the_ash | :nothing => {}
   }
 
   changed
@@ -101,13 +115,13 @@ pub fn mark_at(core: Core, marks: Marks, spot: F64, reach: F64) -> Int? {
     if is_band(core, depth) { bands.has(depth) }
   }
 
-  if is_beside(bands, mark, depth_of(spot)) { mark } else { none }
+  if is_short_of_next_band(bands, mark, depth_of(spot)) { mark } else { none }
 }
 
 // Whether a depth is no farther from a mark than half of the way to the next band. The band that's
 // nearest to the mark is its own, so that one doesn't count. This is given only the bands' depths,
 // and so it can't give away which of them are winters.
-pub fn is_beside(bands: [Int], mark: Int, depth: Int) -> Bool {
+pub fn is_short_of_next_band(bands: [Int], mark: Int, depth: Int) -> Bool {
   claim if bands.has(mark) and bands.has(depth) { result == (mark == depth) }
 
   bands.count(band => (band - mark).abs() < 2 * (depth - mark).abs()) <= 1

@@ -48,6 +48,18 @@ test "marks can be made from the surface to the last millimeter above the ash" {
   expect made == [[], [0], [559], []]
 }
 
+test "a spot offers a mark before anything else, and is too old from the ash to the core's end" {
+  spots = [-0.6, 300.0, 561.0, 565.0, 639.4, 639.6]
+  expect spots.map(spot => target_at(sample_core(), Marks.at([559]), spot, 5.0))
+    == [:nothing, :free_ice(300), :mark(559), :older_than_the_ash, :older_than_the_ash, :nothing]
+}
+
+test "a reach that's too short for the mark under it changes nothing, with doubt or without" {
+  marks = Marks.at([70])
+  expect toggled(sample_core(), marks, 70.4, 0.1) == marks
+  expect doubted(sample_core(), marks, 70.4, 0.1) == marks
+}
+
 test "real taps meet the conditions of the proof of a perfect count" (label: Label, seed: u8) {
   core = drill(label)
   var rng = random.new(seed)

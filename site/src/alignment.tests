@@ -74,7 +74,7 @@ test "it agrees with trying each winter's sure marks, its doubtful ones, and the
   for winter in winters {
     inside = depths.filter(mark => winter.is_cold_at(mark))
     tried = if inside.is_empty() {
-      depths.filter(mark => is_beside(core, winter, mark))
+      depths.filter(mark => narrowly_misses(core, winter, mark))
     } else {
       inside
     }
@@ -93,7 +93,8 @@ test "it agrees with trying each winter's sure marks, its doubtful ones, and the
   expect pairings.filter(pairing => pairing.winter() is not none)[..6] == expected
 }
 
-fn is_beside(core: Core, winter: Layer, mark: Int) -> Bool {
+// The tests' own way of finding a near miss, which is kept apart from `Core.is_near_miss`.
+fn narrowly_misses(core: Core, winter: Layer, mark: Int) -> Bool {
   core.layers.any(year => year.summer == :clear and year.top <= mark < year.cold_top())
     and List.filled_by(11, step => mark - 5 + step).any(depth => winter.is_cold_at(depth))
 }
@@ -155,7 +156,12 @@ fn all_ways(core: Core, depths: [Int]) -> List<List<Int?>> {
     for way in ways {
       if not is_marked { longer.push(way + [none]) }
       for mark in depths {
-        may_match = if is_marked { winter.is_cold_at(mark) } else { is_beside(core, winter, mark) }
+        may_match = if is_marked {
+          winter.is_cold_at(mark)
+        } else {
+          narrowly_misses(core, winter, mark)
+        }
+
         if may_match and not way.has(mark) { longer.push(way + [some(mark)]) }
       }
     }
@@ -214,7 +220,7 @@ test "in thin years, no other way to pair the marks is better" (seed: Int) {
     for pairing in pairings {
       :missed(winter) = pairing else continue
       expect pairings.all(
-        other => other.winter() is not none or not is_beside(core, winter, other.depth())
+        other => other.winter() is not none or not narrowly_misses(core, winter, other.depth())
       )
     }
   }

@@ -8,6 +8,8 @@ import ./notebook { Entry }
 import ./questions
 import ./saving
 
+const too_old = "That ice is older than the ash. Only mark the winters above it."
+
 // Whether the Doubt button is on.
 pub var is_doubting = false
 
@@ -22,16 +24,15 @@ pub fn toggle_doubting() { @is_doubting = not @is_doubting }
 // Removes the mark that a spot on the ice is on, and otherwise makes one there. With doubt, it
 // switches that mark instead, or makes a doubtful one.
 pub fn toggle_mark(spot: F64, reach: F64, with_doubt: Bool) {
-  toggled = if with_doubt {
-    aim.doubted(desk.core, desk.marks, spot, reach)
-  } else {
-    aim.toggled(desk.core, desk.marks, spot, reach)
-  }
-
-  if toggled != desk.marks {
-    change_marks(it => it = toggled)
-  } else if desk.core.ash_depth() <= aim.depth_of(spot) < desk.core.length() and not desk.is_dated {
-    toasts.show("That ice is older than the ash. Only mark the winters above it.")
+  if desk.is_dated { return }
+  match aim.target_at(desk.core, desk.marks, spot, reach) {
+    :mark(_) | :free_ice(_) => if with_doubt {
+      change_marks(it => it = aim.doubted(desk.core, it, spot, reach))
+    } else {
+      change_marks(it => it = aim.toggled(desk.core, it, spot, reach))
+    }
+    :older_than_the_ash => toasts.show(too_old)
+    :nothing => {}
   }
 }
 

@@ -153,7 +153,7 @@ fn is_on_last_tap(event: PointerEvent) -> Bool {
   spot = viewer.lens.depth_at(event.x)
   if (spot - @last_tap_spot).abs() > reach(event) { return false }
   is_in_flag_lane(event)
-    or aim.is_beside(desk.core.bands(), depth_of(@last_tap_spot), depth_of(spot))
+    or aim.is_short_of_next_band(desk.core.bands(), depth_of(@last_tap_spot), depth_of(spot))
 }
 
 fn flag_under(event: PointerEvent) -> Int? {
