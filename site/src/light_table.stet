@@ -1,5 +1,5 @@
 // The large view of the core, and what a mouse or a finger does there.
-import extra/gestures { Flick, Motion, Pointers, Taps }
+import extra/gestures { Flick, Motion, Pointers }
 import ./aim { depth_of }
 import ./canvas { Canvas }
 import ./desk
@@ -9,29 +9,20 @@ import ./keyboard
 import ./marks { Marks }
 import ./marks_picture { flag_lift, flag_width, flagged }
 import ./table_picture { lane_height, paint_table }
+import ./tap_filter { TapFilter }
 import ./viewer
 import ./wording { meters }
 
 // A flick coasts as far as it would go in this time.
 const coast_milliseconds = 150.0
 
-// A tap this soon after a press off the ice, and this near to it, is that press's second half.
-const double_milliseconds = 500.0
-const double_pixels = 20.0
-
-// Where in the window a pointer was let go, and when.
-data Lift { x: F64, y: F64, time: F64 }
-
 // A mark that's being dragged by its flag. It only really moves when it's let go. `x` is where the
 // pointer has got to, and is none while the press may still be a tap.
 data Drag { grip: Grip, x: F64? = none }
 
 var pointers = Pointers()
-var taps = Taps()
-var last_tap_spot = 0.0
-var lift_elsewhere: Lift? = none
+var tap_filter = TapFilter()
 var flick = Flick()
-var was_coasting = false
 var drag: Drag? = none
 
 live in_view =
@@ -72,7 +63,7 @@ fn Drag.depth(self) -> Int {
 
 fn press(event: PointerEvent) {
   if event.button != 0 { return }
-  @was_coasting = viewer.glide_to.running
+  @tap_filter.hear_press(is_coasting: viewer.glide_to.running)
   viewer.glide_to.stop()
   @pointers.press(event)
   @flick = Flick()
@@ -96,13 +87,13 @@ fn move(event: PointerEvent) {
   }
 }
 
-// The page calls this for each lift that reaches it, which those on the ice don't.
-pub fn hear_lift_elsewhere(event: PointerEvent) {
-  @lift_elsewhere = Lift { x: event.client_x, y: event.client_y, time: event.time_stamp }
-}
+// The page calls this for each lift that bubbles up to it. `lift` stops those on the ice.
+pub fn hear_lift_elsewhere(event: PointerEvent) { @tap_filter.hear_lift_elsewhere(event) }
 
 fn lift(event: PointerEvent) {
+  // If this reached `hear_lift_elsewhere`, a quick tap on the next band would be ignored.
   event.stop_propagation()
+
   dropped = @drag.take()
   speed = @flick.speed(event.time_stamp)
   @flick = Flick()
@@ -121,21 +112,8 @@ fn cancel(event: PointerEvent) {
 }
 
 fn tap(event: PointerEvent) {
-  // A tap on ice that's still moving is only meant to stop it.
-  if @was_coasting { return }
-
-  // A double click that closes a dialog ends on the ice behind it.
-  if repeats_a_press_elsewhere(event) { return }
-
-  // The second half of a double click would undo the first. A quick tap on the next band is meant.
   spot = viewer.lens.depth_at(event.x)
-  is_repeat = @taps.is_double(event) and is_on_last_tap(event)
-  @last_tap_spot = spot
-  if is_repeat { return }
-
-  // Taps may have paired this one with the last, but it can still be the first half of a double.
-  @taps = Taps()
-  _ = @taps.is_double(event)
+  if not @tap_filter.accepts(event, spot, is_on: earlier => is_on_spot(event, earlier)) { return }
   if flag_under(event) is some(mark) {
     editing.tap_flag(mark)
   } else {
@@ -143,17 +121,12 @@ fn tap(event: PointerEvent) {
   }
 }
 
-fn repeats_a_press_elsewhere(event: PointerEvent) -> Bool {
-  last = @lift_elsewhere else return false
-  distance = (event.client_x - last.x).hypot(event.client_y - last.y)
-  event.time_stamp - last.time <= double_milliseconds and distance <= double_pixels
-}
-
-fn is_on_last_tap(event: PointerEvent) -> Bool {
+// An earlier tap's spot reaches as far as a mark there would.
+fn is_on_spot(event: PointerEvent, earlier: F64) -> Bool {
   spot = viewer.lens.depth_at(event.x)
-  if (spot - @last_tap_spot).abs() > reach(event) { return false }
+  if (spot - earlier).abs() > reach(event) { return false }
   is_in_flag_lane(event)
-    or aim.is_short_of_next_band(desk.core.bands(), depth_of(@last_tap_spot), depth_of(spot))
+    or aim.is_short_of_next_band(desk.core.bands(), depth_of(earlier), depth_of(spot))
 }
 
 fn flag_under(event: PointerEvent) -> Int? {
