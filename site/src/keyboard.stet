@@ -3,12 +3,12 @@
 import widgets/dialog
 import widgets/shortcuts { Command, Listener }
 import ./editing
+import ./tools { Tool }
 import ./viewer
 
 // In pixels. The step is small enough to land on the thinnest winter.
 const step = 5.0
 const stride = 40.0
-const reach = 3.0
 
 type Action =
   | step_down
@@ -72,7 +72,8 @@ fn nudge(pixels: F64) {
 }
 
 fn mark_at_hairline(with_doubt: Bool) {
-  editing.toggle_mark(viewer.visible_hairline() else return, reach / viewer.lens.scale, with_doubt)
+  spot = viewer.visible_hairline() else return
+  editing.toggle_mark(spot, Tool.hairline.reach(viewer.lens), with_doubt)
 }
 
 pub view KeysDialog(on.close) {

@@ -10,6 +10,7 @@ import ./marks { Marks }
 import ./marks_picture { flag_lift, flag_width, flagged }
 import ./table_picture { lane_height, paint_table }
 import ./tap_filter { TapFilter }
+import ./tools { Tool }
 import ./viewer
 import ./wording { meters }
 
@@ -20,10 +21,12 @@ const coast_milliseconds = 150.0
 // pointer has got to, and is none while the press may still be a tap.
 data Drag { grip: Grip, x: F64? = none }
 
+// What a moving pointer takes along: a flag, or else the ice, which may be flicked.
+type Hold = flag(Drag) | ice(Flick)
+
 var pointers = Pointers()
+var hold = Hold.ice(Flick())
 var tap_filter = TapFilter()
-var flick = Flick()
-var drag: Drag? = none
 
 live in_view =
   "{meters(max(viewer.lens.left, 0.0))} to {meters(min(viewer.lens.right(), viewer.lens.length))}"
@@ -53,7 +56,7 @@ pub view LightTable() {
 
 fn shown_marks() -> Marks {
   var marks = desk.marks
-  if @drag is some(drag) { marks.move(drag.grip.mark, drag.depth()) }
+  if @hold is :flag(drag) { marks.move(drag.grip.mark, drag.depth()) }
   marks
 }
 
@@ -66,10 +69,12 @@ fn press(event: PointerEvent) {
   @tap_filter.hear_press(is_coasting: viewer.glide_to.running)
   viewer.glide_to.stop()
   @pointers.press(event)
-  @flick = Flick()
   can_drag = @pointers.count() == 1 and not desk.is_dated
-  held = if can_drag { flag_under(event) } else { none }
-  @drag = held.map(mark => Drag { grip: Grip { mark, x: event.x, lens: viewer.lens } })
+  @hold = if can_drag and flag_under(event) is some(mark) {
+    :flag(Drag { grip: Grip { mark, x: event.x, lens: viewer.lens } })
+  } else {
+    :ice(Flick())
+  }
 }
 
 fn move(event: PointerEvent) {
@@ -79,11 +84,12 @@ fn move(event: PointerEvent) {
 
   motion = @pointers.move(event) else return
   viewer.set_hairline(none)
-  if edit @drag is some(drag) {
-    drag.x = event.x
-  } else {
-    @flick.add(motion, event.time_stamp)
-    follow(motion)
+  match edit @hold {
+    :flag(drag) => drag.x = event.x
+    :ice(flick) => {
+      flick.add(motion, event.time_stamp)
+      follow(motion)
+    }
   }
 }
 
@@ -94,21 +100,23 @@ fn lift(event: PointerEvent) {
   // If this reached `hear_lift_elsewhere`, a quick tap on the next band would be ignored.
   event.stop_propagation()
 
-  dropped = @drag.take()
-  speed = @flick.speed(event.time_stamp)
-  @flick = Flick()
-  if @pointers.lift(event) {
-    tap(event)
-  } else if dropped is some(drag) {
-    editing.move_mark(drag.grip.mark, drag.depth())
-  } else if @pointers.count() == 0 and speed is some((across, _)) {
-    viewer.glide_to(viewer.lens.middle() - across * coast_milliseconds / viewer.lens.scale)
+  let_go = replace(edit @hold, :ice(Flick()))
+  is_tap = @pointers.lift(event)
+  match let_go {
+    _ if is_tap => tap(event)
+    :flag(drag) => editing.move_mark(drag.grip.mark, drag.depth())
+    :ice(flick) => if @pointers.count() == 0 { coast(flick, event.time_stamp) }
   }
+}
+
+fn coast(flick: Flick, time: F64) {
+  (across, _) = flick.speed(time) else return
+  viewer.glide_to(viewer.lens.middle() - across * coast_milliseconds / viewer.lens.scale)
 }
 
 fn cancel(event: PointerEvent) {
   @pointers.cancel(event)
-  @drag = none
+  if @hold is :flag(_) { @hold = :ice(Flick()) }
 }
 
 fn tap(event: PointerEvent) {
@@ -149,8 +157,9 @@ fn is_in_flag_lane(event: PointerEvent) -> Bool { event.y < lane_height }
 
 // How many millimeters the pointer may miss by, at this magnification.
 fn reach(event: PointerEvent) -> F64 {
-  pixels = if is_in_flag_lane(event) { flag_width / 2.0 } else if event.touch { 10.0 } else { 5.0 }
-  pixels / viewer.lens.scale
+  if is_in_flag_lane(event) { return flag_width / 2.0 / viewer.lens.scale }
+  tool: Tool = if event.touch { :finger } else { :mouse }
+  tool.reach(viewer.lens)
 }
 
 // Either way of turning the wheel goes along the core. At its ends, the page scrolls instead.

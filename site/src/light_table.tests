@@ -303,13 +303,11 @@ test "with a long core shown whole, a click or Space marks the next winter" {
   expect saved_marks(tab) == [5359, 5371]
 }
 
-type Tool = finger | mouse | space
-
 fn toggle_at(tab: BrowserTab, tool: Tool, x: F64) {
   match tool {
     :finger => tap_at(tab, x)
     :mouse => click_at(tab, x)
-    :space => {
+    :hairline => {
       tab.point_at(table, x, 150.0)
       tab.press_in(table, "space")
     }
@@ -318,7 +316,7 @@ fn toggle_at(tab: BrowserTab, tool: Tool, x: F64) {
 
 test "a mark is reached from 10 pixels by finger, 5 by mouse and 3 by Space, and no farther" {
   set_time_limit(120s)
-  (tool, pixels) = each((Tool.finger, 10), (Tool.mouse, 5), (Tool.space, 3))
+  (tool, pixels) = each((Tool.finger, 10), (Tool.mouse, 5), (Tool.hairline, 3))
   tab = open_tab("/")
 
   // At full magnification, so that pixels can't pass for millimeters. 434 mm is then at 300 pixels.
