@@ -1,8 +1,7 @@
-import json
 import test_tabs { BrowserTab, css, open_tab }
 import ./canvas { FakeLettering, Lettering }
-import ./helpers { count_carelessly, count_first_core, hex_at, whole_x }
-import ./notebook { Entry, Notebook }
+import ./helpers { count_carelessly, count_first_core, hex_at, store, whole_x }
+import ./notebook { Entry }
 import ./sites { Label }
 
 with test_tabs, Lettering = FakeLettering {}
@@ -18,7 +17,7 @@ fn figures() -> List<Text> {
 fn open_long_count(marks: List<Int>) -> BrowserTab {
   tab = open_tab("/?core=farthest-2027")
   entry = Entry { label: Label { site: :farthest, number: 2027 }, marks, is_dated: true }
-  tab.store(:local, "notebook", json.encode(Notebook { entries: [entry] }))
+  store(tab, [entry])
   tab
 }
 

@@ -1,12 +1,11 @@
-import json
 import random
 import test_tabs { BrowserTab, css, open_blank_tab, open_tab, wait }
 import ./core { drill }
 import ./helpers {
-  count_carelessly, drawn_marks, first_winters, mark, open_phone, saved_marks, store, store_count,
-  table, text_of, wipe_by, x_of,
+  count_carelessly, drawn_marks, first_winters, mark, open_phone, saved_first_count, saved_marks,
+  saved_notebook, store, store_count, table, text_of, wipe_by, x_of,
 }
-import ./notebook { Entry, Notebook }
+import ./notebook { Entry }
 
 with test_tabs
 
@@ -46,7 +45,7 @@ test "a new core isn't one that's already in the logbook" {
   }
 
   tab = open_tab("/")
-  tab.store(:local, "notebook", json.encode(Notebook { entries: counted }))
+  store(tab, counted)
   tab.click("New core")
   tab.click(css(".sites button", showing: "Thaw Saddle"))
   expect text_of(tab, ".headline h2") == "When did the ash fall?"
@@ -114,7 +113,7 @@ test "a mark or Clear can be undone if another core's marks are only heard of as
     Entry { label: Label { site: :thaw, number: 412 }, marks: [200] },
     Entry { label: first_label, marks: [126] },
   ]
-  tab.store(:local, "notebook", json.encode(Notebook { entries: both }), is_heard: false)
+  store(tab, both, is_heard: false)
   if each(true, false) { wipe_by(tab, "Clear") } else { mark(tab, [303]) }
   expect saved_marks(tab) != [126]
   tab.press("ctrl+z")
@@ -159,9 +158,9 @@ test "a tab keeps its Undo and Redo until another tab changes the marks on its o
       :redo => tabs[at].press("ctrl+shift+z")
     }
 
-    stored = json.decode<Notebook>(tabs[at].stored(:local, "notebook") else `{}`)
+    saved = saved_notebook(tabs[at])
     for other, tab in tabs {
-      expect stored.entry(labels[other]).marks == (counts.get(labels[other]) else [])
+      expect saved.entry(labels[other]).marks == (counts.get(labels[other]) else [])
       expect tab.is_disabled("Undo") == expected[other].undos.is_empty()
       expect tab.is_disabled("Redo") == expected[other].redos.is_empty()
     }
@@ -317,10 +316,6 @@ table Wish   | button: Str       | question: Str | yes: Str         | no: Str {
 
 const oldest_notice = css(".toast:last-of-type button", showing: "Bring them back")
 
-fn stored_count(tab: BrowserTab) -> Entry {
-  json.decode<Notebook>(tab.stored(:local, "notebook") else `{}`).entry(first_label)
-}
-
 // Each wish is pressed before any is answered, and they should go as if they'd come one at a time.
 test "with one tab, every answer does what its question says, however the questions overlap" {
   set_time_limit(240s)
@@ -354,14 +349,15 @@ test "with one tab, every answer does what its question says, however the questi
         continue
       }
 
-      expect tab.name_of(css("dialog")).starts_with(wish.question) and stored_count(tab) == count
+      expect tab.name_of(css("dialog")).starts_with(wish.question)
+        and saved_first_count(tab) == count
       is_yes = (answers >> turn) & 1 == 1
       wait(1s)
       tab.click(if is_yes { wish.yes } else { wish.no })
       if is_yes { count = granted }
     }
 
-    expect stored_count(tab) == count and not tab.is_visible(css("dialog"))
+    expect saved_first_count(tab) == count and not tab.is_visible(css("dialog"))
     expect not tab.has_text(css("body"), "another tab")
     tab.reload()
   }
@@ -385,7 +381,7 @@ test "a count on another core comes back at once, unless it has to wait its turn
     tab.click("Replace them")
   }
 
-  expect stored_count(tab) == old_count
+  expect saved_first_count(tab) == old_count
 }
 
 test "Back declines the open question, and Bring them back still gets its turn" {
@@ -396,9 +392,9 @@ test "Back declines the open question, and Bring them back still gets its turn" 
   mark(tab, [120])
   for button in ["Date the ash", "Bring them back"] { tab.click(button) }
   tab.back()
-  expect stored_count(tab) == Entry { label: first_label, marks: [120] }
+  expect saved_first_count(tab) == Entry { label: first_label, marks: [120] }
   tab.click("Replace them")
-  expect stored_count(tab) == old_count
+  expect saved_first_count(tab) == old_count
 }
 
 test "agreeing to replace some marks doesn't replace those that another tab adds meanwhile" {

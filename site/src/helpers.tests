@@ -49,6 +49,19 @@ pub fn store_count(tab: BrowserTab, marks: [Int], doubts: [Int] = [], is_heard: 
   store(tab, [Entry { label: first_core.label, marks, doubts }], is_heard: is_heard)
 }
 
+pub fn saved_notebook(tab: BrowserTab) -> Notebook {
+  json.decode<Notebook>(tab.stored(:local, "notebook") else return Notebook {})
+}
+
+pub fn saved_entries(tab: BrowserTab) -> List<Entry> { saved_notebook(tab).entries }
+
+pub fn saved_first_count(tab: BrowserTab) -> Entry { saved_notebook(tab).entry(first_core.label) }
+
+// The marks on the core that was worked on last, even if they're too close to tell apart by pixels.
+pub fn saved_marks(tab: BrowserTab) -> List<Int> { saved_entries(tab).first()?.marks else [] }
+
+pub fn saved_doubts(tab: BrowserTab) -> List<Int> { saved_entries(tab).first()?.doubts else [] }
+
 // Stores a whole count. There's a doubtful mark at each of `doubting`, on a winter or not.
 pub fn mark_first_core(
   tab: BrowserTab,
@@ -95,15 +108,4 @@ pub fn open_phone(address: Str = "/") -> BrowserTab {
 pub fn tap_at(tab: BrowserTab, x: F64, y: F64 = 150.0) {
   tab.finger_down(table, x, y)
   tab.finger_up()
-}
-
-pub fn saved_doubts(tab: BrowserTab) -> List<Int> {
-  saved = json.decode<Notebook>(tab.stored(:local, "notebook") else return [])
-  saved.entries.first()?.doubts else []
-}
-
-// The marks on the core that was worked on last, even if they're too close to tell apart by pixels.
-pub fn saved_marks(tab: BrowserTab) -> List<Int> {
-  saved = json.decode<Notebook>(tab.stored(:local, "notebook") else return [])
-  saved.entries.first()?.marks else []
 }

@@ -6,7 +6,7 @@ import ./helpers {
   count_carelessly, count_first_core, first_core, first_winters, hex_at, mark_first_core,
   open_phone, saved_marks, store, table, text_of, whole_x,
 }
-import ./notebook { Entry, Notebook }
+import ./notebook { Entry }
 import ./sites { Label }
 
 with test_tabs
@@ -35,7 +35,7 @@ test "a missed winter that's both faint and squeezed is called faint" {
   winters = core.layers[..core.ash_age].map(layer => layer.midwinter())
   count = Entry { label: core.label, marks: winters.filter(depth => depth != 4731) }
   tab = open_tab("/?core=farthest-77")
-  tab.store(:local, "notebook", json.encode(Notebook { entries: [count] }))
+  store(tab, [count])
   expect text_of(tab, "#tally") == "96 winters marked, back to the summer of 1930"
   tab.click("Date the ash")
   expect text_of(tab, "#verdict").ends_with("You found 96 of the 97 winters.")
@@ -111,7 +111,7 @@ test "on a phone, each slip takes two lines, with nothing cut off" {
   core = drill(Label { site: :farthest, number: 77 })
   marks = core.layers[..core.ash_age].map(layer => layer.midwinter())
   count = Entry { label: core.label, marks, doubts: marks[..16], is_dated: true }
-  tab.store(:local, "notebook", json.encode(Notebook { entries: [count] }))
+  store(tab, [count])
   expect tab.has_text(css("#slips"), "Half missed: a winter squeezed against another")
   rows = tab.bounding_boxes(css("#slips tbody tr:has(button)"))
   expect rows.size == 16 and rows.all(row => row.height < 60.0)

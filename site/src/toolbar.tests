@@ -1,10 +1,9 @@
-import json
 import test_tabs { BoundingBox, BrowserTab, css, open_blank_tab, open_tab, wait }
 import ./helpers {
   click_at, count_first_core, drawn_marks, first_core, mark, mark_first_core, open_phone,
-  saved_doubts, saved_marks, store, store_count, text_of, whole_x, wipe_by,
+  saved_doubts, saved_entries, saved_marks, store, store_count, text_of, whole_x, wipe_by,
 }
-import ./notebook { Entry, Notebook }
+import ./notebook { Entry }
 import ./sites { Label }
 
 with test_tabs
@@ -22,10 +21,6 @@ fn Wiper.count(self) -> Entry {
   Entry { label: first_core.label, marks: [126, 303], is_dated: @is_dated }
 }
 
-fn stored(tab: BrowserTab) -> List<Entry> {
-  json.decode<Notebook>(tab.stored(:local, "notebook") else return []).entries
-}
-
 test "the question names the core and its marks, and a reload leaves them" {
   wiper = each(Wiper.all)
   tab = open_tab("/")
@@ -33,7 +28,7 @@ test "the question names the core and its marks, and a reload leaves them" {
   tab.click(wiper.button)
   expect tab.texts(question) == ["Wipe 2 marks on Halcyon Dome, core 1? Keep them Wipe them"]
   tab.reload()
-  expect stored(tab) == [wiper.count()] and not tab.is_visible(question)
+  expect saved_entries(tab) == [wiper.count()] and not tab.is_visible(question)
 }
 
 test "even one mark is asked about, and saved marks that aren't shown aren't counted" {
@@ -74,7 +69,7 @@ test "keeping the marks from Count it again leaves the core dated, with the same
     tab.click("Count it again")
     expect tab.is_visible(question)
     keep_them(tab, way)
-    expect tab.screen() == before and stored(tab) == [Wiper.count_again.count()]
+    expect tab.screen() == before and saved_entries(tab) == [Wiper.count_again.count()]
   }
 }
 
@@ -84,9 +79,9 @@ test "Wipe them leaves an undated core with no marks, and one press brings the c
   store(tab, [wiper.count()])
   tab.click(wiper.button)
   tab.click("Wipe them")
-  expect stored(tab) == [] and text_of(tab, "#tally") == "No winters marked yet"
+  expect saved_entries(tab) == [] and text_of(tab, "#tally") == "No winters marked yet"
   tab.click(way_back)
-  expect stored(tab) == [wiper.count()]
+  expect saved_entries(tab) == [wiper.count()]
 }
 
 test "a mark that another tab adds during the question stops the wipe, and the page says why" {
@@ -123,13 +118,13 @@ test "only the count that was asked about is wiped, whatever another tab does, h
     store(tab, changed, is_heard: is_heard)
     tab.click("Wipe them")
     if meanwhile == :mark_another_core {
-      expect stored(tab) == [other] and not tab.is_visible(refusal)
+      expect saved_entries(tab) == [other] and not tab.is_visible(refusal)
     } else {
       expect tab.is_visible(refusal) and not tab.is_visible("Bring them back")
 
       // A wipe that didn't happen leaves no step to undo.
       tab.press("ctrl+z")
-      expect stored(tab) == changed
+      expect saved_entries(tab) == changed
       tab.click("Dismiss")
     }
   }
@@ -165,10 +160,10 @@ test "a double click or tap never answers its own question, but a later press do
     tab.double_click(wiper.button)
   }
 
-  expect tab.is_visible(question) and stored(tab) == [wiper.count()]
+  expect tab.is_visible(question) and saved_entries(tab) == [wiper.count()]
   wait(1s)
   if is_by_finger { tab.tap(answer) } else { tab.click(answer) }
-  expect not tab.is_visible(question) and stored(tab).is_empty() == (answer == "Wipe them")
+  expect not tab.is_visible(question) and saved_entries(tab).is_empty() == (answer == "Wipe them")
 }
 
 test "a double click that ends beside the question leaves it open, and Enter still keeps them" {
@@ -178,7 +173,7 @@ test "a double click that ends beside the question leaves it open, and Enter sti
   tab.double_click(wiper.button)
   expect tab.is_visible(question)
   tab.press("enter")
-  expect stored(tab) == [wiper.count()] and not tab.is_visible(question)
+  expect saved_entries(tab) == [wiper.count()] and not tab.is_visible(question)
 }
 
 test "Clear and its Undo work when nothing more can be saved" {
@@ -231,9 +226,9 @@ test "doubt comes back with a wiped count" {
   store(tab, [count])
   tab.click(wiper.button)
   tab.click("Wipe them")
-  expect stored(tab) == []
+  expect saved_entries(tab) == []
   tab.click(way_back)
-  expect stored(tab) == [count]
+  expect saved_entries(tab) == [count]
 }
 
 test "a dated count's doubts can't change, and the next count starts with Doubt off" {
@@ -244,7 +239,7 @@ test "a dated count's doubts can't change, and the next count starts with Doubt 
   for depth in [126, 303, 431] {
     click_at(tab, whole_x(depth))
     tab.press("d")
-    expect stored(tab) == [count]
+    expect saved_entries(tab) == [count]
   }
 
   wipe_by(tab, "Count it again")
