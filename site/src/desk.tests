@@ -2,8 +2,8 @@ import random
 import test_tabs { BrowserTab, css, open_blank_tab, open_tab, wait }
 import ./core { drill }
 import ./helpers {
-  count_carelessly, drawn_marks, first_winters, mark, open_phone, saved_first_count, saved_marks,
-  saved_notebook, store, store_count, table, text_of, wipe_by, x_of,
+  Hand, count_carelessly, drawn_marks, first_winters, mark, on_a_flag, open_phone,
+  saved_first_count, saved_marks, saved_notebook, store, store_count, table, text_of, wipe_by, x_of,
 }
 import ./notebook { Entry }
 
@@ -205,8 +205,7 @@ test "a double tap on Date the ash keeps the count, on a phone" {
   store_count(tab, first_winters)
   (page, button) = (tab.bounding_box(css(".lab")), tab.bounding_box("Date the ash"))
   for _ in 0..2 {
-    tab.finger_down(css(".lab"), button.x - page.x + 40.0, button.y - page.y + 15.0)
-    tab.finger_up()
+    Hand.finger.tap(tab, button.x - page.x + 40.0, y: button.y - page.y + 15.0, target: css(".lab"))
     wait(150ms)
   }
 
@@ -297,11 +296,9 @@ test "a flag that's let go behind a question doesn't spoil its answer" {
   count_carelessly(tab)
   wipe_by(tab, "Count it again")
   mark(tab, [126])
-  tab.point_at(table, x_of(126), 20.0)
-  tab.pointer_down()
-  tab.point_at(table, x_of(200), 20.0)
+  Hand.mouse.pull(tab, [x_of(126), x_of(200)], y: on_a_flag)
   tab.press_in("Bring them back", "enter")
-  tab.pointer_up()
+  Hand.mouse.lift(tab)
   tab.click("Replace them")
   expect text_of(tab, ".sum dd") == "4 | 2 | +2" and not tab.is_visible(not_replaced)
 }

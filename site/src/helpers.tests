@@ -10,6 +10,10 @@ import ./sites { Label }
 pub const table = css("#ice")
 pub const first_core = drill(Label { site: :halcyon, number: 1 })
 
+// How far down the light table these are, in pixels.
+pub const on_a_flag = 20.0
+pub const on_the_ice = 150.0
+
 pub fn x_of(depth: Int) -> F64 { 36.0 + F64(depth) }
 
 // A picture of the whole core spreads its 1640 mm over 1208 pixels.
@@ -17,11 +21,45 @@ pub fn whole_x(depth: Int) -> F64 { 36.0 + F64(depth) * 1208.0 / 1640.0 }
 
 pub fn text_of(tab: BrowserTab, selector: Str) -> Text { tab.texts(css(selector)).join(" | ") }
 
-pub fn click_at(tab: BrowserTab, x: F64, y: F64 = 150.0) {
-  tab.point_at(table, x, y)
-  tab.pointer_down()
-  tab.pointer_up()
+// Each of a hand's steps is on the ice, unless it's given another height or target.
+pub type Hand = mouse | finger
+
+pub fn Hand.press(self, tab: BrowserTab, x: F64, y: F64 = on_the_ice, target: Str = table) {
+  if self == :finger {
+    tab.finger_down(target, x, y)
+  } else {
+    tab.point_at(target, x, y)
+    tab.pointer_down()
+  }
 }
+
+pub fn Hand.move(self, tab: BrowserTab, x: F64, y: F64 = on_the_ice, target: Str = table) {
+  if self == :finger { tab.finger_move(target, x, y) } else { tab.point_at(target, x, y) }
+}
+
+pub fn Hand.lift(self, tab: BrowserTab) {
+  if self == :finger { tab.finger_up() } else { tab.pointer_up() }
+}
+
+pub fn Hand.tap(self, tab: BrowserTab, x: F64, y: F64 = on_the_ice, target: Str = table) {
+  @press(tab, x, y, target)
+  @lift(tab)
+}
+
+// Presses at the first x of the path, moves through the rest, and doesn't let go.
+pub fn Hand.pull(self, tab: BrowserTab, path: [F64], y: F64 = on_the_ice, target: Str = table) {
+  @press(tab, path[0], y, target)
+  for x in path[1..] { @move(tab, x, y, target) }
+}
+
+pub fn Hand.drag(self, tab: BrowserTab, path: [F64], y: F64 = on_the_ice, target: Str = table) {
+  @pull(tab, path, y, target)
+  @lift(tab)
+}
+
+pub fn click_at(tab: BrowserTab, x: F64, y: F64 = on_the_ice) { Hand.mouse.tap(tab, x, y) }
+
+pub fn tap_at(tab: BrowserTab, x: F64, y: F64 = on_the_ice) { Hand.finger.tap(tab, x, y) }
 
 // The ice has to be where it was when the core opened.
 pub fn mark(tab: BrowserTab, depths: [Int]) {
@@ -103,9 +141,4 @@ pub fn open_phone(address: Str = "/") -> BrowserTab {
   tab.resize(390, 800)
   tab.visit(address)
   tab
-}
-
-pub fn tap_at(tab: BrowserTab, x: F64, y: F64 = 150.0) {
-  tab.finger_down(table, x, y)
-  tab.finger_up()
 }

@@ -3,8 +3,8 @@ import test_tabs { BrowserTab, css, open_tab, wait }
 import ./colors
 import ./core { drill }
 import ./helpers {
-  click_at, drawn_marks, first_core, hex_at, mark, open_phone, saved_doubts, saved_marks,
-  store_count, table, tap_at, text_of, wipe_by, x_of,
+  Hand, click_at, drawn_marks, first_core, hex_at, mark, on_a_flag, open_phone, saved_doubts,
+  saved_marks, store_count, table, tap_at, text_of, wipe_by, x_of,
 }
 import ./lens { Lens }
 import ./sites { Label, Site, last_core_number }
@@ -52,10 +52,7 @@ test "a drag, a right click and a click above the surface leave no mark" {
   tab = open_tab("/")
   click_at(tab, 20.0)
   tab.right_click(table)
-  tab.point_at(table, 600.0, 150.0)
-  tab.pointer_down()
-  tab.point_at(table, 500.0, 150.0)
-  tab.pointer_up()
+  Hand.mouse.drag(tab, [600.0, 500.0])
   expect text_of(tab, "#tally") == "No winters marked yet"
 }
 
@@ -91,29 +88,20 @@ test "a doubtful mark is refused at the ash and made just above it, by a click o
 test "a mark is dragged by its flag, in one step that can be undone" {
   tab = open_tab("/")
   mark(tab, [100])
-  tab.point_at(table, x_of(110), 20.0)
-  tab.pointer_down()
-  tab.point_at(table, x_of(210), 20.0)
+  Hand.mouse.pull(tab, [x_of(110), x_of(210)], y: on_a_flag)
   expect drawn_marks(tab, [100, 200]) == [200]
-  tab.point_at(table, x_of(313), 90.0)
-  tab.pointer_up()
+  Hand.mouse.move(tab, x_of(313), y: 90.0)
+  Hand.mouse.lift(tab)
   expect drawn_marks(tab, [100, 200, 303]) == [303]
   tab.click("Undo")
   expect drawn_marks(tab, [100, 200, 303]) == [100]
 }
 
-// Takes hold of the flag at `x`, moves by each of the distances in turn, and lets go.
-fn drag_flag(tab: BrowserTab, x: F64, distances: [F64]) {
-  tab.point_at(table, x, 20.0)
-  tab.pointer_down()
-  for moves in 1..=distances.size { tab.point_at(table, x + distances[..moves].sum(), 20.0) }
-  tab.pointer_up()
-}
-
 test "a flag that's dragged left takes its mark left, whichever side it's held by" {
   tab = open_tab("/")
   mark(tab, [303])
-  drag_flag(tab, x_of(303) + each(18.0, -18.0), [-12.0])
+  pressed = x_of(303) + each(18.0, -18.0)
+  Hand.mouse.drag(tab, [pressed, pressed - 12.0], y: on_a_flag)
   expect saved_marks(tab) == [291]
   tab.click("Undo")
   expect saved_marks(tab) == [303]
@@ -122,7 +110,8 @@ test "a flag that's dragged left takes its mark left, whichever side it's held b
 test "a flag that's brought back to where it was pressed leaves its mark where it was" {
   tab = open_tab("/")
   mark(tab, [303])
-  drag_flag(tab, x_of(303) + 18.0, [63.0, -63.0])
+  pressed = x_of(303) + 18.0
+  Hand.mouse.drag(tab, [pressed, pressed + 63.0, pressed], y: on_a_flag)
   expect saved_marks(tab) == [303]
 }
 
@@ -130,9 +119,7 @@ test "a finger that holds a flag by its side moves the mark as far as it goes it
   tab = open_phone()
   tap_at(tab, 186.0)
   expect saved_marks(tab) == [300]
-  tab.finger_down(table, 186.0 + 18.0, 20.0)
-  tab.finger_move(table, 186.0 + 18.0 - 15.0, 20.0)
-  tab.finger_up()
+  Hand.finger.drag(tab, [186.0 + 18.0, 186.0 + 18.0 - 15.0], y: on_a_flag)
   expect saved_marks(tab) == [270]
 }
 
@@ -140,14 +127,15 @@ test "it's the mark, and not the pointer, that lands on another or stops at the 
   (distance, upper, lower) = each((-177.0, 126, 303), (-320.0, 0, 126))
   tab = open_tab("/")
   mark(tab, [126, 303])
-  drag_flag(tab, x_of(303) + 18.0, [distance])
+  pressed = x_of(303) + 18.0
+  Hand.mouse.drag(tab, [pressed, pressed + distance], y: on_a_flag)
   expect saved_marks(tab) == [upper, lower]
 }
 
 test "a mark goes as far as the pointer, whatever the hold, the path, the tool and the scale" {
   set_time_limit(120s)
-  (doublings, is_by_finger) = (each(0..3), each(false, true))
-  var rng = random.stream(doublings, Int(is_by_finger))
+  (doublings, hand) = (each(0..3), each(Hand.all))
+  var rng = random.stream(doublings, Int(hand))
   tab = open_tab("/")
   tab.click("Show all")
   for _ in 0..doublings { tab.press("=") }
@@ -162,21 +150,14 @@ test "a mark goes as far as the pointer, whatever the hold, the path, the tool a
     for hold in [rng.between(-20, -1), rng.between(1, 20)] {
       store_count(tab, [from])
       pressed = lens.x_of(F64(from)).round() + F64(hold)
-      if is_by_finger {
-        tab.finger_down(table, pressed, 20.0)
-      } else {
-        tab.point_at(table, pressed, 20.0)
-        tab.pointer_down()
-      }
-
+      hand.press(tab, pressed, y: on_a_flag)
       for pixels in path {
-        x = pressed + F64(pixels)
-        if is_by_finger { tab.finger_move(table, x, 20.0) } else { tab.point_at(table, x, 20.0) }
+        hand.move(tab, pressed + F64(pixels), y: on_a_flag)
         depth = F64(from) + (F64(pixels) / lens.scale).round()
         expect hex_at(tab, table, lens.x_of(depth).round(), 100.0) == colors.mark
       }
 
-      if is_by_finger { tab.finger_up() } else { tab.pointer_up() }
+      hand.lift(tab)
       [end] = saved_marks(tab) else panic("a drag keeps its mark")
       expect (F64(end - from) - F64(path[2]) / lens.scale).abs() <= 0.5
       ends.add(end)
@@ -189,21 +170,21 @@ test "a mark goes as far as the pointer, whatever the hold, the path, the tool a
 test "a held mark goes along with the pointer when the wheel moves the ice under it" {
   tab = open_tab("/")
   mark(tab, [500])
-  tab.point_at(table, x_of(500) + 18.0, 20.0)
-  tab.pointer_down()
+  Hand.mouse.press(tab, x_of(500) + 18.0, y: on_a_flag)
 
   // A test turns the wheel at the table's middle, which is 86 pixels on.
-  tab.point_at(table, 640.0, 195.0)
+  Hand.mouse.move(tab, 640.0, y: 195.0)
   tab.scroll_by(table, 0.0, 100.0)
   expect hex_at(tab, table, 640.0 - 18.0, 100.0) == colors.mark
-  tab.pointer_up()
+  Hand.mouse.lift(tab)
   expect saved_marks(tab) == [686]
 }
 
 test "a press on a flag that barely moves is a tap, and removes its mark" {
   tab = open_tab("/")
   store_count(tab, [126, 303])
-  drag_flag(tab, x_of(303) + 18.0, [-2.0])
+  pressed = x_of(303) + 18.0
+  Hand.mouse.drag(tab, [pressed, pressed - 2.0], y: on_a_flag)
   expect saved_marks(tab) == [126]
 }
 
@@ -212,23 +193,18 @@ test "a flag that's dragged past the ash or the surface stops there, and keeps i
   tab = open_tab("/")
   mark(tab, [800])
   tab.scroll_by(table, 0.0, scroll)
-  tab.point_at(table, x_of(800) - scroll, 20.0)
-  tab.pointer_down()
-  tab.point_at(table, x, 20.0)
-  tab.pointer_up()
+  Hand.mouse.drag(tab, [x_of(800) - scroll, x], y: on_a_flag)
   expect saved_marks(tab) == [depth]
 }
 
 test "a flag goes back if its drag is interrupted" {
   tab = open_tab("/")
   mark(tab, [100])
-  tab.finger_down(table, x_of(100), 20.0)
-  tab.finger_move(table, x_of(300), 20.0)
+  Hand.finger.pull(tab, [x_of(100), x_of(300)], y: on_a_flag)
   expect drawn_marks(tab, [100, 300]) == [300]
   tab.cancel_touch()
   expect drawn_marks(tab, [100, 300]) == [100]
-  tab.finger_down(table, x_of(500), 150.0)
-  tab.finger_up()
+  tap_at(tab, x_of(500))
   expect drawn_marks(tab, [100, 300, 500]) == [100, 500]
 }
 
@@ -367,15 +343,15 @@ test "a tap anywhere on a flag removes its mark, even above the next winter" {
   for depth in [1498, 1569] { tap_at(tab, deep_x(depth)) }
 
   wait(1s)
-  tap_at(tab, deep_x(1587), y: 20.0)
+  tap_at(tab, deep_x(1587), y: on_a_flag)
   expect saved_marks(tab) == [1498]
 }
 
 test "a flag can be clicked as far as its edge, and no farther" {
   tab = open_tab("/")
   mark(tab, [126, 303])
-  click_at(tab, x_of(126 - 21), y: 20.0)
-  click_at(tab, x_of(303 + 22), y: 20.0)
+  click_at(tab, x_of(126 - 21), y: on_a_flag)
+  click_at(tab, x_of(303 + 22), y: on_a_flag)
   expect saved_marks(tab) == [303, 325]
 }
 
@@ -440,31 +416,24 @@ test "no button in a dialog lets a double press through to the ice, but a later 
 
 test "Doubt makes and switches marks, which keep their doubt through a drag and a reload" {
   set_time_limit(120s)
-  tool = each(Tool.mouse, Tool.finger)
+  hand = each(Hand.all)
   tab = open_tab("/")
-  toggle_at(tab, tool, x_of(126))
+  hand.tap(tab, x_of(126))
   expect tab.attribute("Doubt", "aria-pressed") == "false"
   tab.click("Doubt")
   expect tab.attribute("Doubt", "aria-pressed") == "true"
-  toggle_at(tab, tool, x_of(303))
+  hand.tap(tab, x_of(303))
   expect text_of(tab, "#tally") == "1½ ± ½ winters marked, back to 2024 to 2025"
-  for _ in 0..2 { toggle_at(tab, tool, x_of(126)) }
+  for _ in 0..2 { hand.tap(tab, x_of(126)) }
   expect text_of(tab, "#tally") == "1 ± 1 winters marked, back to 2024 to 2026"
   tab.click("Undo")
   expect text_of(tab, "#tally") == "1½ ± ½ winters marked, back to 2024 to 2025"
-  if tool == :mouse {
-    drag_flag(tab, x_of(303), [-12.0])
-  } else {
-    tab.finger_down(table, x_of(303), 20.0)
-    tab.finger_move(table, x_of(291), 20.0)
-    tab.finger_up()
-  }
-
+  hand.drag(tab, [x_of(303), x_of(291)], y: on_a_flag)
   tab.reload()
   expect saved_marks(tab) == [126, 291] and saved_doubts(tab) == [291]
   expect text_of(tab, "#tally") == "1½ ± ½ winters marked, back to 2024 to 2025"
   expect tab.attribute("Doubt", "aria-pressed") == "false"
-  toggle_at(tab, tool, x_of(291))
+  hand.tap(tab, x_of(291))
   expect saved_marks(tab) == [126] and saved_doubts(tab) == []
 }
 
@@ -474,7 +443,7 @@ test "with Doubt on, a tap on a flag switches its mark, and each switch is a ste
   tab.click("Doubt")
   for doubts in [[126].list(), []] {
     wait(1s)
-    click_at(tab, x_of(131), y: 20.0)
+    click_at(tab, x_of(131), y: on_a_flag)
     expect saved_marks(tab) == [126] and saved_doubts(tab) == doubts
   }
 

@@ -1,5 +1,5 @@
 import test_tabs { BrowserTab, css }
-import ./helpers { open_phone, table }
+import ./helpers { Hand, open_phone, table }
 
 with test_tabs
 
@@ -12,6 +12,8 @@ fn open_long_core() -> BrowserTab {
   tab.resize(390, 700)
   tab
 }
+
+fn tap_strip(tab: BrowserTab, x: F64) { Hand.finger.tap(tab, x, y: 27.0, target: strip) }
 
 test "a swipe up from the strip scrolls the page, and leaves the ice where it is" {
   tab = open_long_core()
@@ -55,32 +57,28 @@ test "nor does a swipe by two fingers, or a touch that's interrupted" {
 
 test "a tap on the strip centers the ice there" {
   tab = open_long_core()
-  tab.finger_down(strip, 330.0, 27.0)
-  tab.finger_up()
+  tap_strip(tab, 330.0)
   expect tab.name_of(table) == far_down
 }
 
 test "a finger that's dragged along the strip moves the ice as it goes, even back to its start" {
   tab = open_long_core()
-  tab.finger_down(strip, 100.0, 27.0)
-  tab.finger_move(strip, 330.0, 27.0)
+  Hand.finger.pull(tab, [100.0, 330.0], y: 27.0, target: strip)
   expect tab.name_of(table) == far_down
-  tab.finger_move(strip, 100.0, 27.0)
+  Hand.finger.move(tab, 100.0, y: 27.0, target: strip)
   back_at_the_start = tab.name_of(table)
-  tab.finger_up()
-  tab.finger_down(strip, 100.0, 27.0)
-  tab.finger_up()
+  Hand.finger.lift(tab)
+  tap_strip(tab, 100.0)
   expect tab.name_of(table) == back_at_the_start
 }
 
 test "the mouse moves the ice as soon as it's pressed on the strip, and until it's let go" {
   tab = open_long_core()
-  tab.point_at(strip, 330.0, 27.0)
-  tab.pointer_down()
+  Hand.mouse.press(tab, 330.0, y: 27.0, target: strip)
   expect tab.name_of(table) == far_down
-  tab.point_at(strip, 325.0, -50.0)
+  Hand.mouse.move(tab, 325.0, y: -50.0, target: strip)
   dragged = tab.name_of(table)
-  tab.pointer_up()
-  tab.point_at(strip, 100.0, 27.0)
+  Hand.mouse.lift(tab)
+  Hand.mouse.move(tab, 100.0, y: 27.0, target: strip)
   expect dragged != far_down and tab.name_of(table) == dragged
 }

@@ -3,7 +3,7 @@ import test_tabs { BrowserTab, css, open_tab, wait }
 import ./colors
 import ./core { drill }
 import ./helpers {
-  count_carelessly, count_first_core, first_core, first_winters, hex_at, mark_first_core,
+  Hand, count_carelessly, count_first_core, first_core, first_winters, hex_at, mark_first_core,
   open_phone, saved_marks, store, table, text_of, whole_x,
 }
 import ./notebook { Entry }
@@ -72,9 +72,7 @@ test "the list, the chart and the buttons each bring a slip under the lens" {
   wait(1s)
   expect text_of(tab, "#slip-caption") == "3 of 6 · Missed: a faint winter"
   expect tab.name_of(table) == "Ice core, 0.37 m to 1.01 m"
-  tab.point_at(graph, whole_x(1450), 100.0)
-  tab.pointer_down()
-  tab.pointer_up()
+  Hand.mouse.tap(tab, whole_x(1450), y: 100.0, target: graph)
   expect text_of(tab, "#slip-caption") == "6 of 6 · Missed: a plain winter"
   tab.click("Next slip")
   expect text_of(tab, "#slip-caption").starts_with("1 of 6")

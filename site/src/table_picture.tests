@@ -3,8 +3,8 @@ import random
 import test_tabs { BrowserTab, css, open_tab, wait }
 import ./canvas { FakeLettering, Lettering }
 import ./helpers {
-  click_at, count_carelessly, count_first_core, hex_at, mark, mark_first_core, saved_marks,
-  store_count, table, whole_x, x_of,
+  Hand, click_at, count_carelessly, count_first_core, hex_at, mark, mark_first_core, on_a_flag,
+  saved_marks, store_count, table, whole_x, x_of,
 }
 
 with test_tabs, Lettering = FakeLettering {}
@@ -29,9 +29,7 @@ test "the flags count back from 2026 in order of depth, however the marks were m
 test "a flag that's dragged past another swaps years with it on the way" {
   tab = open_tab("/")
   mark(tab, [126, 303])
-  tab.point_at(table, x_of(126), 20.0)
-  tab.pointer_down()
-  tab.point_at(table, x_of(431), 20.0)
+  Hand.mouse.pull(tab, [x_of(126), x_of(431)], y: on_a_flag)
   expect Lettering.row("ice", flag_row) == ["2026 at 339", "2025 at 467"]
 }
 
@@ -56,10 +54,9 @@ test "a click or a drag anywhere on a flag takes the mark whose year it shows, h
       Lettering.writings.filter(writing => writing.canvas_id == "ice" and writing.y == flag_row)
     flag = flags[rng.below(flags.size)]
     year = flag.text.to_int() else panic("a flag has a year")
-    tab.point_at(table, flag.x + F64(rng.between(-20, 20)), F64(rng.between(9, 27)))
-    tab.pointer_down()
-    if rng.chance(0.5) { tab.point_at(table, 1200.0, flag_row) }
-    tab.pointer_up()
+    Hand.mouse.press(tab, flag.x + F64(rng.between(-20, 20)), y: F64(rng.between(9, 27)))
+    if rng.chance(0.5) { Hand.mouse.move(tab, 1200.0, y: flag_row) }
+    Hand.mouse.lift(tab)
     kept = saved_marks(tab)
     expect marks.filter(depth => not kept.has(depth)) == [marks[2026 - year]]
     wait(1s)
@@ -122,9 +119,7 @@ test "a doubtful mark is dashed, even as it's dragged, and a sure one is solid" 
   tab = open_tab("/")
   store_count(tab, [126, 303], doubts: [126])
   expect [126, 303].map(depth => share_of(tab, colors.mark, x_of(depth))) == [7, 13]
-  tab.point_at(table, x_of(126), flag_row)
-  tab.pointer_down()
-  tab.point_at(table, x_of(431), flag_row)
+  Hand.mouse.pull(tab, [x_of(126), x_of(431)], y: flag_row)
   expect [126, 303, 431].map(depth => share_of(tab, colors.mark, x_of(depth))) == [0, 13, 7]
   expect Lettering.row("ice", flag_row) == ["2026 at 339", "? at 467"]
 }

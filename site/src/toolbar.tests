@@ -1,6 +1,6 @@
 import test_tabs { BoundingBox, BrowserTab, css, open_blank_tab, open_tab, wait }
 import ./helpers {
-  click_at, count_first_core, drawn_marks, first_core, mark, mark_first_core, open_phone,
+  Hand, click_at, count_first_core, drawn_marks, first_core, mark, mark_first_core, open_phone,
   saved_doubts, saved_entries, saved_marks, store, store_count, text_of, whole_x, wipe_by,
 }
 import ./notebook { Entry }
@@ -151,8 +151,7 @@ test "a double click or tap never answers its own question, but a later press do
   wait(1s)
   if is_by_finger {
     for (target, box) in [(wiper.button, below), (answer, above)] {
-      tab.finger_down(target, x - box.x, y - box.y)
-      tab.finger_up()
+      Hand.finger.tap(tab, x - box.x, y: y - box.y, target: target)
       wait(300ms)
     }
   } else {
@@ -261,8 +260,12 @@ test "taps on one spot go through all 22 slips and round again" {
   button = tab.bounding_box("Next slip")
   for taps in 0..23 {
     page = tab.bounding_box(css(".lab"))
-    tab.finger_down(css(".lab"), button.x + button.width / 2.0, button.y + 15.0 - page.y)
-    tab.finger_up()
+    Hand.finger.tap(
+      tab,
+      button.x + button.width / 2.0,
+      y: button.y + 15.0 - page.y,
+      target: css(".lab"),
+    )
     expect text_of(tab, "#slip-caption").starts_with("{taps % 22 + 1} of 22 · ")
   }
 }

@@ -2,7 +2,7 @@ import random
 import test_tabs { BrowserTab, css, open_tab, wait }
 import ./colors
 import ./core { drill }
-import ./helpers { click_at, first_core, hex_at, saved_marks, table, text_of, whole_x, x_of }
+import ./helpers { Hand, click_at, first_core, hex_at, saved_marks, table, text_of, whole_x, x_of }
 import ./sites { Label, Site }
 
 with test_tabs
@@ -20,11 +20,9 @@ test "each winter is drawn where it lies, and moves with the wheel" {
 
 test "the ice follows a drag, and stays where it's let go" {
   tab = open_tab("/")
-  tab.point_at(table, 600.0, 150.0)
-  tab.pointer_down()
-  tab.point_at(table, 364.0, 150.0)
+  Hand.mouse.pull(tab, [600.0, 364.0])
   wait(1s)
-  tab.pointer_up()
+  Hand.mouse.lift(tab)
   tab.point_at(table, 100.0, 150.0)
   wait(1s)
   expect tab.name_of(table) == "Ice core, 0.20 m to 1.48 m"
@@ -113,14 +111,13 @@ test "the ash is drawn at the depth that the briefing gives" {
 
 // Drags the ice from 600 pixels in three quick steps, and lets go while it's moving.
 fn flick(tab: BrowserTab, step: F64) {
-  tab.point_at(table, 600.0, 150.0)
-  tab.pointer_down()
+  Hand.mouse.press(tab, 600.0)
   for steps in 1..=3 {
     wait(20ms)
-    tab.point_at(table, 600.0 + F64(steps) * step, 150.0)
+    Hand.mouse.move(tab, 600.0 + F64(steps) * step)
   }
 
-  tab.pointer_up()
+  Hand.mouse.lift(tab)
 }
 
 test "a flick coasts on until a click stops it, which leaves no mark" {
