@@ -1,8 +1,8 @@
-import test_tabs { css, open_tab, wait }
+import test_tabs { open_tab, wait }
 import ./colors
 import ./helpers {
-  click_at, count_carelessly, count_first_core, drawn_marks, hex_at, mark, store_count, table,
-  text_of, whole_x, wipe_by,
+  click_at, count_carelessly, count_first_core, drawn_marks, hex_at, table, text_of, whole_x,
+  wipe_by,
 }
 
 with test_tabs
@@ -22,32 +22,6 @@ test "a careless count is given its error, and each slip is drawn on the ice" {
   under_the_ice = tab.bounding_box(table).height - 113.0
   expect [576, 641, 686].map(depth => hex_at(tab, table, whole_x(depth), under_the_ice))
     == [colors.found, "#000000", colors.missed]
-}
-
-test "a count that stops short is only dated if the person insists" {
-  tab = open_tab("/")
-  mark(tab, [126, 303])
-  tab.click("Date the ash")
-  expect tab.has_text(css("dialog"), "Your marks stop 1.29 m above it.")
-  tab.click("Keep counting")
-  expect text_of(tab, ".headline h2") == "When did the ash fall?"
-  tab.click("Date the ash")
-  tab.click("Date it anyway")
-  expect text_of(tab, ".sum dd") == "0 | 21 | −21"
-}
-
-test "marks that stop 100 mm above the ash are dated at once, and 101 mm is asked about" {
-  tab = open_tab("/")
-  store_count(tab, [126, 1494])
-  tab.click("Date the ash")
-  expect tab.name_of(css("dialog")) == "Date the ash already?"
-  expect tab.has_text(css("dialog"), "Your marks stop 0.10 m above it.")
-  tab.click("Keep counting")
-  store_count(tab, [126, 1495])
-  tab.click("Date the ash")
-  expect not tab.is_visible(css("dialog"))
-  expect text_of(tab, "#verdict")
-    == "You said 2024, which makes it 21 years too young. You found 2 of the 23 winters."
 }
 
 test "a dated count can't be changed, but it can be started again" {

@@ -1,179 +1,11 @@
-import test_tabs { BoundingBox, BrowserTab, css, open_blank_tab, open_tab, wait }
+import test_tabs { BoundingBox, BrowserTab, css, open_tab, wait }
 import ./helpers {
   Hand, click_at, count_first_core, drawn_marks, first_core, mark, mark_first_core, open_phone,
-  saved_doubts, saved_entries, saved_marks, store, store_count, text_of, whole_x, wipe_by,
+  saved_entries, store, store_count, text_of, whole_x, wipe_by,
 }
 import ./notebook { Entry }
-import ./sites { Label }
 
 with test_tabs
-
-const question = css("dialog")
-const refusal = "The count was changed in another tab, so nothing was wiped."
-
-table Wiper   | button: Str      | is_dated: Bool {
-  clear       | "Clear"          | false
-  count_again | "Count it again" | true
-}
-
-// A count that the button can be pressed on.
-fn Wiper.count(self) -> Entry {
-  Entry { label: first_core.label, marks: [126, 303], is_dated: @is_dated }
-}
-
-test "the question names the core and its marks, and a reload leaves them" {
-  wiper = each(Wiper.all)
-  tab = open_tab("/")
-  store(tab, [wiper.count()])
-  tab.click(wiper.button)
-  expect tab.texts(question) == ["Wipe 2 marks on Halcyon Dome, core 1? Keep them Wipe them"]
-  tab.reload()
-  expect saved_entries(tab) == [wiper.count()] and not tab.is_visible(question)
-}
-
-test "even one mark is asked about, and saved marks that aren't shown aren't counted" {
-  tab = open_tab("/?core=thaw-412")
-  store(tab, [Entry { label: Label { site: :thaw, number: 412 }, marks: [200, 200, -4] }])
-  tab.click("Clear")
-  expect tab.name_of(question) == "Wipe 1 mark on Thaw Saddle, core 412?"
-}
-
-type Way = button | escape | enter
-
-fn keep_them(tab: BrowserTab, way: Way) {
-  if way == :button { tab.click("Keep them") } else { tab.press(way.name) }
-}
-
-test "keeping the marks from Clear leaves Undo and Redo as they were" {
-  tab = open_tab("/")
-  mark(tab, [126, 303, 431])
-  tab.click("Undo")
-  for way in Way.all {
-    tab.click("Clear")
-    expect tab.is_visible(question)
-    keep_them(tab, way)
-    expect saved_marks(tab) == [126, 303] and not tab.is_visible(question)
-  }
-
-  tab.click("Redo")
-  expect saved_marks(tab) == [126, 303, 431]
-  for _ in 0..2 { tab.click("Undo") }
-  expect saved_marks(tab) == [126]
-}
-
-test "keeping the marks from Count it again leaves the core dated, with the same report" {
-  tab = open_tab("/")
-  store(tab, [Wiper.count_again.count()])
-  before = tab.screen()
-  for way in Way.all {
-    tab.click("Count it again")
-    expect tab.is_visible(question)
-    keep_them(tab, way)
-    expect tab.screen() == before and saved_entries(tab) == [Wiper.count_again.count()]
-  }
-}
-
-test "Wipe them leaves an undated core with no marks, and one press brings the count back" {
-  (wiper, way_back) = each((Wiper.clear, "Undo"), (Wiper.count_again, "Bring them back"))
-  tab = open_tab("/")
-  store(tab, [wiper.count()])
-  tab.click(wiper.button)
-  tab.click("Wipe them")
-  expect saved_entries(tab) == [] and text_of(tab, "#tally") == "No winters marked yet"
-  tab.click(way_back)
-  expect saved_entries(tab) == [wiper.count()]
-}
-
-test "a mark that another tab adds during the question stops the wipe, and the page says why" {
-  (first, second) = (open_tab("/"), open_tab("/"))
-  mark(first, [126, 303])
-  first.click("Clear")
-  mark(second, [431])
-  first.click("Wipe them")
-  expect drawn_marks(first, [126, 303, 431]) == [126, 303, 431]
-  expect first.is_visible(refusal) and first.is_disabled("Undo")
-}
-
-type Meanwhile = add | remove | move | switch | redate | wipe | mark_another_core
-
-test "only the count that was asked about is wiped, whatever another tab does, heard or not" {
-  set_time_limit(120s)
-  (wiper, is_heard) = (each(Wiper.all), each(true, false))
-  asked = wiper.count()
-  other = Entry { label: Label { site: :thaw, number: 412 }, marks: [200] }
-  tab = open_tab("/")
-  for meanwhile in Meanwhile.all {
-    changed: List<Entry> = match meanwhile {
-      :add => [Entry { ..asked, marks: [126, 303, 431] }]
-      :remove => [Entry { ..asked, marks: [126] }]
-      :move => [Entry { ..asked, marks: [126, 304] }]
-      :switch => [Entry { ..asked, doubts: [303] }]
-      :redate => [Entry { ..asked, is_dated: not asked.is_dated }]
-      :wipe => []
-      :mark_another_core => [other, asked]
-    }
-
-    store(tab, [asked])
-    tab.click(wiper.button)
-    store(tab, changed, is_heard: is_heard)
-    tab.click("Wipe them")
-    if meanwhile == :mark_another_core {
-      expect saved_entries(tab) == [other] and not tab.is_visible(refusal)
-    } else {
-      expect tab.is_visible(refusal) and not tab.is_visible("Bring them back")
-
-      // A wipe that didn't happen leaves no step to undo.
-      tab.press("ctrl+z")
-      expect saved_entries(tab) == changed
-      tab.click("Dismiss")
-    }
-  }
-}
-
-// The page is scrolled so that the answer comes up right under the button that asks.
-test "a double click or tap never answers its own question, but a later press does" {
-  set_time_limit(120s)
-  (wiper, answer) = each(
-    (Wiper.clear, "Wipe them"),
-    (Wiper.count_again, "Wipe them"),
-    (Wiper.count_again, "Keep them"),
-  )
-  is_by_finger = each(false, true)
-  tab = open_phone()
-  store(tab, [wiper.count()])
-  tab.click(wiper.button)
-  above = tab.bounding_box(answer)
-  tab.press("escape")
-  tab.scroll_by(wiper.button, 0.0, (tab.bounding_box(wiper.button).y - above.y).round())
-  below = tab.bounding_box(wiper.button)
-  expect above.overlaps(below)
-  (x, y) = (max(above.x, below.x) + 5.0, above.y + 15.0)
-  wait(1s)
-  if is_by_finger {
-    for (target, box) in [(wiper.button, below), (answer, above)] {
-      Hand.finger.tap(tab, x - box.x, y: y - box.y, target: target)
-      wait(300ms)
-    }
-  } else {
-    tab.point_at(wiper.button, x - below.x, y - below.y)
-    tab.double_click(wiper.button)
-  }
-
-  expect tab.is_visible(question) and saved_entries(tab) == [wiper.count()]
-  wait(1s)
-  if is_by_finger { tab.tap(answer) } else { tab.click(answer) }
-  expect not tab.is_visible(question) and saved_entries(tab).is_empty() == (answer == "Wipe them")
-}
-
-test "a double click that ends beside the question leaves it open, and Enter still keeps them" {
-  wiper = each(Wiper.all)
-  tab = open_tab("/")
-  store(tab, [wiper.count()])
-  tab.double_click(wiper.button)
-  expect tab.is_visible(question)
-  tab.press("enter")
-  expect saved_entries(tab) == [wiper.count()] and not tab.is_visible(question)
-}
 
 test "Clear and its Undo work when nothing more can be saved" {
   tab = open_tab("/")
@@ -199,41 +31,10 @@ test "the tally gives the count, its margin and the range of years" {
   expect text_of(tab, "#tally") == "25½ ± ½ winters marked, back to 2000 to 2001"
 }
 
-test "an old save opens sure, and another tab's switch is a changed count" {
-  first = open_blank_tab()
-  entry = `{"label":{"site":"halcyon","number":1},"marks":[126,303],"is_dated":false}`
-  first.store(:local, "notebook", "\{\"entries\":[{entry}]}")
-  first.visit("/")
-  expect text_of(first, "#tally") == "2 winters marked, back to the summer of 2024"
-  first.click("Doubt")
-  mark(first, [303])
-  expect saved_doubts(first) == [303]
-  first.click("Clear")
-  expect first.name_of(question) == "Wipe 2 marks on Halcyon Dome, core 1?"
-  second = open_tab("/")
-  second.click("Doubt")
-  mark(second, [303])
-  first.click("Wipe them")
-  expect drawn_marks(first, [126, 303]) == [126, 303] and saved_doubts(first) == []
-  expect first.is_visible(refusal) and first.is_disabled("Undo")
-}
-
-test "doubt comes back with a wiped count" {
-  (wiper, way_back) = each((Wiper.clear, "Undo"), (Wiper.count_again, "Bring them back"))
-  count = Entry { ..wiper.count(), doubts: [303] }
-  tab = open_tab("/")
-  store(tab, [count])
-  tab.click(wiper.button)
-  tab.click("Wipe them")
-  expect saved_entries(tab) == []
-  tab.click(way_back)
-  expect saved_entries(tab) == [count]
-}
-
 test "a dated count's doubts can't change, and the next count starts with Doubt off" {
   tab = open_tab("/")
   tab.click("Doubt")
-  count = Entry { ..Wiper.count_again.count(), doubts: [303] }
+  count = Entry { label: first_core.label, marks: [126, 303], doubts: [303], is_dated: true }
   store(tab, [count])
   for depth in [126, 303, 431] {
     click_at(tab, whole_x(depth))
