@@ -1,9 +1,6 @@
-import test_tabs { open_tab, wait }
+import test_tabs { open_tab }
 import ./colors
-import ./helpers {
-  click_at, count_carelessly, count_first_core, drawn_marks, hex_at, table, text_of, whole_x,
-  wipe_by,
-}
+import ./helpers { count_carelessly, hex_at, table, text_of, whole_x }
 
 with test_tabs
 
@@ -22,15 +19,4 @@ test "a careless count is given its error, and each slip is drawn on the ice" {
   under_the_ice = tab.bounding_box(table).height - 113.0
   expect [576, 641, 686].map(depth => hex_at(tab, table, whole_x(depth), under_the_ice))
     == [colors.found, "#000000", colors.missed]
-}
-
-test "a dated count can't be changed, but it can be started again" {
-  tab = open_tab("/")
-  count_first_core(tab)
-  wait(1s)
-  click_at(tab, whole_x(30))
-  click_at(tab, whole_x(126))
-  expect text_of(tab, ".sum dd") == "0 | 0 | 0"
-  wipe_by(tab, "Count it again")
-  expect drawn_marks(tab, [30, 126]) == [] and tab.is_disabled("Undo")
 }

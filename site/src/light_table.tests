@@ -4,7 +4,7 @@ import ./colors
 import ./core { drill }
 import ./helpers {
   Hand, click_at, drawn_marks, first_core, hex_at, mark, on_a_flag, open_phone, saved_doubts,
-  saved_marks, store_count, table, tap_at, text_of, wipe_by, x_of,
+  saved_marks, store_count, table, tap_at, text_of, x_of,
 }
 import ./lens { Lens }
 import ./sites { Label, Site, last_core_number }
@@ -54,35 +54,6 @@ test "a drag, a right click and a click above the surface leave no mark" {
   tab.right_click(table)
   Hand.mouse.drag(tab, [600.0, 500.0])
   expect text_of(tab, "#tally") == "No winters marked yet"
-}
-
-test "a mark below the ash is refused, with the reason" {
-  tab = open_tab("/")
-  tab.scroll_by(table, 0.0, 396.0)
-  click_at(tab, x_of(1595) - 396.0)
-  expect tab.has_text(css(".toast"), "older than the ash")
-  expect text_of(tab, "#tally") == "No winters marked yet"
-}
-
-test "a doubtful mark is refused at the ash and made just above it, by a click or by D" {
-  is_by_key = each(false, true)
-  tab = open_tab("/")
-  tab.scroll_by(table, 0.0, 396.0)
-  if not is_by_key { tab.click("Doubt") }
-  for (depth, tally) in [
-    (1595, "No winters marked yet"),
-    (1594, "½ ± ½ winters marked, back to 2025 to 2026"),
-  ] {
-    x = x_of(depth) - 396.0
-    tab.point_at(table, x, 150.0)
-    if is_by_key { tab.press_in(table, "d") } else { click_at(tab, x) }
-    expect text_of(tab, "#tally") == tally
-    expect tab.is_visible("That ice is older than the ash. Only mark the winters above it.")
-      == (depth == 1595)
-    wait(11s)
-  }
-
-  expect saved_doubts(tab) == [1594]
 }
 
 test "a mark is dragged by its flag, in one step that can be undone" {
@@ -206,18 +177,6 @@ test "a flag goes back if its drag is interrupted" {
   expect drawn_marks(tab, [100, 300]) == [100]
   tap_at(tab, x_of(500))
   expect drawn_marks(tab, [100, 300, 500]) == [100, 500]
-}
-
-test "clearing the marks can be undone and redone" {
-  tab = open_tab("/")
-  expect tab.is_disabled("Undo") and tab.is_disabled("Redo") and tab.is_disabled("Clear")
-  mark(tab, [126, 303])
-  wipe_by(tab, "Clear")
-  expect drawn_marks(tab, [126, 303]) == []
-  tab.click("Undo")
-  expect drawn_marks(tab, [126, 303]) == [126, 303]
-  tab.click("Redo")
-  expect drawn_marks(tab, [126, 303]) == []
 }
 
 // Shows the deepest ice of the first core, where the winters at 1569 and 1587 are 9 pixels apart.

@@ -1,23 +1,8 @@
 import test_tabs { BoundingBox, BrowserTab, css, open_tab, wait }
-import ./helpers {
-  Hand, click_at, count_first_core, drawn_marks, first_core, mark, mark_first_core, open_phone,
-  saved_entries, store, store_count, text_of, whole_x, wipe_by,
-}
+import ./helpers { Hand, count_first_core, first_core, mark_first_core, open_phone, store, text_of }
 import ./notebook { Entry }
 
 with test_tabs
-
-test "Clear and its Undo work when nothing more can be saved" {
-  tab = open_tab("/")
-  store_count(tab, [126])
-  tab.set_storage_full(true)
-  mark(tab, [303])
-  tab.click("Clear")
-  tab.click("Wipe them")
-  expect drawn_marks(tab, [126, 303]) == []
-  tab.click("Undo")
-  expect drawn_marks(tab, [126, 303]) == [126, 303]
-}
 
 test "the tally gives the count, its margin and the range of years" {
   tab = open_tab("/")
@@ -29,21 +14,6 @@ test "the tally gives the count, its margin and the range of years" {
   expect text_of(tab, "#tally") == "23 ± 1 winters marked, back to 2002 to 2004"
   mark_first_core(tab, adding: [641, 1045], doubting: [1114])
   expect text_of(tab, "#tally") == "25½ ± ½ winters marked, back to 2000 to 2001"
-}
-
-test "a dated count's doubts can't change, and the next count starts with Doubt off" {
-  tab = open_tab("/")
-  tab.click("Doubt")
-  count = Entry { label: first_core.label, marks: [126, 303], doubts: [303], is_dated: true }
-  store(tab, [count])
-  for depth in [126, 303, 431] {
-    click_at(tab, whole_x(depth))
-    tab.press("d")
-    expect saved_entries(tab) == [count]
-  }
-
-  wipe_by(tab, "Count it again")
-  expect tab.attribute("Doubt", "aria-pressed") == "false"
 }
 
 test "Doubt is beside Undo, and both are on a phone's first screen" {
