@@ -1,5 +1,8 @@
+import crc
+import random
 import ./core { core_of, drill, sample_core }
-import ./sites { Label }
+import ./sites { Label, Site }
+import ./wording { signed, verdict }
 
 fn dated(depths: [Int]) -> Dating { date_ash(sample_core(), Marks.at(depths)) }
 
@@ -122,4 +125,86 @@ test "the last winter forgives a mark above the ash, but none on it, and the nex
   expect date_ash(core, Marks.at([10, 25, 40, 55, 77])).slips.map(slip => slip.depth) == [70]
   expect date_ash(core, Marks.at([10, 25, 40, 55, 70, 76])).slips.map(slip => slip.cause)
     == [:clear_ice]
+}
+
+// Some of a core's winters, some marks within 8 mm of a winter's edge, and some anywhere.
+fn rough_count(number: Int) -> (Core, List<Int>, List<Int>) {
+  var rng = random.new(number)
+  core = drill(Label { site: Site.all[number % Site.all.size], number })
+  var depths = List.filled_by(number % 7, _ => rng.below(core.length()))
+  for layer in core.layers {
+    if rng.chance(0.7) { depths.push(layer.midwinter()) }
+    for edge in [layer.cold_top(), layer.bottom] {
+      if rng.chance(0.3) { depths.push(edge + rng.between(-8, 8)) }
+    }
+  }
+
+  doubts = depths.filter(_ => rng.below(4) < number % 3)
+  (core, depths, doubts)
+}
+
+// This is kept apart from the code's search for near misses, so that one slip can't change both.
+fn could_be_forgiven(core: Core, mark: Int, depths: [Int]) -> Bool {
+  year = core.layers[core.age_at(mark)]
+  year.summer == :clear
+    and not year.is_cold_at(mark)
+    and core.layers[..core.ash_age].any(
+      winter => winter.cold_top() - 5 <= mark <= winter.bottom - 1 + 5
+        and not depths.any(other => winter.is_cold_at(other))
+    )
+}
+
+// A saved count is dated afresh whenever it's opened. If one of the next three tests fails, its
+// verdict has changed, so mend the code and leave these numbers alone.
+test "a checksum pins the figures, slips and verdicts of sure counts with no near miss" {
+  var checksum: u32 = 0
+  for number in 1..=400 {
+    var rng = random.new(number)
+    core = drill(Label { site: Site.all[number % Site.all.size], number })
+    winters = core.layers.map(layer => layer.midwinter()).filter(_ => rng.below(number + 5) > 2)
+    strays = List.filled_by(number % 5 * (number % 7), _ => rng.below(core.length()))
+    kept = strays.filter(mark => not could_be_forgiven(core, mark, winters + strays))
+    dating = date_ash(core, Marks.at(winters + kept))
+    var told = verdict(dating)
+    for total in [dating.extra(), dating.missed(), dating.error()] { told.add(signed(total)) }
+    for slip in dating.slips {
+      told.add("{slip.depth} {slip.year} {slip.cause.description} {signed(slip.error)}")
+    }
+
+    checksum = crc.crc32(checksum, told)
+  }
+
+  expect checksum.hex(8) == "101c0874"
+}
+
+test "a checksum pins the count, the margin and the error of any marks" {
+  var checksum: u32 = 0
+  for number in 1..=400 {
+    (core, depths, doubts) = rough_count(number)
+    dating = date_ash(core, Marks.at(depths, doubts))
+    checksum = crc.crc32(checksum, "{dating.counted_age} {dating.margin} {dating.error()}")
+  }
+
+  expect checksum.hex(8) == "07da4411"
+}
+
+test "a checksum pins the matches, slips and verdicts of counts with doubts but no near miss" {
+  var checksum: u32 = 0
+  for number in 1..=400 {
+    (core, depths, doubts) = rough_count(number)
+    kept = depths.filter(mark => not could_be_forgiven(core, mark, depths))
+    dating = date_ash(core, Marks.at(kept, doubts))
+    var told = verdict(dating)
+    for pairing in dating.pairings {
+      told.add(" {pairing.depth()} {pairing.winter()?.top else -1}")
+    }
+
+    for slip in dating.slips {
+      told.add(" {slip.depth} {slip.year} {slip.cause.description} {slip.error} {slip.margin}")
+    }
+
+    checksum = crc.crc32(checksum, told)
+  }
+
+  expect checksum.hex(8) == "260d457d"
 }

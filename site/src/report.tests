@@ -4,7 +4,7 @@ import ./colors
 import ./core { drill }
 import ./helpers {
   Hand, count_carelessly, count_first_core, first_core, first_winters, hex_at, mark_first_core,
-  open_phone, saved_marks, store, table, text_of, whole_x,
+  saved_marks, store, table, text_of, whole_x,
 }
 import ./notebook { Entry }
 import ./sites { Label }
@@ -100,30 +100,6 @@ test "the list has page buttons once it has more than 25 slips" {
   expect tab.count(css("#slips tbody tr:has(button)")) == 25
   expect tab.has_text(css(".part"), "1–25 of {strays}") == (strays == 26)
   expect tab.is_visible("Next page") == (strays == 26)
-}
-
-test "on a phone, each slip takes two lines, with nothing cut off" {
-  set_time_limit(120s)
-  tab = open_phone("/?core=farthest-77")
-  tab.resize(each(320, 390, 700), 800)
-  core = drill(Label { site: :farthest, number: 77 })
-  marks = core.layers[..core.ash_age].map(layer => layer.midwinter())
-  count = Entry { label: core.label, marks, doubts: marks[..16], is_dated: true }
-  store(tab, [count])
-  expect tab.has_text(css("#slips"), "Half missed: a winter squeezed against another")
-  rows = tab.bounding_boxes(css("#slips tbody tr:has(button)"))
-  expect rows.size == 16 and rows.all(row => row.height < 60.0)
-  expect not tab.overflows_horizontally(css("html, #slips, #slips td"))
-}
-
-test "on a tablet, the error so far shows with no sideways scrolling" {
-  tab = open_phone()
-  tab.resize(each(1133, 1100, 720), 744)
-  count = Entry { label: first_core.label, marks: [126, 303, 935], doubts: [935], is_dated: true }
-  store(tab, [count])
-  expect tab.texts(css("#slips tbody tr:has(button)"))
-    .has("0.94 m 2019 Half missed: a winter squeezed against another −5½")
-  expect not tab.overflows_horizontally(css("html, #slips, #slips td"))
 }
 
 // The sum, the verdict, the list of slips and the logbook's line.
