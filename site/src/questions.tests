@@ -87,7 +87,7 @@ test "Date it anyway gives a reason only when it does nothing, even for a change
   expect tab.is_visible(not_dated) == is_changed and tab.is_visible(css("#verdict")) != is_changed
 }
 
-// The toolbar changes under the finger, and its second press mustn't reach "Count it again".
+// The toolbar changes under the finger. The second tap lands on whatever takes the button's place.
 test "a double tap on Date the ash keeps the count, on a phone" {
   tab = open_phone()
   store_count(tab, first_winters)
@@ -99,6 +99,17 @@ test "a double tap on Date the ash keeps the count, on a phone" {
 
   expect saved_marks(tab) == first_winters and not tab.is_visible("Wipe them")
   expect text_of(tab, ".headline h2") == "The ash fell in 2003"
+}
+
+test "a tap on Count it again straight after Date the ash keeps the count too" {
+  tab = open_phone()
+  store_count(tab, first_winters)
+  tab.tap("Date the ash")
+  wait(150ms)
+  tab.tap("Count it again")
+  expect saved_first_count(tab)
+    == Entry { label: first_core.label, marks: first_winters, is_dated: true }
+  expect tab.name_of(question) == "Wipe 23 marks on Halcyon Dome, core 1?"
 }
 
 // Wiping a count, by Clear or Count it again.
