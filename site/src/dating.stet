@@ -48,15 +48,27 @@ pub fn Dating.extra(self) -> Years { @pairings.sum(extra_marks) }
 
 pub fn Dating.missed(self) -> Years { @pairings.sum(missed_winters) }
 
-// How a count with a margin turned out.
-pub type Standing = sound | lucky | outside
+// How a count turned out. The last three are for a count that has a margin.
+pub type Standing = perfect | right_by_luck | wrong | sound | within_by_luck | outside
 
 pub fn Dating.standing(self) -> Standing {
-  claim (result == :sound) == every slip in @slips { slip.is_half }
-  claim if result != :sound { (result == :lucky) == @is_within_margin() }
+  claim (result is :sound | :within_by_luck | :outside) == (@margin > 0)
+  claim (result is :perfect | :sound) == every slip in @slips { slip.is_half }
+  claim if result is not :perfect | :sound {
+    (result is :right_by_luck | :within_by_luck) == @is_within_margin()
+  }
 
-  if @slips.all(slip => slip.is_half) { return :sound }
-  if @error().abs() <= @margin { :lucky } else { :outside }
+  has_whole_slip = @slips.any(slip => not slip.is_half)
+  standing_for(@margin > 0, has_whole_slip, @error().abs() <= @margin)
+}
+
+table standing_for(has_margin: Bool, has_whole_slip: Bool, is_within_margin: Bool) -> Standing {
+  false | false | _     => :perfect
+  false | true  | true  => :right_by_luck
+  false | true  | false => :wrong
+  true  | false | _     => :sound
+  true  | true  | true  => :within_by_luck
+  true  | true  | false => :outside
 }
 
 spec fn Dating.is_within_margin(self) -> Bool {
@@ -88,10 +100,11 @@ pub fn date_ash(core: Core, marks: Marks) -> Dating {
   claim (result.slips.last()?.margin else 0) == result.margin
   claim result.slips.size == result.pairings.count(pairing => pairing is not :matched(_, _))
 
-  // A count that's called sound is never outside its margin, and no whole slip goes unlisted.
-  claim if result.standing() == :sound { result.is_within_margin() }
-  claim (result.standing() == :sound)
+  // A perfect or sound count is never outside its margin, and no whole slip goes unlisted.
+  claim if result.standing() is :perfect | :sound { result.is_within_margin() }
+  claim (result.standing() is :perfect | :sound)
     == every pairing in result.pairings { pairing is not :extra(_) | :missed(_) }
+  claim (result.standing() == :perfect) == result.slips.is_empty()
 
   // The slips go down toward the ash, and no two share a depth.
   claim are_by_depth(result.slips)
@@ -140,7 +153,7 @@ pub proof fn one_mark_on_each_winter_is_perfect(core: Core, marks: Marks) {
 }
 
 // If every sure mark matches a winter, and every winter has a mark or forgives one, the true age is
-// within the margin, and the count is called sound.
+// within the margin, and the count is called perfect or sound.
 pub proof fn the_margin_covers_an_honest_count(core: Core, marks: Marks) {
   spec dating = date_ash(core, marks)
 
@@ -153,7 +166,7 @@ pub proof fn the_margin_covers_an_honest_count(core: Core, marks: Marks) {
     (any mark in marks.depths { winter.is_cold_at(mark) }) or is_found(winter, dating.pairings)
   }
 
-  claim dating.is_within_margin() and dating.standing() == :sound
+  claim dating.is_within_margin() and dating.standing() is :perfect | :sound
 
   prove every pairing in dating.pairings {
     if pairing is :missed(winter) { core.layers[..core.ash_age].has(winter) }

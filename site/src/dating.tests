@@ -105,7 +105,8 @@ test "doubting any winters, and adding doubtful marks anywhere, is sound" (
   })
 
   dating = date_ash(core, Marks.at(winters + doubts, doubts))
-  expect dating.standing() == :sound and dating.error().abs() <= dating.margin
+  expect dating.standing() == if doubts.is_empty() { :perfect } else { :sound }
+  expect dating.error().abs() <= dating.margin
 }
 
 test "a forgiven doubt is half missed at its own depth, with its winter's year and cause" {

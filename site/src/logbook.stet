@@ -6,7 +6,7 @@ import ./core { drill }
 import ./dating { date_ash }
 import ./notebook { Entry }
 import ./saving
-import ./wording { describe_error, describe_standing, figure }
+import ./wording { describe_standing, figure }
 
 // A count that hasn't been handed in has no `slips`, since they would give its answer away.
 data Line { code: Text, title: Text, marks: Int, slips: Int?, outcome: Text }
@@ -20,14 +20,8 @@ fn line_for(entry: Entry) -> Line {
   if not entry.is_dated { return line }
 
   dating = date_ash(core, marks)
-  outcome = match (dating.slips.size, dating.error()) {
-    _ if dating.margin > 0 => "{describe_standing(dating)} (± {figure(dating.margin)})"
-    (0, _) => "Perfect"
-    (_, 0) => "Right by luck"
-    (_, error) => describe_error(error)
-  }
-
-  Line { ..line, slips: dating.slips.size, outcome }
+  margin = if dating.margin > 0 { " (± {figure(dating.margin)})" } else { "" }
+  Line { ..line, slips: dating.slips.size, outcome: "{describe_standing(dating)}{margin}" }
 }
 
 pub view Logbook(on.close) {

@@ -33,8 +33,11 @@ pub fn describe_error(error: Years) -> Text {
 
 pub fn describe_standing(dating: Dating) -> Text {
   match dating.standing() {
+    :perfect => "Perfect"
+    :right_by_luck => "Right by luck"
+    :wrong => describe_error(dating.error())
     :sound => "Sound"
-    :lucky => "Within the margin by luck"
+    :within_by_luck => "Within the margin by luck"
     :outside => "Outside the margin, and {describe_error(dating.error())}"
   }
 }
@@ -42,13 +45,12 @@ pub fn describe_standing(dating: Dating) -> Text {
 pub fn verdict(dating: Dating) -> Text {
   said = "You said {counted_year(dating.counted_age)}"
   found = "You found {figure(dating.found())} of the {dating.true_age} winters."
-  if dating.margin > 0 {
-    "{said} ± {figure(dating.margin)}. {describe_standing(dating)}. {found}"
-  } else if dating.slips.is_empty() {
-    "{said}. You found all {dating.true_age} winters and nothing fooled you: a perfect count."
-  } else if dating.error() == 0 {
-    "{said}, but only because your slips canceled out. {found}"
-  } else {
-    "{said}, which makes it {describe_error(dating.error())}. {found}"
+  match dating.standing() {
+    :perfect =>
+      "{said}. You found all {dating.true_age} winters and nothing fooled you: a perfect count."
+    :right_by_luck => "{said}, but only because your slips canceled out. {found}"
+    :wrong => "{said}, which makes it {describe_error(dating.error())}. {found}"
+    :sound | :within_by_luck | :outside =>
+      "{said} ± {figure(dating.margin)}. {describe_standing(dating)}. {found}"
   }
 }
