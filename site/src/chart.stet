@@ -5,6 +5,7 @@ import ./dating { Dating, Slip }
 import ./desk
 import ./instruments { paint_ruler, ruler_height }
 import ./lens { Lens }
+import ./slip_style { style_of }
 import ./viewer
 import ./wording { figure, signed }
 import ./years { Years }
@@ -54,7 +55,7 @@ fn paint(surface: Surface, dating: Dating) {
   for slip in dating.slips {
     (x, y) = (axes.x_of(slip.depth), axes.y_of(slip.error))
     if viewer.chosen_slip == slip { surface.dot(x, y, 8.0, colors.bright) }
-    surface.dot(x, y, 5.0, if slip.cause.is_extra { colors.extra } else { colors.missed })
+    surface.dot(x, y, 5.0, style_of(slip).color)
     if slip.is_half { surface.dot(x, y, 3.0, colors.night) }
   }
 }

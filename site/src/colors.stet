@@ -1,6 +1,4 @@
 // The canvases' colors. style.css repeats those that the legend and the figures share.
-import ./alignment { Pairing }
-
 pub const night = "#07131d"
 pub const shade = "#07131d80"
 pub const rule = "#25404f"
@@ -17,9 +15,3 @@ pub const extra = "#ff8a70"
 pub const extra_wash = "#ff8a7038"
 pub const missed = "#c3a6ff"
 pub const missed_wash = "#b08cff40"
-
-pub table of(pairing: Pairing) -> Str {
-  :matched(_, _)                   => found
-  :extra(_) or :half_extra(_)      => extra
-  :missed(_) or :half_missed(_, _) => missed
-}

@@ -6,6 +6,7 @@ import ./dating { Dating, Slip }
 import ./ice_picture { Tray }
 import ./lens { Lens }
 import ./marks { Marks }
+import ./slip_style { color_of, style_of }
 import ./wording { counted_year }
 import ./years { Years, is_whole }
 
@@ -81,7 +82,7 @@ pub fn paint_alignment(surface: Surface, tray: Tray, marks: Marks, dating: Datin
   uncolored = flags_of(marks)
   var flags = List<Flag>(), winters = List<Flag>()
   for pairing in dating.pairings {
-    color = colors.of(pairing)
+    color = color_of(pairing)
     if pairing.mark() is not none { flags.push(Flag { ..uncolored[flags.size], color }) }
     if pairing.winter() is some(winter) {
       text = "{year_at(winters.size)}"
@@ -109,15 +110,10 @@ pub fn paint_alignment(surface: Surface, tray: Tray, marks: Marks, dating: Datin
 }
 
 fn tag_of(slip: Slip) -> Flag {
-  (text, color) = if slip.cause.is_extra {
-    ("extra", colors.extra)
-  } else {
-    ("missed", colors.missed)
-  }
-
-  whole = Flag { depth: slip.depth, text, width: slip_tag_width, color }
+  style = style_of(slip)
+  whole = Flag { depth: slip.depth, text: style.word, width: slip_tag_width, color: style.color }
   if not slip.is_half { return whole }
-  Flag { ..whole, text: "½ {text}", width: half_slip_tag_width, is_half: true }
+  Flag { ..whole, text: "½ {style.word}", width: half_slip_tag_width, is_half: true }
 }
 
 // Frames the slip that the person asked to see.

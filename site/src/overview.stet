@@ -4,6 +4,7 @@ import ./colors
 import ./desk
 import ./ice_picture { Tray, paint_ice }
 import ./lens { Lens }
+import ./slip_style { color_of }
 import ./viewer
 
 const tick_height = 7.0
@@ -79,7 +80,7 @@ fn paint_ticks(surface: Surface, tray: Tray) {
   }
 
   for pairing in dating.pairings {
-    color = colors.of(pairing)
+    color = color_of(pairing)
     if pairing.mark() is some(depth) { tick_mark(surface, tray, depth, color) }
     if pairing.winter() is some(winter) {
       tick(surface, tray.x_of(winter.midwinter()), tray.bottom, color, pairing.is_half())

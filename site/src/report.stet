@@ -2,6 +2,7 @@
 import extra/data_table
 import ./chart { Chart }
 import ./dating { Dating, Slip }
+import ./slip_style { style_of }
 import ./viewer
 import ./wording { meters, signed }
 
@@ -45,14 +46,10 @@ view SlipTable(slips: List<Slip>) {
 }
 
 pub view SlipText(slip: Slip) {
-  if slip.cause.is_extra {
-    <strong class="extra">
-      if slip.is_half { "Half extra: " } else { "Extra: " }
-    </strong>
-  } else {
-    <strong class="missed">
-      if slip.is_half { "Half missed: " } else { "Missed: " }
-    </strong>
-  }
+  style = style_of(slip)
+
+  <strong class={style.class}>
+    if slip.is_half { "Half {style.word}: " } else { "{style.title}: " }
+  </strong>
   {slip.cause.description}
 }

@@ -24,6 +24,8 @@ test "every slip is listed, with its year, its cause and the error so far" {
     "1.11 m 2016 Extra: a summer melt +3",
     "1.50 m 2008 Missed: a plain winter +2",
   ]
+  expect text_of(tab, "#slips .extra") == "Extra: | Extra: | Extra: | Extra:"
+  expect text_of(tab, "#slips .missed") == "Missed: | Missed:"
   expect hex_at(tab, css("#overview"), whole_x(641), 10.0) == colors.extra
   expect hex_at(tab, css("#overview"), whole_x(686), 43.0) == colors.missed
 }
