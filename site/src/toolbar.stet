@@ -1,7 +1,6 @@
 // The controls beneath the light table.
 import icons { Icon }
 import extra/zoomable/buttons
-import ./core { year_at }
 import ./dating { Cause, Slip }
 import ./desk
 import ./editing
@@ -10,7 +9,7 @@ import ./lens { full_scale }
 import ./questions
 import ./report { SlipText }
 import ./viewer
-import ./wording { counted_year, figure }
+import ./wording { amount, counted_year, figure }
 
 pub view Toolbar() {
   <div class="toolbar">
@@ -60,20 +59,20 @@ view Editing() {
 }
 
 view Tally() {
-  live count = desk.marks.depths.size
+  live count = desk.marks.count()
+  live margin = desk.marks.margin()
 
   <p id="tally" class="end" role="status">
     if @count == 0 {
       "No winters marked yet"
-    } else if desk.marks.margin() > 0 {
-      (winters, margin) = (desk.marks.count(), desk.marks.margin())
-      <strong>"{figure(winters)} ± {figure(margin)} winters"</strong>
+    } else if @margin > 0 {
+      <strong>"{figure(@count)} ± {figure(@margin)} winters"</strong>
       " marked, back to "
-      <strong>"{counted_year(winters + margin)} to {counted_year(winters - margin)}"</strong>
+      <strong>"{counted_year(@count + @margin)} to {counted_year(@count - @margin)}"</strong>
     } else {
-      <strong>{@count.with_noun("winter", "winters")}</strong>
+      <strong>{amount(@count, "winter")}</strong>
       " marked, back to the summer of "
-      <strong>"{year_at(@count)}"</strong>
+      <strong>{counted_year(@count)}</strong>
     }
   </p>
 }

@@ -1,6 +1,7 @@
 import test_tabs { BoundingBox, BrowserTab, css, open_tab, wait }
 import ./helpers { Hand, count_first_core, first_core, mark_first_core, open_phone, store, text_of }
 import ./notebook { Entry }
+import ./sites { Label }
 
 with test_tabs
 
@@ -14,6 +15,14 @@ test "the tally gives the count, its margin and the range of years" {
   expect text_of(tab, "#tally") == "23 ± 1 winters marked, back to 2002 to 2004"
   mark_first_core(tab, adding: [641, 1045], doubting: [1114])
   expect text_of(tab, "#tally") == "25½ ± ½ winters marked, back to 2000 to 2001"
+}
+
+test "the tally of a count in the thousands goes back past the year 0" {
+  set_time_limit(120s)
+  tab = open_tab("/?core=thaw-412")
+  label = Label { site: :thaw, number: 412 }
+  store(tab, [Entry { label, marks: List.filled_by(2028, depth => depth) }])
+  expect text_of(tab, "#tally") == "2,028 winters marked, back to the summer of -2"
 }
 
 test "Doubt is beside Undo, and both are on a phone's first screen" {

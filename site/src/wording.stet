@@ -19,16 +19,14 @@ pub fn signed(number: Years) -> Text {
 // The year of whatever lies beneath this count.
 pub fn counted_year(count: Years) -> Text { figure(Years(drilling_year) - count) }
 
+// As in "1 year", "23 winters" or "1½ years".
+pub fn amount(number: Years, noun: Str) -> Text {
+  if is_whole(number) { number.to_int(:floor).with_noun(noun) } else { "{figure(number)} {noun}s" }
+}
+
 pub fn describe_error(error: Years) -> Text {
   direction = if error > 0 { "too old" } else { "too young" }
-  size = error.abs()
-  years = if is_whole(size) {
-    size.to_int(:floor).with_noun("year")
-  } else {
-    "{figure(size)} years"
-  }
-
-  "{years} {direction}"
+  "{amount(error.abs(), "year")} {direction}"
 }
 
 pub fn describe_standing(dating: Dating) -> Text {
