@@ -9,7 +9,7 @@ const lower = Layer { top: 100, bottom: 200 }
 // It leaves out the three missed winters that make those two up to a core.
 fn aligned(depths: [Int], doubts: [Int] = []) -> List<Pairing> {
   core = core_of(List.filled_by(6, age => Layer { top: 100 * age, bottom: 100 * age + 100 }))
-  align(core, Marks.at(depths, doubts)).filter(pairing => pairing.subject() < 240)
+  align(core, Marks.at(depths, doubts)).filter(pairing => pairing.depth() < 240)
 }
 
 fn is_in_cold_part(pairing: Pairing) -> Bool {

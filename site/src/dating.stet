@@ -1,11 +1,9 @@
 // Dates the ash from someone's marks, and accounts for each year by which they're out.
 import fields
-import ./alignment {
-  Pairing, align, are_in_order, extra_marks, missed_winters, no_aimed_winter_is_missed,
-  nothing_is_matched_twice, winters_found,
-}
-import ./core { Core, Layer, drilling_year, year_at }
+import ./alignment { align, no_aimed_winter_is_missed, nothing_is_matched_twice }
+import ./core { Core, Layer, drilling_year }
 import ./marks { Marks }
+import ./pairing { Pairing, are_in_order, extra_marks, missed_winters, winters_found }
 import ./years { Years, half }
 
 pub table Cause | is_extra: Bool | description: Str {
@@ -312,8 +310,7 @@ fn find_slips(core: Core, pairings: [Pairing]) -> List<Slip> {
     error += extra_marks(pairing) - missed_winters(pairing)
     if is_half { margin += half }
     prove error == error_down_to(depth, pairings) and margin == margin_down_to(depth, pairings)
-    year = year_at(core.age_at(pairing.subject()))
-    slips.push(Slip { depth, year, cause, error, is_half, margin })
+    slips.push(Slip { depth, year: pairing.year(core), cause, error, is_half, margin })
   }
 
   slips

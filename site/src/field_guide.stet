@@ -1,6 +1,5 @@
 // A picture of each kind of band, and how to tell it from the others.
 import ./canvas { Canvas, Surface }
-import ./colors
 import ./core { drill }
 import ./ice { Ice }
 import ./ice_picture { Tray, paint_bubbles, paint_ice }

@@ -1,7 +1,7 @@
 // The word and the color for each kind of slip, wherever it's shown.
-import ./alignment { Pairing }
 import ./colors
 import ./dating { Slip }
+import ./pairing { Pairing }
 
 // `class` gives the same color in style.css.
 pub table SlipStyle | word: Str | title: Str | class: Literal | color: Str {
