@@ -7,7 +7,7 @@ import ./editing
 import ./grip { Grip }
 import ./keyboard
 import ./marks { Marks }
-import ./marks_picture { flag_lift, flag_width, flagged }
+import ./marks_picture { flag_lift, flag_width, flagged, flags_of }
 import ./table_picture { lane_height, paint_table }
 import ./tap_filter { TapFilter }
 import ./tools { Tool }
@@ -143,7 +143,7 @@ fn flag_under(event: PointerEvent) -> Int? {
 
   // A flag may hang over the points of other marks, which are nearer than its own.
   if event.y < lane_height - flag_lift {
-    for flag in flagged(viewer.lens, desk.marks) {
+    for flag in flagged(viewer.lens, flags_of(desk.marks)) {
       if (F64(flag.depth) - spot).abs() <= flag.width / 2.0 / viewer.lens.scale {
         return flag.depth
       }
