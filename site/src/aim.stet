@@ -17,6 +17,19 @@ pub type Target = mark(Int) | free_ice(Int) | older_than_the_ash | nothing
 
 // `reach` is how far, in millimeters, the finger, the mouse or the hairline may miss by.
 pub fn target_at(core: Core, marks: Marks, spot: F64, reach: F64) -> Target {
+  // `doubted` is checked against `toggled`, and both go by this, so it needs claims of its own.
+  spec aimed = depth_of(spot)
+  claim if mark_at(core, marks, spot, reach) is some(mark) {
+    result == :mark(mark)
+  } else {
+    result == :free_ice(aimed) or result is :older_than_the_ash | :nothing
+  }
+
+  claim if result is not :mark(_) {
+    (result is :free_ice(_)) == (0 <= aimed < core.ash_depth() and not marks.depths.has(aimed))
+      and (result == :older_than_the_ash) == (core.ash_depth() <= aimed < core.length())
+  }
+
   if mark_at(core, marks, spot, reach) is some(mark) { return :mark(mark) }
   depth = depth_of(spot)
   if depth < 0 or depth >= core.length() { return :nothing }
