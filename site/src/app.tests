@@ -1,4 +1,4 @@
-import test_tabs { open_tab }
+import test_tabs { css, open_tab }
 import ./core { drill }
 import ./helpers {
   click_at, count_carelessly, first_winters, mark, open_phone, table, tap_at, text_of, x_of,
@@ -7,6 +7,18 @@ import ./lens { Lens }
 import ./sites { Label }
 
 with test_tabs
+
+test "the first count in README.md goes as it says" {
+  tab = open_tab("/?core=halcyon-1")
+  mark(tab, [130, 300])
+  expect text_of(tab, "#tally") == "2 winters marked, back to the summer of 2024"
+  tab.click("Date the ash")
+  expect tab.name_of(css("dialog")) == "Date the ash already?"
+  tab.click("Date it anyway")
+  expect text_of(tab, ".headline h2") == "The ash fell in 2003"
+  expect text_of(tab, "#verdict")
+    == "You said 2024, which makes it 21 years too young. You found 2 of the 23 winters."
+}
 
 test "clicking every winter down to the ash is a perfect count" {
   set_time_limit(120s)

@@ -144,7 +144,7 @@ fn rough_count(number: Int) -> (Core, List<Int>, List<Int>) {
   (core, depths, doubts)
 }
 
-// This is kept apart from the code's search for near misses, so that one slip can't change both.
+// This is kept apart from the code's search for near misses, so that one mistake can't change both.
 fn could_be_forgiven(core: Core, mark: Int, depths: [Int]) -> Bool {
   year = core.layers[core.age_at(mark)]
   year.summer == :clear

@@ -97,7 +97,9 @@ proof fn no_rival_gains(rival: [Pairing], plans: [List<Pairing>], longer: [List<
   claim is_equaled(rival, longer)
 
   prove every plan in plans {
-    if specified_cost(plan) <= specified_cost(start) { specified_cost(plan + [choice]) <= specified_cost(rival) }
+    if specified_cost(plan) <= specified_cost(start) {
+      specified_cost(plan + [choice]) <= specified_cost(rival)
+    }
   }
 }
 
@@ -125,7 +127,7 @@ pub spec fn specified_cost(plan: [Pairing]) -> (Int, Int, Int) {
   )
 }
 
-// This is written apart from its specification, so that one slip can't change both.
+// This is written apart from its specification, so that one mistake can't change both.
 fn cost(plan: [Pairing]) -> (Int, Int, Int) {
   claim result == specified_cost(plan)
 
