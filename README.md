@@ -126,8 +126,8 @@ These settle what SPEC.md leaves open.
 - **Clear and Count it again always ask first,** naming the core and how many marks would go. Escape
   keeps them, as does Enter pressed straight away, and keeping them changes nothing. A double click
   or tap never answers its own question.
-- A drag, a switch of doubt and Clear are each one step of Undo. A tab keeps its Undo until a reload,
-  a change of core, a dating or another tab's change to the same core's marks.
+- A drag, a switch of doubt and Clear are each one step of Undo. A tab loses its Undo at a reload, a
+  change of core or a dating, and when another tab changes the same core's marks.
 - After Count it again, Bring them back is offered for ten seconds. It asks first if there are new
   marks.
 - **A save replaces only the count that you saw.** If another tab has changed it, then Wipe them,
@@ -170,7 +170,7 @@ These hold for every core and any marks.
 | From any view, zooming in nine times reaches full magnification. There, any winter can be brought into view, and its year is at least 24 pixels wide, but for rounding. This covers windows from 160 to 100,000 pixels wide. | lens.stet |
 | No two marks share a depth. Adding, removing or moving one leaves the rest alone, and one that's dropped on another stays where it was. Only a switch changes a mark's doubt, and only that mark's. The next doubt after a depth is the nearest doubtful mark below it, or else the top one. | marks.stet |
 | A tap on the ice removes at most one mark, which is within its reach. It only makes one where it lands, and never below the ash. Which mark it picks doesn't give away which bands are winters. | aim.stet |
-| With Doubt off, a tap makes only sure marks, changes no mark's doubt, and removes a mark that it's exactly on. A tap on the middle millimeter of one band never removes a mark from the middle of another. From no marks, one tap on the middle of each winter above the ash gives a perfect count, in any order and at any magnification. | aim.stet |
+| With Doubt off, a tap makes only sure marks, changes no mark's doubt, and removes a mark that it's exactly on. A tap on the middle millimeter of one band, true or false, never removes a mark from the middle of another. From no marks, one tap on the middle of each winter above the ash gives a perfect count, in any order and at any magnification. | aim.stet |
 | With Doubt on, a tap on the ice loses no mark. It switches the one that it would have removed, or makes a doubtful one where it would have made a sure one. | aim.stet |
 | A dragged mark ends between the surface and the ash. Unless one of those stops it or the ice moves, it goes the same way and as far as the pointer, to the nearest millimeter, wherever its flag is held. This covers a pointer within 100,000 pixels of the ice's left edge. | grip.stet |
 | Each mark matches at most one winter, and each winter at most one mark. Every other mark is extra, and every other winter above the ash is missed. A doubtful mark is always half a slip, and a sure one never is. | alignment.stet |
@@ -227,9 +227,10 @@ The page checks as it runs that a link or a saved entry names a real site, and a
 | Painting | canvas, colors, slip_style, instruments, ice_picture, marks_picture, table_picture |
 | Views and their handlers | app and the rest |
 
-Most tests are beside their code, in a .tests file of the same name. layout.tests checks that everything
-fits the window, and helpers.tests has the steps that tests share. Spec functions and the tests' slow
-models are kept apart from the code that they check, so that one mistake can't change both.
+Most tests are beside their code, in a .tests file of the same name. layout.tests checks that
+everything fits the window, and helpers.tests has the steps that tests share. Spec functions and the
+tests' slow models are kept apart from the code that they check, so that one mistake can't change
+both.
 
 A link or a saved count holds only a core's site and number. So a change to how core.stet draws its
 random numbers changes the ice under everyone's saved marks, and core.tests then fails.
