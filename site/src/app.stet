@@ -3,6 +3,7 @@ import widgets/dialog
 import widgets/toasts
 import ./canvas { Lettering, PenLettering }
 import ./desk
+import ./editing
 import ./field_guide { FieldGuide }
 import ./headline { Headline }
 import ./keyboard
@@ -26,6 +27,14 @@ claim never uses dialog.confirm except [questions.ask]
 
 // Nothing is stored but by `save`, which only replaces the count that it's told to.
 claim never uses Storage.set except [saving.save]
+
+// Any file can call `save`, but only these may.
+claim never uses saving.save except [
+  editing.save_step,
+  questions.hand_in,
+  questions.wipe,
+  questions.bring_back,
+]
 
 view Page() {
   <div

@@ -127,7 +127,7 @@ pub spec fn specified_cost(plan: [Pairing]) -> (Int, Int, Int) {
   )
 }
 
-// This is written apart from its specification, so that one mistake can't change both.
+// This is kept apart from `specified_cost`, so that one mistake can't change both.
 fn cost(plan: [Pairing]) -> (Int, Int, Int) {
   claim result == specified_cost(plan)
 

@@ -1,5 +1,4 @@
-// Keeps the notebook in the browser, where every tab shares it. `save` is the only way to change
-// it.
+// Keeps the notebook in the browser, where every tab shares it. Only `save` changes it.
 import storage
 import widgets/toasts
 import ./history
